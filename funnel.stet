@@ -1,0 +1,1 @@
+// Keeps conversion funnels current through late events and joined sessions.
