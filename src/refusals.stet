@@ -1,0 +1,14 @@
+// Why the store turned a call down. A refused call changes nothing.
+
+pub type Reason =
+  | empty_name
+  | funnel_exists
+  | unknown_funnel
+  | no_steps
+  | bad_time_limit
+  | limits_on_first_step
+  | step_disqualifies
+  | id_reused
+
+// `position` says which step or event is at fault, if one is, counting from 0.
+pub data Refusal { reason: Reason, position: Int? = none }
