@@ -1,1 +1,89 @@
 // Keeps conversion funnels current through late events and joined sessions.
+
+import ./src/attempts { Mark }
+import ./src/definitions { Funnel, number }
+import ./src/ledger { Ledger }
+import ./src/refusals { Refusal }
+
+// Something that happened in an anonymous session. `id` is what tells a second delivery from a
+// second event, so it has to be unique in the store.
+pub data Event { id: Text, session: Text, action: Text, at: Moment }
+
+// An event, with its session and action numbered.
+type Recorded { session: Size, mark: Mark }
+
+pub type Store {
+  // A name's position is its number. The ledger has a shopper for each session, by that number.
+  actions: Set<Text> = Set(),
+  sessions: Set<Text> = Set(),
+  events: Map<Text, Recorded> = Map(),
+  ledger: Ledger = Ledger.new(),
+}
+
+export fn Store.new() -> Store { Store {} }
+
+// Adds a funnel, which also covers the events that are already here.
+export fn Store.add_funnel(edit self, name: Str, funnel: Funnel) fails Refusal {
+  if name.is_empty() { fail Refusal { reason: :empty_name } }
+  if @ledger.has_funnel(name) { fail Refusal { reason: :funnel_exists } }
+  funnel.check()
+  @ledger.add_funnel(name, funnel.plan(edit @actions))
+}
+
+export fn Store.remove_funnel(edit self, name: Str) fails Refusal {
+  if not @ledger.remove_funnel(name) { fail Refusal { reason: :unknown_funnel } }
+}
+
+// Takes events in any order, and returns how many were new. If one is refused, none is recorded.
+export fn Store.record(edit self, events: [Event]) -> Int fails Refusal {
+  positions = @new_events(events)
+  for position in positions {
+    event = events[position]
+    session = @session_number(event.session)
+    mark = Mark { at: event.at, action: number(edit @actions, event.action) }
+    @events[event.id] = Recorded { session, mark }
+    @ledger.add_event(session, mark)
+  }
+
+  positions.size
+}
+
+// Returns how many shoppers reached each step.
+export fn Store.counts(edit self, name: Str) -> List<Int> fails Refusal {
+  @ledger.catch_up()
+  tally = @ledger.tally(name) else fail Refusal { reason: :unknown_funnel }
+  tally.counts
+}
+
+// Checks a batch, and returns the positions of the events that haven't been delivered before.
+fn Store.new_events(self, events: [Event]) -> List<Int> fails Refusal {
+  var first_with_id = Map<Text, Int>()
+  for position, event in events {
+    if event.id.is_empty() or event.session.is_empty() or event.action.is_empty() {
+      fail Refusal { reason: :empty_name, position }
+    }
+
+    // Keeping either of two events that share an id would make counts depend on which came first.
+    is_consistent = if @events.get(event.id) is some(recorded) {
+      @is_same(recorded, event)
+    } else {
+      events[first_with_id.get_or_insert(event.id, position)] == event
+    }
+
+    if not is_consistent { fail Refusal { reason: :id_reused, position } }
+  }
+
+  first_with_id.values()
+}
+
+fn Store.is_same(self, recorded: Recorded, event: Event) -> Bool {
+  recorded.mark.at == event.at
+    and @actions.key_at(recorded.mark.action) == event.action
+    and @sessions.key_at(recorded.session) == event.session
+}
+
+fn Store.session_number(edit self, name: Str) -> Size {
+  session = number(edit @sessions, name)
+  if session == @ledger.shopper_count() { @ledger.add_shopper() }
+  session
+}

@@ -1,0 +1,98 @@
+import ./src/definitions { Step }
+
+fn minute(n: Int) -> Moment { Moment.epoch() + n * 1m }
+
+fn event(session: Str, action: Str, n: Int) -> Event {
+  Event { id: "{session} {action} {n}", session, action, at: minute(n) }
+}
+
+fn steps(actions: [Str]) -> List<Step> { actions.map(action => Step { action }) }
+
+fn shop() -> Store {
+  var store = Store.new()
+  checkout = Funnel { steps: steps(["view", "add", "pay"]), within: 1h, unless: ["cancel"] }
+  store.add_funnel("checkout", checkout)
+  store
+}
+
+test "a shopper counts once, however often they buy" {
+  var store = shop()
+  expect store.counts("checkout") == [0, 0, 0]
+  for n in [0, 10, 200] {
+    _ = store.record([event("a", "view", n), event("a", "add", n + 1), event("a", "pay", n + 2)])
+  }
+
+  _ = store.record([event("b", "view", 0), event("c", "pay", 0)])
+  expect store.counts("checkout") == [2, 1, 1]
+}
+
+test "a late event can add steps, or take them away" {
+  var store = shop()
+  _ = store.record([event("a", "pay", 9), event("a", "view", 0)])
+  expect store.counts("checkout") == [1, 0, 0]
+  _ = store.record([event("a", "add", 5)])
+  expect store.counts("checkout") == [1, 1, 1]
+  _ = store.record([event("a", "cancel", 7)])
+  expect store.counts("checkout") == [1, 1, 0]
+}
+
+test "an event that's delivered twice doesn't satisfy two steps" {
+  var store = Store.new()
+  store.add_funnel("browse", Funnel { steps: steps(["view", "view"]), within: 1h })
+  view = event("a", "view", 0)
+  expect store.record([view, view]) == 1
+  expect store.record([view]) == 0
+  expect store.counts("browse") == [1, 0]
+  expect store.record([Event { ..view, id: "another" }]) == 1
+  expect store.counts("browse") == [1, 1]
+}
+
+test "a batch that reuses an id is refused whole" {
+  var store = shop()
+  view = event("a", "view", 0)
+  other = each(
+    Event { ..view, session: "b" },
+    Event { ..view, action: "add" },
+    Event { ..view, at: minute(1) },
+  )
+  expect store.record([view, other]) fails Refusal { reason: :id_reused, position: some(1) }
+  expect store.record([view]) == 1
+
+  batch = [event("c", "view", 0), other]
+  expect store.record(batch) fails Refusal { reason: :id_reused, position: some(1) }
+  expect store.counts("checkout") == [1, 0, 0]
+}
+
+test "an event needs an id, a session and an action" {
+  var store = shop()
+  view = event("a", "view", 0)
+  bad = each(Event { ..view, id: "" }, Event { ..view, session: "" }, Event { ..view, action: "" })
+  expect store.record([bad]) fails Refusal { reason: :empty_name, position: some(0) }
+}
+
+test "a funnel covers earlier events, and can be removed" {
+  var store = shop()
+  _ = store.record([event("a", "add", 1), event("a", "view", 0), event("b", "view", 0)])
+  basket = Funnel { steps: steps(["view", "add"]), within: 1m }
+  store.add_funnel("basket", basket)
+  expect store.counts("basket") == [2, 1]
+  expect store.add_funnel("basket", basket) fails Refusal { reason: :funnel_exists, .. }
+  expect store.add_funnel("", basket) fails Refusal { reason: :empty_name, .. }
+
+  store.remove_funnel("basket")
+  expect store.counts("basket") fails Refusal { reason: :unknown_funnel, .. }
+  expect store.remove_funnel("basket") fails Refusal { reason: :unknown_funnel, .. }
+  expect store.counts("checkout") == [2, 1, 0]
+}
+
+test "times and limits at the ends of their ranges don't overflow" {
+  var store = Store.new()
+  forever = Duration.from_seconds(Int.max_value())
+  store.add_funnel("slow", Funnel { steps: steps(["view", "add"]), within: forever })
+  store.add_funnel("quick", Funnel { steps: steps(["view", "add"]), within: 1h })
+  first = Event { ..event("a", "view", 0), at: Moment.epoch() - forever }
+  last = Event { ..event("a", "add", 0), at: Moment.epoch() + forever }
+  _ = store.record([first, last])
+  expect store.counts("slow") == [1, 1]
+  expect store.counts("quick") == [1, 0]
+}

@@ -1,0 +1,55 @@
+// Keeps every funnel's tally in step with the shoppers' timelines.
+//
+// A change only notes its shopper, who's revised before the next read. So a busy shopper whose
+// events come one at a time costs one search for each read, and not one for each event.
+
+import ./attempts { Mark, Plan }
+import ./tallies { Shopper, Tally }
+
+pub type Ledger {
+  // Each shopper's events, which are in order of time unless the shopper is in `changed`.
+  timelines: List<List<Mark>> = [],
+  changed: Set<Shopper> = Set(),
+  tallies: Map<Text, Tally> = Map(),
+}
+
+pub fn Ledger.new() -> Ledger { Ledger {} }
+
+pub fn Ledger.shopper_count(self) -> Size { @timelines.size }
+
+pub fn Ledger.has_funnel(self, name: Str) -> Bool { @tallies.has(name) }
+
+pub fn Ledger.add_shopper(edit self) {
+  @timelines.push([])
+  for _, edit tally in @tallies { tally.add_shopper() }
+}
+
+pub fn Ledger.add_event(edit self, shopper: Shopper, event: Mark) {
+  @timelines[shopper].push(event)
+  @changed.add(shopper)
+}
+
+pub fn Ledger.add_funnel(edit self, name: Str, take plan: Plan) {
+  @catch_up()
+  var tally = Tally.new(plan, @timelines.size)
+  for shopper, timeline in @timelines { tally.revise(shopper, timeline) }
+  @tallies[name] = tally
+}
+
+// Returns false if there's no such funnel.
+pub fn Ledger.remove_funnel(edit self, name: Str) -> Bool { @tallies.swap_remove(name) is not none }
+
+pub fn Ledger.tally(self, name: Str) -> read Tally? {
+  require @changed.is_empty(), "call catch_up first"
+
+  @tallies.get(name)
+}
+
+pub fn Ledger.catch_up(edit self) {
+  for shopper in @changed {
+    @timelines[shopper].sort_by_int(event => event.at.micros())
+    for _, edit tally in @tallies { tally.revise(shopper, @timelines[shopper]) }
+  }
+
+  @changed = Set()
+}

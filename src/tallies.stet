@@ -1,0 +1,31 @@
+// One funnel's results: how far each shopper got, and how many reached each step.
+
+import ./attempts { Mark, Plan, furthest_attempt }
+
+// A shopper's position among the timelines.
+pub type Shopper = Size
+
+pub type Tally {
+  pub readonly plan: Plan,
+  // Each shopper's furthest attempt.
+  pub readonly attempts: List<List<Mark>>,
+  // How many shoppers reached each step.
+  pub readonly counts: List<Int>,
+}
+
+// Starts with shoppers who have done nothing.
+pub fn Tally.new(take plan: Plan, shoppers: Size) -> Tally {
+  counts = List.filled(plan.stages.size, 0)
+  Tally { plan, attempts: List.filled(shoppers, List<Mark>()), counts }
+}
+
+pub fn Tally.add_shopper(edit self) { @attempts.push([]) }
+
+// Replaces a shopper's result. A late disqualifying action or a join can take steps away.
+pub fn Tally.revise(edit self, shopper: Shopper, timeline: [Mark]) {
+  attempt = furthest_attempt(@plan, timeline)
+  before = @attempts[shopper].size
+  for step in before..attempt.size { @counts[step] += 1 }
+  for step in attempt.size..before { @counts[step] -= 1 }
+  @attempts[shopper] = attempt
+}
