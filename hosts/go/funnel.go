@@ -1,0 +1,110 @@
+// Package funnel counts how far anonymous shoppers get through ordered steps, and keeps those
+// counts current through late events and joined sessions.
+package funnel
+
+// #include "library.h"
+import "C"
+
+import (
+	"time"
+	"unsafe"
+)
+
+// An Event is something that happened in an anonymous session. Every field is required.
+type Event struct {
+	// ID tells a second delivery from a second event, so it has to be unique in the store.
+	ID      string
+	Session string
+	Action  string
+	// At is kept to the microsecond.
+	At time.Time
+}
+
+// A Funnel is a list of steps for shoppers to take in order.
+type Funnel struct {
+	Steps []Step
+	// Within is the most time allowed from the first step to any other. It's required.
+	Within time.Duration
+	// Unless lists the actions that end an attempt, whichever step it has reached.
+	Unless []string
+}
+
+// A Step is one action of a funnel. The first step can have neither Within nor Unless.
+type Step struct {
+	Action string
+	// Within is the most time allowed since the step before. Zero leaves just the funnel's limit.
+	Within time.Duration
+	// Unless lists the actions that end an attempt between the step before and this one.
+	Unless []string
+}
+
+// AddFunnel adds a funnel, which also covers the events that are already in the store.
+func (s *Store) AddFunnel(name string, funnel Funnel) error {
+	var args arguments
+	defer args.Unpin()
+	cName, cFunnel := args.str(name), args.funnel(funnel)
+	return s.call(args.err, func() error {
+		var result C.funnel_NothingOrRefusal
+		status := C.funnel_try_Store_add_funnel(s.heap, s.handle, cName, &cFunnel, &result)
+		return s.outcome(status, result.kind == C.funnel_NothingOrRefusal_failed, unsafe.Pointer(&result.anon0))
+	})
+}
+
+// RemoveFunnel removes a funnel, and keeps the events.
+func (s *Store) RemoveFunnel(name string) error {
+	var args arguments
+	defer args.Unpin()
+	cName := args.str(name)
+	return s.call(args.err, func() error {
+		var result C.funnel_NothingOrRefusal
+		status := C.funnel_try_Store_remove_funnel(s.heap, s.handle, cName, &result)
+		return s.outcome(status, result.kind == C.funnel_NothingOrRefusal_failed, unsafe.Pointer(&result.anon0))
+	})
+}
+
+// Record takes events in any order, and returns how many of them hadn't been delivered before.
+// If one is refused, none is recorded, and the error is an *ItemError that says which.
+func (s *Store) Record(events ...Event) (added int, err error) {
+	var args arguments
+	defer args.Unpin()
+	cEvents := args.events(events)
+	err = s.call(args.err, func() error {
+		var result C.funnel_IntOrRefusal
+		status := C.funnel_try_Store_record(s.heap, s.handle, cEvents, &result)
+		value := unsafe.Pointer(&result.anon0)
+		if err := s.outcome(status, result.kind == C.funnel_IntOrRefusal_failed, value); err != nil {
+			return err
+		}
+		added = int(*(*C.int64_t)(value))
+		return nil
+	})
+	return added, err
+}
+
+// Counts returns how many shoppers reached each step of a funnel.
+func (s *Store) Counts(name string) (counts []int, err error) {
+	var args arguments
+	defer args.Unpin()
+	cName := args.str(name)
+	err = s.call(args.err, func() error {
+		var result C.funnel_IntListOrRefusal
+		status := C.funnel_try_Store_counts(s.heap, s.handle, cName, &result)
+		value := unsafe.Pointer(&result.anon0)
+		if err := s.outcome(status, result.kind == C.funnel_IntListOrRefusal_failed, value); err != nil {
+			return err
+		}
+		list := (*C.funnel_IntList)(value)
+		counts = convert(list.data, list.size, func(count C.int64_t) int { return int(count) })
+		return s.stopped(C.funnel_try_drop_IntList(s.heap, list))
+	})
+	return counts, err
+}
+
+// convert copies a list out of the library's memory.
+func convert[From, To any](data *From, size C.size_t, each func(From) To) []To {
+	items := make([]To, size)
+	for i, item := range unsafe.Slice(data, size) {
+		items[i] = each(item)
+	}
+	return items
+}

@@ -1,0 +1,128 @@
+package funnel
+
+import (
+	"errors"
+	"fmt"
+	"math"
+	"reflect"
+	"testing"
+	"time"
+)
+
+var noon = time.Date(2027, 1, 7, 12, 0, 0, 0, time.UTC)
+
+var checkout = Funnel{
+	Steps: []Step{
+		{Action: "view"},
+		{Action: "add"},
+		{Action: "pay", Within: 30 * time.Minute, Unless: []string{"remove"}},
+	},
+	Within: time.Hour,
+	Unless: []string{"cancel"},
+}
+
+func minute(n int) time.Time { return noon.Add(time.Duration(n) * time.Minute) }
+
+func event(session, action string, n int) Event {
+	return Event{ID: fmt.Sprint(session, " ", action, " ", n), Session: session, Action: action, At: minute(n)}
+}
+
+func must[T any](value T, err error) T {
+	if err != nil {
+		panic(err)
+	}
+	return value
+}
+
+func expect[T any](t *testing.T, got, want T) {
+	t.Helper()
+	if !reflect.DeepEqual(got, want) {
+		t.Errorf("got %+v, want %+v", got, want)
+	}
+}
+
+func errorOf[T any](_ T, err error) error { return err }
+
+func shop(t *testing.T) *Store {
+	store := must(New())
+	t.Cleanup(store.Close)
+	expect(t, store.AddFunnel("checkout", checkout), nil)
+	return store
+}
+
+func TestEveryLimitReachesTheLibrary(t *testing.T) {
+	store := shop(t)
+	must(store.Record(
+		event("pays", "view", 0), event("pays", "add", 30), event("pays", "pay", 60),
+		event("late", "view", 0), event("late", "add", 61),
+		event("slow", "view", 0), event("slow", "add", 1), event("slow", "pay", 32),
+		event("cancels", "view", 0), event("cancels", "cancel", 1), event("cancels", "add", 2),
+		event("removes", "view", 0), event("removes", "add", 1), event("removes", "remove", 2), event("removes", "pay", 3),
+	))
+	expect(t, must(store.Counts("checkout")), []int{5, 3, 1})
+}
+
+func TestRecordCountsNewEvents(t *testing.T) {
+	store := shop(t)
+	expect(t, must(store.Record()), 0)
+	expect(t, must(store.Record(event("é\x00", "view", 0))), 1)
+	expect(t, must(store.Record(event("é\x00", "view", 0), event("é", "view", 0))), 1)
+	expect(t, must(store.Record(Event{"first", "a", "view", earliest}, Event{"last", "a", "add", latest})), 2)
+	expect(t, must(store.Counts("checkout")), []int{3, 0, 0})
+}
+
+func TestABadEventIsNamedAndChangesNothing(t *testing.T) {
+	store := shop(t)
+	good := event("a", "view", 0)
+	for bad, reason := range map[Event]error{
+		{"", "b", "view", noon}:                          ErrEmptyName,
+		{"1", "\xff", "view", noon}:                      ErrNotUTF8,
+		{"1", "b", "view", time.Time{}}:                  ErrBadTime,
+		{"1", "b", "view", earliest.Add(-1)}:             ErrBadTime,
+		{"1", "b", "view", latest.Add(time.Microsecond)}: ErrBadTime,
+		{"1", "b", "view", time.Unix(math.MaxInt64, 0)}:  ErrBadTime,
+		{good.ID, "b", "view", noon}:                     ErrIDReused,
+	} {
+		err := errorOf(store.Record(good, bad))
+		expect[error](t, err, &ItemError{1, reason})
+		expect(t, errors.Is(err, reason), true)
+	}
+	expect(t, must(store.Counts("checkout")), []int{0, 0, 0})
+}
+
+func TestABadFunnelIsRefused(t *testing.T) {
+	store := shop(t)
+	add := func(unless []string, steps ...Step) error {
+		return store.AddFunnel("other", Funnel{Steps: steps, Within: time.Hour, Unless: unless})
+	}
+	view := Step{Action: "view"}
+	expect(t, add(nil), ErrNoSteps)
+	expect(t, add([]string{"\xff"}, view), ErrNotUTF8)
+	expect[error](t, add(nil, view, Step{Action: "\xff"}), &ItemError{1, ErrNotUTF8})
+	expect[error](t, add(nil, view, Step{Action: "add", Within: -1}), &ItemError{1, ErrBadTimeLimit})
+	expect[error](t, add(nil, Step{Action: "view", Within: time.Hour}), &ItemError{0, ErrLimitsOnFirstStep})
+	expect[error](t, add([]string{"view"}, view, view, view), &ItemError{1, ErrStepDisqualifies})
+	expect(t, store.AddFunnel("other", Funnel{Steps: []Step{view}}), ErrBadTimeLimit)
+	expect(t, store.AddFunnel("checkout", checkout), ErrFunnelExists)
+	expect(t, store.RemoveFunnel("other"), ErrUnknownFunnel)
+	expect(t, store.RemoveFunnel("checkout"), nil)
+	expect(t, errorOf(store.Counts("checkout")), ErrUnknownFunnel)
+}
+
+func TestAClosedStoreRefusesCalls(t *testing.T) {
+	store := shop(t)
+	store.Close()
+	expect(t, errorOf(store.Counts("checkout")), ErrClosed)
+}
+
+func TestRunningOutOfMemoryClosesOnlyThatStore(t *testing.T) {
+	store, other := shop(t), shop(t)
+	store.heap.limit = 1 << 20
+	var err error
+	for n := 0; err == nil && n < 100_000; n++ {
+		_, err = store.Record(event("a", "view", n))
+	}
+	expect(t, errors.Is(err, ErrClosed), true)
+	expect(t, errorOf(store.Counts("checkout")), ErrClosed)
+	expect(t, must(other.Counts("checkout")), []int{0, 0, 0})
+}

@@ -1,0 +1,2 @@
+#include "lib/funnel_rt.c"
+#include "lib/funnel_try.c"

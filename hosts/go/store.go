@@ -1,0 +1,100 @@
+package funnel
+
+// #cgo LDFLAGS: ${SRCDIR}/lib/libfunnel.a
+// #include <stdlib.h>
+// #include "library.h"
+import "C"
+
+import (
+	_ "embed"
+	"fmt"
+	"runtime"
+	"sync"
+	"unsafe"
+)
+
+// Go's build cache doesn't look at an archive in LDFLAGS. This makes it notice a new one.
+//
+//go:embed lib/libfunnel.a
+var _ string
+
+// A Store holds events and funnels in memory. Make one with New. Any number of goroutines may
+// use it, and their calls take turns.
+type Store struct {
+	mutex sync.Mutex
+	// The library keeps pointers to these, so they're in C's memory. They're nil once it's closed.
+	heap   *C.funnel_Heap
+	handle *C.funnel_Store
+}
+
+// New returns an empty store. The garbage collector doesn't free it, so Close it when you're done.
+func New() (*Store, error) {
+	s := &Store{heap: newInC[C.funnel_Heap](), handle: newInC[C.funnel_Store]()}
+	err := s.call(nil, func() error { return s.stopped(C.funnel_try_Store_new(s.heap, s.handle)) })
+	if err != nil {
+		return nil, err
+	}
+	return s, nil
+}
+
+// Close frees the store. Later calls return ErrClosed, and closing it again does nothing.
+func (s *Store) Close() {
+	s.mutex.Lock()
+	defer s.mutex.Unlock()
+	if s.heap != nil {
+		s.free()
+	}
+}
+
+func newInC[T any]() *T {
+	var zero T
+	pointer := (*T)(C.malloc(C.size_t(unsafe.Sizeof(zero))))
+	clear(unsafe.Slice((*byte)(unsafe.Pointer(pointer)), unsafe.Sizeof(zero)))
+	return pointer
+}
+
+func (s *Store) free() {
+	C.funnel_free_heap(s.heap)
+	C.free(unsafe.Pointer(s.heap))
+	C.free(unsafe.Pointer(s.handle))
+	s.heap, s.handle = nil, nil
+}
+
+// call gives work its turn with the library, unless the store is closed or an argument was bad.
+func (s *Store) call(badArgument error, work func() error) error {
+	s.mutex.Lock()
+	defer s.mutex.Unlock()
+	if s.heap == nil {
+		return ErrClosed
+	}
+	if badArgument != nil {
+		return badArgument
+	}
+
+	// The library keeps the reason that a call stopped with the thread that made the call.
+	runtime.LockOSThread()
+	defer runtime.UnlockOSThread()
+	return work()
+}
+
+// stopped closes the store if a call didn't return, since the library has then freed its contents.
+func (s *Store) stopped(status C.funnel_TryStatus) error {
+	if status == C.funnel_RETURNED {
+		return nil
+	}
+	reason := C.GoString(C.funnel_stopped())
+	s.free()
+	return fmt.Errorf("%w, because a call stopped: %s", ErrClosed, reason)
+}
+
+// outcome returns the error of a call that may be refused, given its result's kind and union.
+func (s *Store) outcome(status C.funnel_TryStatus, isRefused bool, value unsafe.Pointer) error {
+	if err := s.stopped(status); err != nil || !isRefused {
+		return err
+	}
+	refusal := (*C.funnel_Refusal)(value)
+	if refusal.position.is_some {
+		return &ItemError{Index: int(refusal.position.value), Err: reasons[refusal.reason]}
+	}
+	return reasons[refusal.reason]
+}
