@@ -1,5 +1,6 @@
 // Keeps conversion funnels current through late events and joined sessions.
 
+import graph { UnionFind }
 import ./src/attempts { Mark }
 import ./src/definitions { Funnel, number }
 import ./src/ledger { Ledger }
@@ -13,9 +14,12 @@ pub data Event { id: Text, session: Text, action: Text, at: Moment }
 type Recorded { session: Size, mark: Mark }
 
 pub type Store {
-  // A name's position is its number. The ledger has a shopper for each session, by that number.
+  // A name's position is its number.
   actions: Set<Text> = Set(),
   sessions: Set<Text> = Set(),
+  // The ledger has a shopper for each session, by its number. Of joined sessions, only the root's
+  // has any events.
+  joined: UnionFind = UnionFind.new(),
   events: Map<Text, Recorded> = Map(),
   ledger: Ledger = Ledger.new(),
 }
@@ -42,10 +46,25 @@ export fn Store.record(edit self, events: [Event]) -> Int fails Refusal {
     session = @session_number(event.session)
     mark = Mark { at: event.at, action: number(edit @actions, event.action) }
     @events[event.id] = Recorded { session, mark }
-    @ledger.add_event(session, mark)
+    @ledger.add_event(@joined.find(session), mark)
   }
 
   positions.size
+}
+
+// Makes two sessions one shopper, for good, along with any that they're already joined to. Neither
+// needs to have events yet.
+export fn Store.join(edit self, first: Str, second: Str) fails Refusal {
+  if first.is_empty() or second.is_empty() { fail Refusal { reason: :empty_name } }
+
+  first_session = @session_number(first)
+  second_session = @session_number(second)
+  a = @joined.find(first_session)
+  b = @joined.find(second_session)
+  if not @joined.union(a, b) { return }
+
+  root = @joined.find(a)
+  @ledger.move_events(from: if root == a { b } else { a }, to: root)
 }
 
 // Returns how many shoppers reached each step.
@@ -53,6 +72,15 @@ export fn Store.counts(edit self, name: Str) -> List<Int> fails Refusal {
   @ledger.catch_up()
   tally = @ledger.tally(name) else fail Refusal { reason: :unknown_funnel }
   tally.counts
+}
+
+// Returns when a session's shopper took each step of their furthest attempt. That's empty if they
+// never took the first step, or the session is unknown.
+export fn Store.attempt(edit self, name: Str, session: Str) -> List<Moment> fails Refusal {
+  @ledger.catch_up()
+  tally = @ledger.tally(name) else fail Refusal { reason: :unknown_funnel }
+  position = @sessions.position(session) else return []
+  tally.attempts[@joined.find(position)].map(mark => mark.at)
 }
 
 // Checks a batch, and returns the positions of the events that haven't been delivered before.

@@ -96,3 +96,46 @@ test "times and limits at the ends of their ranges don't overflow" {
   expect store.counts("slow") == [1, 1]
   expect store.counts("quick") == [1, 0]
 }
+
+test "an attempt can span joined sessions, which count as one shopper" {
+  var store = shop()
+  _ = store.record([event("a", "view", 0), event("b", "add", 1), event("b", "view", 2)])
+  expect store.counts("checkout") == [2, 0, 0]
+  store.join(each("a", "b"), each("a", "b"))
+  store.join("b", "a")
+  expect store.counts("checkout") == [1, 1, 0]
+  expect store.attempt("checkout", each("a", "b")) == [minute(0), minute(1)]
+}
+
+test "joins carry over, and may come before the events" {
+  var store = shop()
+  store.join("c", "d")
+  store.join("a", "b")
+  store.join("b", "d")
+  expect store.counts("checkout") == [0, 0, 0]
+  _ = store.record([event("a", "view", 0), event("b", "add", 1), event("c", "pay", 2)])
+  expect store.counts("checkout") == [1, 1, 1]
+}
+
+test "a join can bring in a disqualifying action" {
+  var store = shop()
+  _ = store.record([event("a", "view", 0), event("a", "add", 2), event("b", "cancel", 1)])
+  expect store.counts("checkout") == [1, 1, 0]
+  store.join("a", "b")
+  expect store.counts("checkout") == [1, 0, 0]
+}
+
+test "an event can be delivered again after its session was joined" {
+  var store = shop()
+  _ = store.record([event("a", "view", 0), event("b", "view", 0)])
+  store.join("a", "b")
+  expect store.record([event("a", "view", 0), event("b", "view", 0)]) == 0
+}
+
+test "a join needs two names, and an unknown session has no attempt" {
+  var store = shop()
+  expect store.join("a", "") fails Refusal { reason: :empty_name, .. }
+  expect store.join("", "a") fails Refusal { reason: :empty_name, .. }
+  expect store.attempt("checkout", "a") == []
+  expect store.attempt("other", "a") fails Refusal { reason: :unknown_funnel, .. }
+}

@@ -29,6 +29,18 @@ pub fn Ledger.add_event(edit self, shopper: Shopper, event: Mark) {
   @changed.add(shopper)
 }
 
+// Gives all of one shopper's events to another, which leaves the first counting for no step.
+pub fn Ledger.move_events(edit self, from: Shopper, to: Shopper) {
+  require from != to
+
+  // Copying only the shorter timeline keeps a long chain of joins from taking quadratic time.
+  if @timelines[from].size > @timelines[to].size { @timelines.swap(from, to) }
+  moved = replace(edit @timelines[from], [])
+  @timelines[to].append(moved)
+  @changed.add(from)
+  @changed.add(to)
+}
+
 pub fn Ledger.add_funnel(edit self, name: Str, take plan: Plan) {
   @catch_up()
   var tally = Tally.new(plan, @timelines.size)

@@ -81,6 +81,19 @@ func (s *Store) Record(events ...Event) (added int, err error) {
 	return added, err
 }
 
+// Join makes two sessions one shopper, for good, along with any that they're already joined to.
+// Neither needs to have events yet.
+func (s *Store) Join(first, second string) error {
+	var args arguments
+	defer args.Unpin()
+	cFirst, cSecond := args.str(first), args.str(second)
+	return s.call(args.err, func() error {
+		var result C.funnel_NothingOrRefusal
+		status := C.funnel_try_Store_join(s.heap, s.handle, cFirst, cSecond, &result)
+		return s.outcome(status, result.kind == C.funnel_NothingOrRefusal_failed, unsafe.Pointer(&result.anon0))
+	})
+}
+
 // Counts returns how many shoppers reached each step of a funnel.
 func (s *Store) Counts(name string) (counts []int, err error) {
 	var args arguments
@@ -98,6 +111,28 @@ func (s *Store) Counts(name string) (counts []int, err error) {
 		return s.stopped(C.funnel_try_drop_IntList(s.heap, list))
 	})
 	return counts, err
+}
+
+// Attempt returns when a session's shopper took each step of their furthest attempt, in UTC.
+// It's empty if they never took the first step, or the session is unknown.
+func (s *Store) Attempt(name, session string) (times []time.Time, err error) {
+	var args arguments
+	defer args.Unpin()
+	cName, cSession := args.str(name), args.str(session)
+	err = s.call(args.err, func() error {
+		var result C.funnel_MomentListOrRefusal
+		status := C.funnel_try_Store_attempt(s.heap, s.handle, cName, cSession, &result)
+		value := unsafe.Pointer(&result.anon0)
+		if err := s.outcome(status, result.kind == C.funnel_MomentListOrRefusal_failed, value); err != nil {
+			return err
+		}
+		list := (*C.funnel_MomentList)(value)
+		times = convert(list.data, list.size, func(at C.funnel_Moment) time.Time {
+			return time.UnixMicro(int64(at)).UTC()
+		})
+		return s.stopped(C.funnel_try_drop_MomentList(s.heap, list))
+	})
+	return times, err
 }
 
 // convert copies a list out of the library's memory.

@@ -5,6 +5,7 @@ import (
 	"fmt"
 	"math"
 	"reflect"
+	"sync"
 	"testing"
 	"time"
 )
@@ -107,6 +108,46 @@ func TestABadFunnelIsRefused(t *testing.T) {
 	expect(t, store.RemoveFunnel("other"), ErrUnknownFunnel)
 	expect(t, store.RemoveFunnel("checkout"), nil)
 	expect(t, errorOf(store.Counts("checkout")), ErrUnknownFunnel)
+}
+
+func TestJoinedSessionsAreOneShopper(t *testing.T) {
+	store := shop(t)
+	must(store.Record(event("phone", "view", 0), event("laptop", "add", 5), event("laptop", "pay", 9)))
+	expect(t, store.Join("phone", "laptop"), nil)
+	expect(t, store.Join("phone", ""), ErrEmptyName)
+	expect(t, store.Join("phone", "\xff"), ErrNotUTF8)
+	expect(t, must(store.Attempt("checkout", "laptop")), []time.Time{minute(0), minute(5), minute(9)})
+	expect(t, must(store.Attempt("checkout", "stranger")), []time.Time{})
+	expect(t, errorOf(store.Attempt("other", "phone")), ErrUnknownFunnel)
+}
+
+func TestGoroutinesShareAStore(t *testing.T) {
+	const shoppers = 500
+	store := shop(t)
+	jobs := []func(phone, laptop string){
+		func(phone, _ string) { must(store.Record(event(phone, "view", 0))) },
+		func(_, laptop string) { must(store.Record(event(laptop, "add", 1))) },
+		func(phone, _ string) { must(store.Record(event(phone, "pay", 2))) },
+		func(phone, laptop string) { expect(t, store.Join(phone, laptop), nil) },
+		func(_, _ string) {
+			c := must(store.Counts("checkout"))
+			expect(t, shoppers >= c[0] && c[0] >= c[1] && c[1] >= c[2], true)
+		},
+	}
+
+	// Each job runs twice, so every event and join is also delivered again.
+	var group sync.WaitGroup
+	for _, job := range append(jobs, jobs...) {
+		group.Add(1)
+		go func() {
+			defer group.Done()
+			for n := range shoppers {
+				job(fmt.Sprint("phone", n), fmt.Sprint("laptop", n))
+			}
+		}()
+	}
+	group.Wait()
+	expect(t, must(store.Counts("checkout")), []int{shoppers, shoppers, shoppers})
 }
 
 func TestAClosedStoreRefusesCalls(t *testing.T) {
