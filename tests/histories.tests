@@ -1,0 +1,91 @@
+// Runs random histories through the store and the model. They're drawn from a seed, with few
+// sessions, actions and times, so that ties, repeats and near misses are common.
+
+import random { Rng }
+import /funnel { Event, Store }
+import /src/definitions { Funnel, Step }
+import ./model { Model, counted_attempt }
+
+const sessions: List<Text> = ["s0", "s1", "s2", "s3"]
+const actions: List<Text> = ["a", "b", "c", "d"]
+
+type Call = record(List<Event>) | join(Text, Text) | add_funnel(Text, Funnel)
+
+fn pick(edit rng: Rng, names: [Text]) -> Text { names[rng.below(names.size)] }
+
+fn random_unless(edit rng: Rng) -> List<Text> { actions.filter(_ => rng.below(6) == 0) }
+
+fn random_funnel(edit rng: Rng) -> Funnel {
+  var steps: List<Step> = [Step { action: pick(edit rng, actions[..3]) }]
+  for _ in 0..rng.below(5) {
+    within: Duration? = if rng.below(2) == 0 { (1 + rng.below(4)) * 1m } else { none }
+    steps.push(Step {
+      action: pick(edit rng, actions[..3]),
+      within,
+      unless: random_unless(edit rng),
+    })
+  }
+
+  // The store refuses a funnel that a step in its middle disqualifies.
+  var unless = random_unless(edit rng)
+  for step in 1..steps.size - 1 { unless.retain(action => action != steps[step].action) }
+  Funnel { steps, within: (1 + rng.below(8)) * 1m, unless }
+}
+
+fn random_history(edit rng: Rng) -> List<Call> {
+  minutes = 1 + rng.below(16)
+  events = List.filled_by(1 + rng.below(30), n => {
+    at = Moment.epoch() + rng.below(minutes) * 1m
+    Event { id: "{n}", session: pick(edit rng, sessions), action: pick(edit rng, actions), at }
+  })
+
+  // Batches are drawn from the same events, so some of those are delivered again.
+  var calls = List<Call>()
+  for _ in 0..16 {
+    calls.push(:record(List.filled_by(rng.below(6), _ => events[rng.below(events.size)])))
+  }
+
+  for _ in 0..rng.below(6) {
+    calls.push(:join(pick(edit rng, sessions), pick(edit rng, sessions)))
+  }
+
+  for n in 0..3 { calls.push(:add_funnel("{n}", random_funnel(edit rng))) }
+  rng.shuffle(edit calls)
+  calls
+}
+
+fn expect_agreement(edit store: Store, model: Model, funnels: Map<Text, Funnel>) {
+  for name, funnel in funnels {
+    expect store.counts(name) == model.counts(funnel)
+    for session in sessions {
+      expect store.attempt(name, session) == counted_attempt(funnel, model.timeline(session))
+    }
+  }
+}
+
+test "the store agrees with the model, whatever order things arrive in" {
+  var rng = random.new(each(0..1000))
+  var store = Store.new(), model = Model {}, funnels = Map<Text, Funnel>()
+  for call in random_history(edit rng) {
+    match call {
+      :record(events) => {
+        before = model.events.size
+        for event in events { model.events.push_unique(event) }
+        expect store.record(events) == model.events.size - before
+      }
+      :join(a, b) => {
+        store.join(a, b)
+        model.joins.push((a, b))
+      }
+      :add_funnel(name, funnel) => {
+        store.add_funnel(name, funnel)
+        funnels[name] = funnel
+      }
+    }
+
+    // A read revises shoppers, so let changes pile up between some of them.
+    if rng.below(4) == 0 { expect_agreement(edit store, model, funnels) }
+  }
+
+  expect_agreement(edit store, model, funnels)
+}
