@@ -1,0 +1,44 @@
+import ./attempts { furthest_attempt }
+import ./definitions { Funnel, Step, number }
+
+fn minute(n: Int) -> Moment { Moment.epoch() + n * 1m }
+
+// Takes pairs of a minute and an action, and says how the attempt stands at minute `now`.
+fn ending(events: [(Int, Str)], now: Int = 1000) -> Text {
+  pay = Step { action: "pay", within: 30m, unless: ["remove"] }
+  steps: List<Step> = [Step { action: "view" }, Step { action: "add" }, pay]
+  var names = Set<Text>()
+  plan = Funnel { steps, within: 1h, unless: ["cancel"] }.plan(edit names)
+  marks = events.map(((n, action)) => Mark { at: minute(n), action: number(edit names, action) })
+  exit = exit_of(plan, furthest_attempt(plan, marks), marks, names, minute(now)) else return "open"
+  "{exit.cause.name} {names.key_at(exit.action)}"
+}
+
+test "nobody has given up until the nearer limit has passed" {
+  expect ending([(0, "view"), (10, "add")], now: 40) == "open"
+  expect ending([(0, "view"), (10, "add")], now: 41) == "timed_out add"
+  expect ending([(0, "view"), (50, "add")], now: 60) == "open"
+  expect ending([(0, "view"), (50, "add")], now: 61) == "timed_out add"
+}
+
+test "a shopper who runs out of time exits by their last action in time" {
+  events = [(0, "view"), (1, "add"), (2, "basket"), (31, "shipping"), (32, "pay")]
+  expect ending(events) == "timed_out shipping"
+  expect ending([(0, "view"), (61, "cancel")]) == "timed_out view"
+}
+
+test "the first disqualifying action ends an attempt at once" {
+  expect ending([(0, "view"), (1, "add"), (2, "remove"), (3, "cancel")], 3) == "disqualified remove"
+  expect ending([(0, "view"), (1, "add"), (1, "cancel")], now: 1) == "disqualified cancel"
+}
+
+test "an action that doesn't disqualify yet leaves the attempt open" {
+  expect ending([(0, "cancel"), (0, "view"), (1, "remove")], now: 5) == "open"
+  expect ending([(0, "view"), (1, "remove"), (2, "add"), (2, "remove")], now: 5) == "open"
+}
+
+test "a tie goes to the name that sorts first" {
+  expect ending([(0, "view"), (1, "search"), (1, "help")]) == "timed_out help"
+  expect ending([(0, "view"), (1, "help"), (1, "search")]) == "timed_out help"
+  expect ending([(0, "view"), (1, "add"), (2, "remove"), (2, "cancel")]) == "disqualified cancel"
+}
