@@ -5,6 +5,7 @@ import ./src/attempts { Mark }
 import ./src/definitions { Funnel, number }
 import ./src/ledger { Ledger }
 import ./src/refusals { Refusal }
+import ./src/reports { StepReport, step_reports }
 
 // Something that happened in an anonymous session. `id` is what tells a second delivery from a
 // second event, so it has to be unique in the store.
@@ -72,6 +73,14 @@ export fn Store.counts(edit self, name: Str) -> List<Int> fails Refusal {
   @ledger.catch_up()
   tally = @ledger.tally(name) else fail Refusal { reason: :unknown_funnel }
   tally.counts
+}
+
+// Returns each step's count, typical delays and exits. `now` only decides who's still in progress,
+// so events after it count too.
+export fn Store.report(edit self, name: Str, now: Moment) -> List<StepReport> fails Refusal {
+  @ledger.catch_up()
+  tally = @ledger.tally(name) else fail Refusal { reason: :unknown_funnel }
+  step_reports(tally, @ledger, @actions, now)
 }
 
 // Returns when a session's shopper took each step of their furthest attempt. That's empty if they

@@ -1,4 +1,5 @@
 import ./src/definitions { Step }
+import ./src/reports { Delays, ExitCount }
 
 fn minute(n: Int) -> Moment { Moment.epoch() + n * 1m }
 
@@ -138,4 +139,34 @@ test "a join needs two names, and an unknown session has no attempt" {
   expect store.join("", "a") fails Refusal { reason: :empty_name, .. }
   expect store.attempt("checkout", "a") == []
   expect store.attempt("other", "a") fails Refusal { reason: :unknown_funnel, .. }
+}
+
+test "a report has the median and the 90th percentile of each delay" {
+  var store = shop()
+  for n in 1..=10 {
+    _ = store.record([event("{n}", "view", 0), event("{n}", "add", n), event("{n}", "pay", 3 * n)])
+  }
+
+  report = store.report("checkout", minute(0))
+  expect report[0].since_previous is none and report[0].since_start is none
+  expect report[1].since_previous == Delays { median: 5m, p90: 9m }
+  expect report[2].since_previous == Delays { median: 10m, p90: 18m }
+  expect report[2].since_start == Delays { median: 15m, p90: 27m }
+}
+
+test "a report lists the commonest exit first, and leaves out those who still have time" {
+  var store = shop()
+  for session, action in Map.of_pairs([("a", "cancel"), ("b", "search"), ("c", "search")]) {
+    _ = store.record([event(session, "view", 0), event(session, action, 1)])
+  }
+
+  _ = store.record([event("d", "view", 30)])
+  report = store.report("checkout", minute(61))
+  expect report[0].shoppers == 4 and report[0].in_progress == 1
+  expect report[0].exits == [
+    ExitCount { cause: :timed_out, action: "search", shoppers: 2 },
+    ExitCount { cause: :disqualified, action: "cancel", shoppers: 1 },
+  ]
+  expect report[1].since_previous is none and report[1].exits == []
+  expect store.report("other", minute(0)) fails Refusal { reason: :unknown_funnel, .. }
 }

@@ -57,6 +57,12 @@ pub fn Ledger.tally(self, name: Str) -> read Tally? {
   @tallies.get(name)
 }
 
+pub fn Ledger.timeline(self, shopper: Shopper) -> [Mark] {
+  require @changed.is_empty(), "call catch_up first"
+
+  @timelines[shopper]
+}
+
 pub fn Ledger.catch_up(edit self) {
   for shopper in @changed {
     @timelines[shopper].sort_by_int(event => event.at.micros())

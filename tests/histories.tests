@@ -57,6 +57,11 @@ fn random_history(edit rng: Rng) -> List<Call> {
 fn expect_agreement(edit store: Store, model: Model, funnels: Map<Text, Funnel>) {
   for name, funnel in funnels {
     expect store.counts(name) == model.counts(funnel)
+    for minutes in [6, 30] {
+      now = Moment.epoch() + minutes * 1m
+      expect store.report(name, now) == model.report(funnel, now)
+    }
+
     for session in sessions {
       expect store.attempt(name, session) == counted_attempt(funnel, model.timeline(session))
     }

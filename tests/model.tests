@@ -2,6 +2,8 @@
 
 import /funnel { Event }
 import /src/definitions { Funnel }
+import /src/exits { Cause }
+import /src/reports { Delays, ExitCount, StepReport }
 
 pub data Model { events: List<Event> = [], joins: List<(Text, Text)> = [] }
 
@@ -28,6 +30,65 @@ pub fn Model.shoppers(self) -> List<List<Event>> {
 pub fn Model.counts(self, funnel: Funnel) -> List<Int> {
   sizes = @shoppers().map(events => counted_attempt(funnel, events).size)
   List.filled_by(funnel.steps.size, step => sizes.count(size => size > step))
+}
+
+pub fn Model.report(self, funnel: Funnel, now: Moment) -> List<StepReport> {
+  shoppers = @shoppers().map(events => (counted_attempt(funnel, events), copy events))
+  List.filled_by(funnel.steps.size, step => {
+    reached = shoppers.map(((times, _)) => times).filter(times => times.size > step)
+    endings = shoppers
+      .filter(((times, _)) => times.size == step + 1 and times.size < funnel.steps.size)
+      .map(((times, events)) => ending(funnel, times, events, now))
+
+    StepReport {
+      action: funnel.steps[step].action,
+      shoppers: reached.size,
+      since_previous: if step == 0 { none } else { delays(reached, step - 1, step) },
+      since_start: if step == 0 { none } else { delays(reached, 0, step) },
+      in_progress: endings.count(end => end is none),
+      exits: ranked(endings.filter_map(end => end)),
+    }
+  })
+}
+
+fn delays(attempts: [List<Moment>], from: Int, to: Int) -> Delays? {
+  all = attempts.map(times => times[to] - times[from]).sorted()
+  median = try all.first_where(limit => 2 * all.count(delay => delay <= limit) >= all.size)
+  p90 = try all.first_where(limit => 10 * all.count(delay => delay <= limit) >= 9 * all.size)
+  Delays { median, p90 }
+}
+
+fn ending(funnel: Funnel, times: [Moment], events: [Event], now: Moment) -> (Cause, Text)? {
+  next = funnel.steps[times.size]
+  previous = times[times.size - 1]
+  var latest = previous, last_action = copy funnel.steps[times.size - 1].action
+  for event in events.sorted_by(event => (event.at, event.action[..])) {
+    if not is_in_time(funnel, times, event.at) { break }
+    ends_any_step = event.at > times[0] and funnel.unless.has(event.action)
+    ends_this_step = event.at > previous and next.unless.has(event.action)
+    if ends_any_step or ends_this_step { return (Cause.disqualified, event.action) }
+    if event.at > latest { (latest, last_action) = (event.at, event.action) }
+  }
+
+  if is_in_time(funnel, times, now) { none } else { (Cause.timed_out, last_action) }
+}
+
+fn is_in_time(funnel: Funnel, times: [Moment], at: Moment) -> Bool {
+  if funnel.steps[times.size].within is some(limit) and at - times[times.size - 1] > limit {
+    return false
+  }
+
+  at - times[0] <= funnel.within
+}
+
+fn ranked(endings: [(Cause, Text)]) -> List<ExitCount> {
+  var exits = List<ExitCount>()
+  for (cause, action) in endings {
+    shoppers = endings.count(other => other.0 == cause and other.1 == action)
+    exits.push_unique(ExitCount { cause, action, shoppers })
+  }
+
+  exits.sorted_by(exit => (-exit.shoppers, exit.action[..], exit.cause == :disqualified))
 }
 
 // Returns the times of the attempt that a shopper is counted by.
