@@ -121,6 +121,24 @@ func TestJoinedSessionsAreOneShopper(t *testing.T) {
 	expect(t, errorOf(store.Attempt("other", "phone")), ErrUnknownFunnel)
 }
 
+func TestReport(t *testing.T) {
+	store := shop(t)
+	must(store.Record(
+		event("a", "view", 0), event("a", "add", 2), event("a", "pay", 5),
+		event("b", "view", 0), event("b", "add", 7), event("b", "remove", 8),
+		event("c", "view", 0), event("c", "search", 1),
+		event("d", "view", 50),
+	))
+	const m = time.Minute
+	expect(t, must(store.Report("checkout", minute(90))), []StepReport{
+		{"view", 4, nil, nil, 1, []Exit{{"search", false, 1}}},
+		{"add", 2, &Delays{2 * m, 7 * m}, &Delays{2 * m, 7 * m}, 0, []Exit{{"remove", true, 1}}},
+		{"pay", 1, &Delays{3 * m, 3 * m}, &Delays{5 * m, 5 * m}, 0, []Exit{}},
+	})
+	expect(t, errorOf(store.Report("checkout", time.Time{})), ErrBadTime)
+	expect(t, errorOf(store.Report("other", noon)), ErrUnknownFunnel)
+}
+
 func TestGoroutinesShareAStore(t *testing.T) {
 	const shoppers = 500
 	store := shop(t)

@@ -1,0 +1,92 @@
+package funnel
+
+// #include "library.h"
+import "C"
+
+import (
+	"strings"
+	"time"
+	"unsafe"
+)
+
+// A StepReport describes the shoppers who reached one step. Unless it's the last step, each of
+// them either reached the next, is in progress or is in one exit.
+type StepReport struct {
+	Action   string
+	Shoppers int
+	// SincePrevious and SinceStart are nil for the first step, and for a step that nobody reached.
+	SincePrevious *Delays
+	SinceStart    *Delays
+	// InProgress counts those who got no further, and can still take the next step.
+	InProgress int
+	// Exits has those who got no further, and no longer can. The commonest comes first.
+	Exits []Exit
+}
+
+// Delays has the shortest delays that half of the shoppers, and nine in ten, kept to.
+type Delays struct {
+	Median time.Duration
+	P90    time.Duration
+}
+
+// An Exit counts the shoppers whose attempts ended in the same way.
+type Exit struct {
+	// Action is the one that disqualified them, or else their last before time ran out.
+	Action       string
+	Disqualified bool
+	Shoppers     int
+}
+
+// Report returns each step's count, typical delays and exits. The time now only decides who's
+// still in progress, so events after it count too.
+func (s *Store) Report(name string, now time.Time) (steps []StepReport, err error) {
+	var args arguments
+	defer args.Unpin()
+	cName, cNow := args.str(name), args.moment(now)
+	err = s.call(args.err, func() error {
+		var result C.funnel_StepReportListOrRefusal
+		status := C.funnel_try_Store_report(s.heap, s.handle, cName, cNow, &result)
+		value := unsafe.Pointer(&result.anon0)
+		if err := s.outcome(status, result.kind == C.funnel_StepReportListOrRefusal_failed, value); err != nil {
+			return err
+		}
+		list := (*C.funnel_StepReportList)(value)
+		steps = convert(list.data, list.size, goStepReport)
+		return s.stopped(C.funnel_try_drop_StepReportList(s.heap, list))
+	})
+	return steps, err
+}
+
+func goStepReport(step C.funnel_StepReport) StepReport {
+	return StepReport{
+		Action:        goString(step.action),
+		Shoppers:      int(step.shoppers),
+		SincePrevious: goDelays(step.since_previous),
+		SinceStart:    goDelays(step.since_start),
+		InProgress:    int(step.in_progress),
+		Exits:         convert(step.exits.data, step.exits.size, goExit),
+	}
+}
+
+// No delay exceeds its funnel's Within, so each fits in a time.Duration.
+func goDelays(delays C.funnel_DelaysOrNone) *Delays {
+	if !delays.is_some {
+		return nil
+	}
+	return &Delays{
+		Median: time.Duration(delays.value.median) * time.Microsecond,
+		P90:    time.Duration(delays.value.p90) * time.Microsecond,
+	}
+}
+
+func goExit(exit C.funnel_ExitCount) Exit {
+	return Exit{
+		Action:       goString(exit.action),
+		Disqualified: exit.cause == C.funnel_Cause_disqualified,
+		Shoppers:     int(exit.shoppers),
+	}
+}
+
+func goString(text C.funnel_Text) string {
+	return strings.Clone(unsafe.String((*byte)(unsafe.Pointer(text.data)), text.size))
+}
