@@ -6,3 +6,6 @@ stet build funnel.stet --lib c -o hosts/go/lib
 cd hosts/go
 go vet ./...
 go test -race -count=1 ./...
+
+# The race detector would make this size slow.
+go test -count=1 -v -run Large . -size 200000
