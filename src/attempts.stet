@@ -1,5 +1,7 @@
 // Finds how far one shopper's events get through a funnel.
 
+part proofs/attempts
+
 // An action's number. The store keeps the names.
 pub type Action = Size
 
@@ -15,69 +17,214 @@ pub data Stage { action: Action, limits: Limits }
 // A funnel with its actions numbered. `overall` applies from the first step to each later one.
 pub data Plan { stages: List<Stage>, overall: Limits } where stages.size > 0
 
+// A valid attempt takes the funnel's first steps in order, within all of their limits.
+pub spec fn is_attempt(plan: Plan, events: [Mark], attempt: [Mark]) -> Bool {
+  attempt.size <= plan.stages.size
+    and (every step in 0..attempt.size { attempt[step].action == plan.stages[step].action })
+    and uses_each_event_once(events, attempt)
+    and every step in 1..attempt.size {
+      keeps_to(plan.stages[step].limits, events, attempt[step - 1].at, attempt[step].at)
+        and keeps_to(plan.overall, events, attempt[0].at, attempt[step].at)
+    }
+}
+
+// Two steps can only have the same time and action if two events do.
+pub spec fn uses_each_event_once(events: [Mark], attempt: [Mark]) -> Bool {
+  every mark in attempt { attempt.count_of(mark) <= events.count_of(mark) }
+}
+
+pub spec fn keeps_to(limits: Limits, events: [Mark], from: Moment, to: Moment) -> Bool {
+  from <= to and to - from <= limits.within and every event in events {
+    not (from < event.at < to and limits.unless.has(event.action))
+  }
+}
+
+// No attempt, whenever it began, gets further than this one.
+pub spec fn is_furthest(plan: Plan, events: [Mark], attempt: [Mark]) -> Bool {
+  is_attempt(plan, events, attempt) and every rival: List<Mark> {
+    not is_attempt(plan, events, rival) or rival.size <= attempt.size
+  }
+}
+
+pub spec fn is_in_order(marks: [Mark]) -> Bool {
+  every later in 0..marks.size {
+    every earlier in 0..later { marks[earlier].at <= marks[later].at }
+  }
+}
+
 // Returns the events of the attempt that takes the most steps, which is empty if the shopper never
 // took the first. If they finished, it ends at their first finish. Otherwise, and for each earlier
-// step, it has the latest time that any attempt of that size has. `events` is in order of time.
+// step, it has the latest time that any attempt of that size has.
 //
 // Taking, step by step, the later time of two valid attempts gives a valid attempt that's at least
 // as easy to continue. So one pass is enough, which keeps just the latest attempt of each size.
 pub fn furthest_attempt(plan: Plan, events: [Mark]) -> List<Mark> {
-  overall = Referee.new(plan.overall, events)
-  referees = plan.stages.map(stage => Referee.new(stage.limits, events))
+  proved require is_in_order(events)
+  claim is_furthest(plan, events, result)
+
+  search = Search.new(plan, events)
   var latest = List.filled(plan.stages.size + 1, List<Mark>()), furthest = 0, start = 0
+  spec var horizon = if events.size > 0 { events[0].at.micros() } else { 0 }
+  proof every_size_starts_empty(plan, events, latest, horizon)
   while start < events.size and furthest < plan.stages.size {
+    invariant 0 <= start <= events.size and latest.size == plan.stages.size + 1
+    invariant every i in 0..events.size { (i < start) == (events[i].at.micros() < horizon) }
+    invariant every size in 0..latest.size { is_latest(plan, events, latest[size], size, horizon) }
+    invariant 0 <= furthest < latest.size and latest[furthest].size == furthest
+    invariant every size in furthest + 1..latest.size { latest[size].size == 0 }
+
     now = events[start].at
     var end = start + 1
-    while end < events.size and events[end].at == now { end += 1 }
+    while end < events.size and events[end].at == now {
+      invariant start < end <= events.size and events[end - 1].at == now
+
+      end += 1
+    }
+
+    proof instant_is_whole(events, start, end, now)
+    prove every size in 0..latest.size {
+      is_latest(plan, events, latest[size], size, now.micros())
+    } by {
+      nothing_ends_between(plan, events, latest[size], size, horizon, now.micros())
+    }
 
     // Longer attempts go first, so that each builds on one that ended before this instant.
     for size in reverse 1..plan.stages.size + 1 {
-      for done in run_start(plan.stages, size, events[start..end])..size {
-        if done == 0 or can_resume(latest[done], overall, referees[done], now) {
-          latest[size] = latest[done] + run_at(plan.stages[done..size], now)
-          furthest = max(furthest, size)
-          break
-        }
+      invariant latest.size == plan.stages.size + 1
+      invariant every k in 0..size { is_latest(plan, events, latest[k], k, now.micros()) }
+      invariant every k in size..latest.size {
+        is_latest(plan, events, latest[k], k, now.micros() + 1)
+      }
+
+      invariant 0 <= furthest < latest.size and latest[furthest].size == furthest
+      invariant every k in furthest + 1..latest.size { latest[k].size == 0 }
+
+      if search.latest_ending_at(now, events[start..end], size, latest) is some(attempt) {
+        latest[size] = attempt
+        furthest = max(furthest, size)
       }
     }
 
     start = end
+    spec horizon = now.micros() + 1
   }
 
+  proof longest_is_furthest(plan, events, latest, furthest, horizon)
   latest.swap_remove(furthest)
+}
+
+// What stays the same throughout the search of one shopper's events.
+type Search { plan: read Plan, events: [Mark], overall: Referee, referees: List<Referee> }
+  claim @overall.stands_for(@plan.overall, @events) and @referees.size == @plan.stages.size
+  claim every step, referee in @referees { referee.stands_for(@plan.stages[step].limits, @events) }
+
+fn Search.new(plan: Plan, events: [Mark]) -> Search {
+  proved require is_in_order(events)
+  claim identical(result.plan, plan) and identical(result.events, events)
+
+  var referees = List<Referee>()
+  for step, stage in plan.stages {
+    invariant referees.size == step
+    invariant every k in 0..step { referees[k].stands_for(plan.stages[k].limits, events) }
+
+    referees.push(Referee.new(stage.limits, events))
+  }
+
+  Search { plan, events, overall: Referee.new(plan.overall, events), referees }
+}
+
+// Returns the latest attempt of a size that ends at `now`, if one does. It's one of the shorter
+// attempts in `latest`, followed by as many steps as the events of this instant can satisfy.
+fn Search.latest_ending_at(
+  self,
+  now: Moment,
+  instant: [Mark],
+  size: Size,
+  latest: [List<Mark>],
+) -> List<Mark>? {
+  require 0 < size <= @plan.stages.size, size < latest.size
+  proved require is_instant(@events, instant, now)
+  proved require every k in 0..=size { is_latest(@plan, @events, latest[k], k, now.micros()) }
+  claim if result is some(attempt) {
+    attempt.size == size and is_latest(@plan, @events, attempt, size, now.micros() + 1)
+  }
+
+  claim result is not none or is_latest(@plan, @events, latest[size], size, now.micros() + 1)
+
+  first = run_start(@plan.stages, size, instant)
+  for done in first..size {
+    invariant every k in 0..done {
+      not can_finish(@plan, @events, instant, latest[k], k, size, now)
+    }
+
+    if done == 0 or @can_resume(latest[done], now) {
+      attempt = latest[done] + run_at(@plan.stages[done..size], now)
+      proof first_choice_is_latest(@plan, @events, instant, latest, done, size, now, attempt)
+      return attempt
+    }
+  }
+
+  proof no_choice_changes_nothing(@plan, @events, instant, latest, size, now)
+  none
+}
+
+fn Search.can_resume(self, attempt: [Mark], now: Moment) -> Bool {
+  require attempt.size < @referees.size
+  claim if attempt.size == 0 {
+    not result
+  } else {
+    not (attempt[0].at <= now and attempt[attempt.size - 1].at <= now)
+      or result == may_resume(@plan, @events, attempt, now)
+  }
+
+  first = attempt.first() else return false
+  last = attempt[attempt.size - 1]
+  @overall.allows(first.at, now) and @referees[attempt.size].allows(last.at, now)
 }
 
 // Returns the first stage of the longest run that ends before `size`, and for each of whose stages
 // the events of one instant have an event of its own.
 fn run_start(stages: [Stage], size: Size, instant: [Mark]) -> Int {
+  require size <= stages.size
+  claim 0 <= result <= size
+  claim every from in 0..size { has_enough(instant, stages[from..size]) == (from >= result) }
+
   var start = size
   while start > 0 {
+    invariant 0 <= start <= size and has_enough(instant, stages[start..size])
+
     action = stages[start - 1].action
     needed = stages[start - 1..size].count(stage => stage.action == action)
+    proof one_more_stage(instant, stages[start - 1..size])
+    prove stages[start - 1..size][1..] == stages[start..size]
     if needed > instant.count(event => event.action == action) { break }
     start -= 1
   }
 
+  proof shorter_runs_fit(instant, stages, start, size)
   start
 }
 
 fn run_at(stages: [Stage], at: Moment) -> List<Mark> {
-  stages.map(stage => Mark { at, action: stage.action })
-}
+  claim is_run(result, stages, at)
 
-fn can_resume(attempt: [Mark], overall: Referee, next: Referee, now: Moment) -> Bool {
-  first = attempt.first() else return false
-  overall.allows(first.at, now) and next.allows(attempt[attempt.size - 1].at, now)
+  stages.map(stage => Mark { at, action: stage.action })
 }
 
 // One set of limits, with the events of one shopper that disqualify under it.
 type Referee { within: Duration, fouls: List<Mark> }
+  claim is_in_order(@fouls)
 
 fn Referee.new(limits: Limits, events: [Mark]) -> Referee {
+  proved require is_in_order(events)
+  claim result.stands_for(limits, events)
+
   Referee { within: limits.within, fouls: events.filter(event => limits.unless.has(event.action)) }
 }
 
 fn Referee.allows(self, from: Moment, to: Moment) -> Bool {
+  claim result == (to - from <= @within and every foul in @fouls { not from < foul.at < to })
+
   if to - from > @within { return false }
   next = @fouls.partition_point(foul => foul.at <= from)
   next == @fouls.size or @fouls[next].at >= to

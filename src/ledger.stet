@@ -3,7 +3,7 @@
 // A change only notes its shopper, who's revised before the next read. So a busy shopper whose
 // events come one at a time costs one search for each read, and not one for each event.
 
-import ./attempts { Mark, Plan }
+import ./attempts { Mark, Plan, furthest_attempt, is_furthest, is_in_order }
 import ./tallies { Shopper, Tally }
 
 pub type Ledger {
@@ -12,6 +12,7 @@ pub type Ledger {
   changed: Set<Shopper> = Set(),
   tallies: Map<Text, Tally> = Map(),
 }
+  claim every shopper, timeline in @timelines { @changed.has(shopper) or is_in_order(timeline) }
 
 pub fn Ledger.new() -> Ledger { Ledger {} }
 
@@ -64,10 +65,20 @@ pub fn Ledger.timeline(self, shopper: Shopper) -> [Mark] {
 }
 
 pub fn Ledger.catch_up(edit self) {
+  claim @changed.is_empty()
+
   for shopper in @changed {
-    @timelines[shopper].sort_by_int(event => event.at.micros())
+    invariant every other, timeline in @timelines { _rest.has(other) or is_in_order(timeline) }
+
+    put_in_order(edit @timelines[shopper])
     for _, edit tally in @tallies { tally.revise(shopper, @timelines[shopper]) }
   }
 
   @changed = Set()
+}
+
+fn put_in_order(edit timeline: [Mark]) {
+  claim is_in_order(timeline) and is_permutation(timeline, old timeline)
+
+  timeline.sort_by_int(event => event.at.micros())
 }

@@ -1,6 +1,6 @@
 // One funnel's results: how far each shopper got, and how many reached each step.
 
-import ./attempts { Mark, Plan, furthest_attempt }
+import ./attempts { Mark, Plan, furthest_attempt, is_in_order }
 
 // A shopper's position among the timelines.
 pub type Shopper = Size
@@ -23,6 +23,8 @@ pub fn Tally.add_shopper(edit self) { @attempts.push([]) }
 
 // Replaces a shopper's result. A late disqualifying action or a join can take steps away.
 pub fn Tally.revise(edit self, shopper: Shopper, timeline: [Mark]) {
+  proved require is_in_order(timeline)
+
   attempt = furthest_attempt(@plan, timeline)
   before = @attempts[shopper].size
   for step in before..attempt.size { @counts[step] += 1 }
