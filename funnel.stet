@@ -1,9 +1,9 @@
 // Keeps conversion funnels current through late events and joined sessions.
 
 import graph { UnionFind }
-import ./src/attempts { Mark }
+import ./src/attempts { Mark, reaches }
 import ./src/definitions { Funnel, number }
-import ./src/ledger { Ledger }
+import ./src/ledger { Ledger, counts_are_exact }
 import ./src/refusals { Refusal }
 import ./src/reports { StepReport, step_reports }
 
@@ -70,8 +70,26 @@ export fn Store.join(edit self, first: Str, second: Str) fails Refusal {
 
 // Returns how many shoppers reached each step.
 export fn Store.counts(edit self, name: Str) -> List<Int> fails Refusal {
+  claim succeeds == @ledger.tallies.has(name)
+
+  // A step's count is the number of shoppers with any valid attempt that includes it.
+  claim if succeeds and @ledger.tallies.get(name) is some(tally) {
+    result.size == tally.plan.stages.size and every step, count in result {
+      count == @ledger.timelines.count(timeline => reaches(tally.plan, timeline, step))
+    }
+  }
+
+  claim if succeeds {
+    every count in result { 0 <= count <= @ledger.timelines.size }
+  }
+
+  claim if succeeds {
+    every step in 1..result.size { result[step] <= result[step - 1] }
+  }
+
   @ledger.catch_up()
   tally = @ledger.tally(name) else fail Refusal { reason: :unknown_funnel }
+  proof counts_are_exact(tally, @ledger.timelines, @ledger.changed)
   tally.counts
 }
 

@@ -3,16 +3,24 @@
 // A change only notes its shopper, who's revised before the next read. So a busy shopper whose
 // events come one at a time costs one search for each read, and not one for each event.
 
-import ./attempts { Mark, Plan, furthest_attempt, is_furthest, is_in_order }
+import ./attempts { Mark, Plan, is_attempt, is_furthest, is_in_order, reaches, steps_are_events }
 import ./tallies { Shopper, Tally }
 
 pub type Ledger {
   // Each shopper's events, which are in order of time unless the shopper is in `changed`.
-  timelines: List<List<Mark>> = [],
-  changed: Set<Shopper> = Set(),
-  tallies: Map<Text, Tally> = Map(),
+  pub readonly timelines: List<List<Mark>> = [],
+  pub readonly changed: Set<Shopper> = Set(),
+  pub readonly tallies: Map<Text, Tally> = Map(),
 }
   claim every shopper, timeline in @timelines { @changed.has(shopper) or is_in_order(timeline) }
+  claim every _, tally in @tallies { is_current(tally, @timelines, @changed) }
+
+// The tally has the furthest attempt of every shopper, apart from those who have changed.
+pub spec fn is_current(tally: Tally, timelines: [List<Mark>], changed: Set<Shopper>) -> Bool {
+  tally.attempts.size == timelines.size and every shopper in 0..timelines.size {
+    changed.has(shopper) or is_furthest(tally.plan, timelines[shopper], tally.attempts[shopper])
+  }
+}
 
 pub fn Ledger.new() -> Ledger { Ledger {} }
 
@@ -21,11 +29,18 @@ pub fn Ledger.shopper_count(self) -> Size { @timelines.size }
 pub fn Ledger.has_funnel(self, name: Str) -> Bool { @tallies.has(name) }
 
 pub fn Ledger.add_shopper(edit self) {
+  claim @timelines == old @timelines + [[]]
+
   @timelines.push([])
-  for _, edit tally in @tallies { tally.add_shopper() }
+  for _, edit tally in @tallies {
+    proof no_events_no_attempt(tally.plan)
+    tally.add_shopper()
+  }
 }
 
 pub fn Ledger.add_event(edit self, shopper: Shopper, event: Mark) {
+  claim @timelines == (old @timelines).with_item_at(shopper, old @timelines[shopper] + [event])
+
   @timelines[shopper].push(event)
   @changed.add(shopper)
 }
@@ -33,6 +48,11 @@ pub fn Ledger.add_event(edit self, shopper: Shopper, event: Mark) {
 // Gives all of one shopper's events to another, which leaves the first counting for no step.
 pub fn Ledger.move_events(edit self, from: Shopper, to: Shopper) {
   require from != to
+  claim @timelines[from].is_empty()
+  claim is_permutation(@timelines[to], old @timelines[to] + old @timelines[from])
+  claim every other in 0..@timelines.size {
+    other == from or other == to or @timelines[other] == old @timelines[other]
+  }
 
   // Copying only the shorter timeline keeps a long chain of joins from taking quadratic time.
   if @timelines[from].size > @timelines[to].size { @timelines.swap(from, to) }
@@ -45,7 +65,15 @@ pub fn Ledger.move_events(edit self, from: Shopper, to: Shopper) {
 pub fn Ledger.add_funnel(edit self, name: Str, take plan: Plan) {
   @catch_up()
   var tally = Tally.new(plan, @timelines.size)
-  for shopper, timeline in @timelines { tally.revise(shopper, timeline) }
+  for shopper, timeline in @timelines {
+    invariant tally.attempts.size == @timelines.size
+    invariant every done in 0..shopper {
+      is_furthest(tally.plan, @timelines[done], tally.attempts[done])
+    }
+
+    tally.revise(shopper, timeline)
+  }
+
   @tallies[name] = tally
 }
 
@@ -66,19 +94,65 @@ pub fn Ledger.timeline(self, shopper: Shopper) -> [Mark] {
 
 pub fn Ledger.catch_up(edit self) {
   claim @changed.is_empty()
+  claim @timelines.size == old @timelines.size
+  claim every shopper, timeline in @timelines { is_permutation(timeline, old @timelines[shopper]) }
 
-  for shopper in @changed {
-    invariant every other, timeline in @timelines { _rest.has(other) or is_in_order(timeline) }
+  while not @changed.is_empty() {
+    invariant @timelines.size == old @timelines.size
+    invariant every shopper, timeline in @timelines {
+      is_permutation(timeline, old @timelines[shopper])
+    }
 
-    put_in_order(edit @timelines[shopper])
-    for _, edit tally in @tallies { tally.revise(shopper, @timelines[shopper]) }
+    @revise(@changed.key_at(@changed.size - 1))
   }
+}
 
-  @changed = Set()
+fn Ledger.revise(edit self, shopper: Shopper) {
+  claim @timelines == (old @timelines).with_item_at(shopper, @timelines[shopper])
+  claim is_permutation(@timelines[shopper], old @timelines[shopper])
+
+  put_in_order(edit @timelines[shopper])
+  for _, edit tally in @tallies { tally.revise(shopper, @timelines[shopper]) }
+  @changed.swap_remove(shopper)
 }
 
 fn put_in_order(edit timeline: [Mark]) {
   claim is_in_order(timeline) and is_permutation(timeline, old timeline)
 
   timeline.sort_by_int(event => event.at.micros())
+}
+
+proof fn no_events_no_attempt(plan: Plan) {
+  claim is_furthest(plan, [], [])
+
+  prove every rival: List<Mark> {
+    if is_attempt(plan, [], rival) { rival.size == 0 }
+  } by {
+    steps_are_events(plan, [], rival)
+  }
+}
+
+pub proof fn counts_are_exact(tally: Tally, timelines: [List<Mark>], changed: Set<Shopper>) {
+  require is_current(tally, timelines, changed), changed.is_empty()
+  claim every step, count in tally.counts {
+    count == timelines.count(timeline => reaches(tally.plan, timeline, step))
+  } by {
+    same_count(tally.plan, timelines, tally.attempts, step)
+  }
+}
+
+proof fn same_count(plan: Plan, timelines: [List<Mark>], attempts: [List<Mark>], step: Int) {
+  require attempts.size == timelines.size
+  require every shopper in 0..timelines.size {
+    is_furthest(plan, timelines[shopper], attempts[shopper])
+  }
+
+  claim attempts.count(attempt => attempt.size > step)
+    == timelines.count(timeline => reaches(plan, timeline, step))
+
+  if timelines.size > 0 {
+    last = timelines.size - 1
+    same_count(plan, timelines[..last], attempts[..last], step)
+    prove reaches(plan, timelines[last], step) == (attempts[last].size > step)
+  }
 }

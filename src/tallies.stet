@@ -1,6 +1,6 @@
 // One funnel's results: how far each shopper got, and how many reached each step.
 
-import ./attempts { Mark, Plan, furthest_attempt, is_in_order }
+import ./attempts { Mark, Plan, furthest_attempt, is_furthest, is_in_order }
 
 // A shopper's position among the timelines.
 pub type Shopper = Size
@@ -12,18 +12,29 @@ pub type Tally {
   // How many shoppers reached each step.
   pub readonly counts: List<Int>,
 }
+  claim @counts.size == @plan.stages.size
+  claim every step, count in @counts { count == @attempts.count(attempt => attempt.size > step) }
+  claim every attempt in @attempts { attempt.size <= @plan.stages.size }
 
 // Starts with shoppers who have done nothing.
 pub fn Tally.new(take plan: Plan, shoppers: Size) -> Tally {
+  claim result.plan == plan and result.attempts.size == shoppers
+
   counts = List.filled(plan.stages.size, 0)
   Tally { plan, attempts: List.filled(shoppers, List<Mark>()), counts }
 }
 
-pub fn Tally.add_shopper(edit self) { @attempts.push([]) }
+pub fn Tally.add_shopper(edit self) {
+  claim @plan == old @plan and @attempts == old @attempts + [[]]
+
+  @attempts.push([])
+}
 
 // Replaces a shopper's result. A late disqualifying action or a join can take steps away.
 pub fn Tally.revise(edit self, shopper: Shopper, timeline: [Mark]) {
   proved require is_in_order(timeline)
+  claim @plan == old @plan and is_furthest(@plan, timeline, @attempts[shopper])
+  claim @attempts == (old @attempts).with_item_at(shopper, @attempts[shopper])
 
   attempt = furthest_attempt(@plan, timeline)
   before = @attempts[shopper].size

@@ -93,7 +93,7 @@ proof fn prefix_is_attempt(plan: Plan, events: [Mark], attempt: [Mark], size: In
   }
 }
 
-proof fn steps_are_events(plan: Plan, events: [Mark], attempt: [Mark]) {
+pub proof fn steps_are_events(plan: Plan, events: [Mark], attempt: [Mark]) {
   require is_attempt(plan, events, attempt)
   claim every mark in attempt { events.has(mark) } by {
     count_of_positive(attempt, mark)
