@@ -58,8 +58,8 @@ pub spec fn is_in_order(marks: [Mark]) -> Bool {
 }
 
 // Returns the events of the attempt that takes the most steps, which is empty if the shopper never
-// took the first. If they finished, it ends at their first finish. Otherwise, and for each earlier
-// step, it has the latest time that any attempt of that size has.
+// took the first. Of several that get equally far, it's the latest, except that nothing after the
+// shopper's first finish counts.
 //
 // Taking, step by step, the later time of two valid attempts gives a valid attempt that's at least
 // as easy to continue. So one pass is enough, which keeps just the latest attempt of each size.
@@ -72,11 +72,11 @@ pub fn furthest_attempt(plan: Plan, events: [Mark]) -> List<Mark> {
   spec var horizon = if events.size > 0 { events[0].at.micros() } else { 0 }
   proof every_size_starts_empty(plan, events, latest, horizon)
   while start < events.size and furthest < plan.stages.size {
-    invariant 0 <= start <= events.size and latest.size == plan.stages.size + 1
     invariant every i in 0..events.size { (i < start) == (events[i].at.micros() < horizon) }
+
+    // The heart of the proof: no attempt among the events so far is later than the one that's kept.
     invariant every size in 0..latest.size { is_latest(plan, events, latest[size], size, horizon) }
     invariant 0 <= furthest < latest.size and latest[furthest].size == furthest
-    invariant every size in furthest + 1..latest.size { latest[size].size == 0 }
 
     now = events[start].at
     var end = start + 1
@@ -95,14 +95,12 @@ pub fn furthest_attempt(plan: Plan, events: [Mark]) -> List<Mark> {
 
     // Longer attempts go first, so that each builds on one that ended before this instant.
     for size in reverse 1..plan.stages.size + 1 {
-      invariant latest.size == plan.stages.size + 1
       invariant every k in 0..size { is_latest(plan, events, latest[k], k, now.micros()) }
       invariant every k in size..latest.size {
         is_latest(plan, events, latest[k], k, now.micros() + 1)
       }
 
       invariant 0 <= furthest < latest.size and latest[furthest].size == furthest
-      invariant every k in furthest + 1..latest.size { latest[k].size == 0 }
 
       if search.latest_ending_at(now, events[start..end], size, latest) is some(attempt) {
         latest[size] = attempt
@@ -127,14 +125,7 @@ fn Search.new(plan: Plan, events: [Mark]) -> Search {
   proved require is_in_order(events)
   claim identical(result.plan, plan) and identical(result.events, events)
 
-  var referees = List<Referee>()
-  for step, stage in plan.stages {
-    invariant referees.size == step
-    invariant every k in 0..step { referees[k].stands_for(plan.stages[k].limits, events) }
-
-    referees.push(Referee.new(stage.limits, events))
-  }
-
+  referees = plan.stages.map(stage => Referee.new(stage.limits, events))
   Search { plan, events, overall: Referee.new(plan.overall, events), referees }
 }
 
@@ -158,10 +149,6 @@ fn Search.latest_ending_at(
 
   first = run_start(@plan.stages, size, instant)
   for done in first..size {
-    invariant every k in 0..done {
-      not can_finish(@plan, @events, instant, latest[k], k, size, now)
-    }
-
     if done == 0 or @can_resume(latest[done], now) {
       attempt = latest[done] + run_at(@plan.stages[done..size], now)
       proof first_choice_is_latest(@plan, @events, instant, latest, done, size, now, attempt)
@@ -201,12 +188,10 @@ fn run_start(stages: [Stage], size: Size, instant: [Mark]) -> Int {
     action = stages[start - 1].action
     needed = stages[start - 1..size].count(stage => stage.action == action)
     proof one_more_stage(instant, stages[start - 1..size])
-    prove stages[start - 1..size][1..] == stages[start..size]
     if needed > instant.count(event => event.action == action) { break }
     start -= 1
   }
 
-  proof shorter_runs_fit(instant, stages, start, size)
   start
 }
 

@@ -3,7 +3,7 @@
 // A change only notes its shopper, who's revised before the next read. So a busy shopper whose
 // events come one at a time costs one search for each read, and not one for each event.
 
-import ./attempts { Mark, Plan, is_attempt, is_furthest, is_in_order, reaches, steps_are_events }
+import ./attempts { Mark, Plan, is_furthest, is_in_order, reaches }
 import ./tallies { Shopper, Tally }
 
 pub type Ledger {
@@ -66,7 +66,6 @@ pub fn Ledger.add_funnel(edit self, name: Str, take plan: Plan) {
   @catch_up()
   var tally = Tally.new(plan, @timelines.size)
   for shopper, timeline in @timelines {
-    invariant tally.attempts.size == @timelines.size
     invariant every done in 0..shopper {
       is_furthest(tally.plan, @timelines[done], tally.attempts[done])
     }
@@ -97,14 +96,7 @@ pub fn Ledger.catch_up(edit self) {
   claim @timelines.size == old @timelines.size
   claim every shopper, timeline in @timelines { is_permutation(timeline, old @timelines[shopper]) }
 
-  while not @changed.is_empty() {
-    invariant @timelines.size == old @timelines.size
-    invariant every shopper, timeline in @timelines {
-      is_permutation(timeline, old @timelines[shopper])
-    }
-
-    @revise(@changed.key_at(@changed.size - 1))
-  }
+  while not @changed.is_empty() { @revise(@changed.key_at(@changed.size - 1)) }
 }
 
 fn Ledger.revise(edit self, shopper: Shopper) {
@@ -122,37 +114,11 @@ fn put_in_order(edit timeline: [Mark]) {
   timeline.sort_by_int(event => event.at.micros())
 }
 
-proof fn no_events_no_attempt(plan: Plan) {
-  claim is_furthest(plan, [], [])
-
-  prove every rival: List<Mark> {
-    if is_attempt(plan, [], rival) { rival.size == 0 }
-  } by {
-    steps_are_events(plan, [], rival)
-  }
-}
+proof fn no_events_no_attempt(plan: Plan) { claim is_furthest(plan, [], []) }
 
 pub proof fn counts_are_exact(tally: Tally, timelines: [List<Mark>], changed: Set<Shopper>) {
   require is_current(tally, timelines, changed), changed.is_empty()
   claim every step, count in tally.counts {
     count == timelines.count(timeline => reaches(tally.plan, timeline, step))
-  } by {
-    same_count(tally.plan, timelines, tally.attempts, step)
-  }
-}
-
-proof fn same_count(plan: Plan, timelines: [List<Mark>], attempts: [List<Mark>], step: Int) {
-  require attempts.size == timelines.size
-  require every shopper in 0..timelines.size {
-    is_furthest(plan, timelines[shopper], attempts[shopper])
-  }
-
-  claim attempts.count(attempt => attempt.size > step)
-    == timelines.count(timeline => reaches(plan, timeline, step))
-
-  if timelines.size > 0 {
-    last = timelines.size - 1
-    same_count(plan, timelines[..last], attempts[..last], step)
-    prove reaches(plan, timelines[last], step) == (attempts[last].size > step)
   }
 }

@@ -2,8 +2,8 @@
 
 part of attempts
 
-// Of the attempts of a size that end before `horizon`, none starts or ends later than `kept`. It's
-// empty if there are none. The horizon is in microseconds, so that it can be past the last Moment.
+// Of the attempts of a size that end before `horizon`, none takes any step later than `kept`,
+// which is empty if there are none. The horizon is in microseconds, since it can follow any Moment.
 spec fn is_latest(plan: Plan, events: [Mark], kept: [Mark], size: Int, horizon: Int) -> Bool {
   (kept.size == 0 or ends_before(plan, events, kept, size, horizon)) and every rival: List<Mark> {
     not ends_before(plan, events, rival, size, horizon) or is_as_late(kept, rival)
@@ -76,7 +76,6 @@ proof fn attempt_is_in_order(plan: Plan, events: [Mark], attempt: [Mark]) {
   claim is_in_order(attempt)
 
   if attempt.size > 0 {
-    prefix_is_attempt(plan, events, attempt, attempt.size - 1)
     attempt_is_in_order(plan, events, attempt[..attempt.size - 1])
   }
 }
@@ -84,95 +83,29 @@ proof fn attempt_is_in_order(plan: Plan, events: [Mark], attempt: [Mark]) {
 proof fn prefix_is_attempt(plan: Plan, events: [Mark], attempt: [Mark], size: Int) {
   require is_attempt(plan, events, attempt), 0 <= size <= attempt.size
   claim is_attempt(plan, events, attempt[..size])
-
-  prove attempt == attempt[..size] + attempt[size..]
-  prove every mark in attempt[..size] {
-    attempt[..size].count_of(mark) <= events.count_of(mark)
-  } by {
-    count_of_concat(attempt[..size], attempt[size..], mark)
-  }
 }
 
-pub proof fn steps_are_events(plan: Plan, events: [Mark], attempt: [Mark]) {
+proof fn steps_are_events(plan: Plan, events: [Mark], attempt: [Mark]) {
   require is_attempt(plan, events, attempt)
-  claim every mark in attempt { events.has(mark) } by {
-    count_of_positive(attempt, mark)
-    count_of_positive(events, mark)
-  }
-}
-
-proof fn run_counts(run: [Mark], stages: [Stage], now: Moment, action: Action) {
-  require is_run(run, stages, now)
-  claim run.count_of(Mark { at: now, action }) == demand(stages, action)
-
-  if run.size > 0 {
-    run_counts(run[..run.size - 1], stages[..run.size - 1], now, action)
-  }
-}
-
-proof fn instant_counts(instant: [Mark], now: Moment, action: Action) {
-  require every event in instant { event.at == now }
-  claim instant.count_of(Mark { at: now, action }) == supply(instant, action)
-
-  if instant.size > 0 { instant_counts(instant[..instant.size - 1], now, action) }
+  claim every mark in attempt { events.has(mark) }
 }
 
 proof fn instant_is_whole(events: [Mark], start: Int, end: Int, now: Moment) {
   require 0 <= start <= end <= events.size
   require every i in 0..events.size { (start <= i < end) == (events[i].at == now) }
   claim is_instant(events, events[start..end], now)
-
-  prove events == events[..start] + events[start..end] + events[end..]
-  prove every action: Action {
-    supply(events[start..end], action) == events.count_of(Mark { at: now, action })
-  } by {
-    instant_counts(events[start..end], now, action)
-    count_of_positive(events[..start], Mark { at: now, action })
-    count_of_positive(events[end..], Mark { at: now, action })
-    count_of_concat(events[..start], events[start..end], Mark { at: now, action })
-    count_of_concat(events[..start] + events[start..end], events[end..], Mark { at: now, action })
-  }
 }
 
 proof fn one_more_stage(instant: [Mark], stages: [Stage]) {
   require stages.size > 0, has_enough(instant, stages[1..])
   claim has_enough(instant, stages)
     == (demand(stages, stages[0].action) <= supply(instant, stages[0].action))
-
-  prove every action: Action {
-    demand(stages, action) == demand(stages[1..], action) + Int(stages[0].action == action)
-  }
-}
-
-proof fn suffix_fits(instant: [Mark], stages: [Stage], from: Int, to: Int, size: Int) {
-  require 0 <= from <= to <= size <= stages.size, has_enough(instant, stages[from..size])
-  claim has_enough(instant, stages[to..size])
-
-  prove every action: Action {
-    demand(stages[to..size], action) <= demand(stages[from..size], action)
-  }
-}
-
-proof fn shorter_runs_fit(instant: [Mark], stages: [Stage], start: Int, size: Int) {
-  require 0 <= start <= size <= stages.size, has_enough(instant, stages[start..size])
-  require start == 0 or not has_enough(instant, stages[start - 1..size])
-  claim every from in 0..size { has_enough(instant, stages[from..size]) == (from >= start) } by {
-    if from >= start {
-      suffix_fits(instant, stages, start, from, size)
-    } else if has_enough(instant, stages[from..size]) {
-      suffix_fits(instant, stages, from, start - 1, size)
-    }
-  }
 }
 
 proof fn every_size_starts_empty(plan: Plan, events: [Mark], latest: [List<Mark>], horizon: Int) {
   require every kept in latest { kept.size == 0 }
   require every event in events { event.at.micros() >= horizon }
-  claim every size in 0..latest.size { is_latest(plan, events, latest[size], size, horizon) } by {
-    prove every rival: List<Mark> { not ends_before(plan, events, rival, size, horizon) } by {
-      if is_attempt(plan, events, rival) { steps_are_events(plan, events, rival) }
-    }
-  }
+  claim every size in 0..latest.size { is_latest(plan, events, latest[size], size, horizon) }
 }
 
 proof fn nothing_ends_between(
@@ -186,12 +119,6 @@ proof fn nothing_ends_between(
   require is_latest(plan, events, kept, size, from), from <= to
   require every event in events { not from <= event.at.micros() < to }
   claim is_latest(plan, events, kept, size, to)
-
-  prove every rival: List<Mark> {
-    if ends_before(plan, events, rival, size, to) { ends_before(plan, events, rival, size, from) }
-  } by {
-    steps_are_events(plan, events, rival)
-  }
 }
 
 // How many of an attempt's steps came before `now`.
@@ -217,13 +144,6 @@ proof fn last_run_fits(
   claim has_enough(instant, plan.stages[done..rival.size])
 
   prove rival == rival[..done] + rival[done..]
-  prove every action: Action {
-    demand(plan.stages[done..rival.size], action) <= supply(instant, action)
-  } by {
-    run_counts(rival[done..], plan.stages[done..rival.size], now, action)
-    count_of_concat(rival[..done], rival[done..], Mark { at: now, action })
-    count_of_positive(rival, Mark { at: now, action })
-  }
 }
 
 // If any attempt ends now, the latest of those with as many earlier steps can end now too.
@@ -241,20 +161,8 @@ proof fn latest_can_follow(
   require is_latest(plan, events, kept, done, now.micros())
   claim can_finish(plan, events, instant, kept, done, rival.size, now)
 
-  attempt_is_in_order(plan, events, rival)
   last_run_fits(plan, events, instant, rival, done, now)
-  if done > 0 {
-    prefix_is_attempt(plan, events, rival, done)
-    prove ends_before(plan, events, rival[..done], done, now.micros())
-    prove is_as_late(kept, rival[..done])
-    attempt_is_in_order(plan, events, kept)
-    prove rival[done].at == now
-    prove keeps_to(plan.overall, events, rival[0].at, now)
-    prove keeps_to(plan.stages[done].limits, events, rival[done - 1].at, now)
-    prove rival[0].at <= kept[0].at <= now and rival[done - 1].at <= kept[done - 1].at <= now
-    prove keeps_to(plan.overall, events, kept[0].at, now)
-    prove keeps_to(plan.stages[done].limits, events, kept[done - 1].at, now)
-  }
+  if done > 0 { prefix_is_attempt(plan, events, rival, done) }
 }
 
 proof fn run_has_its_own_events(
@@ -271,10 +179,6 @@ proof fn run_has_its_own_events(
 
   prove every mark in kept + run { (kept + run).count_of(mark) <= events.count_of(mark) } by {
     count_of_concat(kept, run, mark)
-    count_of_positive(kept, mark)
-    count_of_positive(run, mark)
-    run_counts(run, stages, now, mark.action)
-    prove demand(stages, mark.action) <= supply(instant, mark.action)
   }
 }
 
@@ -300,21 +204,6 @@ proof fn run_extends(
     plan.stages[kept.size..kept.size + run.size],
     now,
   )
-  attempt = kept + run
-  prove every step in 0..attempt.size { attempt[step].action == plan.stages[step].action }
-  prove every step in 1..attempt.size {
-    keeps_to(plan.stages[step].limits, events, attempt[step - 1].at, attempt[step].at)
-  } by {
-    cases step < kept.size
-    cases step == kept.size
-  }
-
-  prove every step in 1..attempt.size {
-    keeps_to(plan.overall, events, attempt[0].at, attempt[step].at)
-  } by {
-    cases step < kept.size
-    cases kept.size == 0
-  }
 }
 
 // The fewer steps an attempt took before now, the later it is.
@@ -334,11 +223,6 @@ proof fn beats_rival(
 
   attempt_is_in_order(plan, events, rival)
   prefix_is_attempt(plan, events, rival, done)
-  if done > 0 {
-    prove ends_before(plan, events, rival[..done], done, now.micros())
-  }
-
-  prove is_as_late(kept, rival[..done])
 }
 
 proof fn first_choice_is_latest(
@@ -362,11 +246,7 @@ proof fn first_choice_is_latest(
   require is_run(attempt[done..], plan.stages[done..size], now)
   claim is_latest(plan, events, attempt, size, now.micros() + 1)
 
-  prove is_latest(plan, events, latest[done], done, now.micros()) and latest[done].size == done
-
-  attempt_is_in_order(plan, events, latest[done])
   run_extends(plan, events, instant, latest[done], attempt[done..], now)
-  prove ends_before(plan, events, attempt, size, now.micros() + 1)
   prove every rival: List<Mark> {
     if ends_before(plan, events, rival, size, now.micros() + 1) { is_as_late(attempt, rival) }
   } by {
@@ -375,7 +255,6 @@ proof fn first_choice_is_latest(
       latest_can_follow(plan, events, instant, rival, latest[before], before, now)
     }
 
-    prove done <= before
     beats_rival(plan, events, latest[done], attempt[done..], done, rival, now)
   }
 }
@@ -396,7 +275,6 @@ proof fn no_choice_changes_nothing(
 
   claim is_latest(plan, events, latest[size], size, now.micros() + 1)
 
-  prove is_latest(plan, events, latest[size], size, now.micros())
   prove every rival: List<Mark> {
     if ends_before(plan, events, rival, size, now.micros() + 1) {
       ends_before(plan, events, rival, size, now.micros())
@@ -423,14 +301,9 @@ proof fn longest_is_furthest(
   require furthest == plan.stages.size or every event in events { event.at.micros() < horizon }
   claim is_furthest(plan, events, latest[furthest])
 
-  prove is_latest(plan, events, latest[furthest], furthest, horizon)
   prove every rival: List<Mark> {
     if is_attempt(plan, events, rival) { rival.size <= furthest }
   } by {
-    steps_are_events(plan, events, rival)
-    if rival.size > furthest {
-      prove ends_before(plan, events, rival, rival.size, horizon)
-      prove is_latest(plan, events, latest[rival.size], rival.size, horizon)
-    }
+    if rival.size > furthest { prove ends_before(plan, events, rival, rival.size, horizon) }
   }
 }
