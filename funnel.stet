@@ -70,7 +70,7 @@ export fn Store.join(edit self, first: Str, second: Str) fails Refusal {
 
 // Returns how many shoppers reached each step.
 export fn Store.counts(edit self, name: Str) -> List<Int> fails Refusal {
-  claim succeeds == @ledger.tallies.has(name)
+  claim succeeds == (old @ledger).tallies.has(name)
 
   // A step's count is the number of shoppers with any valid attempt that includes it.
   claim if succeeds and @ledger.tallies.get(name) is some(tally) {

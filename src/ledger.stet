@@ -22,6 +22,12 @@ pub spec fn is_current(tally: Tally, timelines: [List<Mark>], changed: Set<Shopp
   }
 }
 
+pub spec fn has_same_funnels(a: Map<Text, Tally>, b: Map<Text, Tally>) -> Bool {
+  every name: Text {
+    a.has(name) == b.has(name) and (not a.has(name) or a[name].plan == b[name].plan)
+  }
+}
+
 pub fn Ledger.new() -> Ledger { Ledger {} }
 
 pub fn Ledger.shopper_count(self) -> Size { @timelines.size }
@@ -63,6 +69,8 @@ pub fn Ledger.move_events(edit self, from: Shopper, to: Shopper) {
 }
 
 pub fn Ledger.add_funnel(edit self, name: Str, take plan: Plan) {
+  claim @tallies.get(name) is some(added) and added.plan == old plan
+
   @catch_up()
   var tally = Tally.new(plan, @timelines.size)
   for shopper, timeline in @timelines {
@@ -92,7 +100,7 @@ pub fn Ledger.timeline(self, shopper: Shopper) -> [Mark] {
 }
 
 pub fn Ledger.catch_up(edit self) {
-  claim @changed.is_empty()
+  claim @changed.is_empty() and has_same_funnels(@tallies, old @tallies)
   claim @timelines.size == old @timelines.size
   claim every shopper, timeline in @timelines { is_permutation(timeline, old @timelines[shopper]) }
 
@@ -102,6 +110,7 @@ pub fn Ledger.catch_up(edit self) {
 fn Ledger.revise(edit self, shopper: Shopper) {
   claim @timelines == (old @timelines).with_item_at(shopper, @timelines[shopper])
   claim is_permutation(@timelines[shopper], old @timelines[shopper])
+  claim has_same_funnels(@tallies, old @tallies)
 
   put_in_order(edit @timelines[shopper])
   for _, edit tally in @tallies { tally.revise(shopper, @timelines[shopper]) }

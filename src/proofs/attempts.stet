@@ -85,7 +85,8 @@ proof fn prefix_is_attempt(plan: Plan, events: [Mark], attempt: [Mark], size: In
   claim is_attempt(plan, events, attempt[..size])
 }
 
-proof fn steps_are_events(plan: Plan, events: [Mark], attempt: [Mark]) {
+// No step is made up: each one is something that the shopper did, at that time.
+pub proof fn steps_are_events(plan: Plan, events: [Mark], attempt: [Mark]) {
   require is_attempt(plan, events, attempt)
   claim every mark in attempt { events.has(mark) }
 }
