@@ -10,3 +10,15 @@
 4. An abandoned early attempt never hides a later one that succeeds.
 5. Nobody is counted for a step that they took out of order, too late or after a disqualifying action.
 6. The answers are current, and don't depend on the order in which events, joins and funnels arrived.
+
+## Other rules
+- Names and IDs are non-empty UTF-8, and are compared byte for byte. An ID is unique across all sessions.
+- Times and limits are cut to whole microseconds. Go's zero time is refused as unset, and so is a time over about 18,000 years from 1970.
+- A funnel needs at least one step and a positive `Within`. Its first step can have no limits of its own, and no step in its middle can be in the funnel's `Unless`.
+- A funnel's name can't be used again until it's removed.
+- Joining a session to itself, or repeating a join, does nothing.
+- A report's `now` only decides who's still in progress. Events that are dated after it count too.
+- A shopper whose furthest attempt has ended stays in that step's exits while a new attempt is less far along.
+- Of simultaneous events that could be a shopper's exit, the action that sorts first is used. If nothing came strictly after their last step, a timed-out shopper's exit is that step's action.
+- Exits are listed by count, then by action, with timed out before disqualified.
+- Of an even number of delays, the median is the lower of the middle two.
