@@ -185,3 +185,19 @@ func TestRunningOutOfMemoryClosesOnlyThatStore(t *testing.T) {
 	expect(t, errorOf(store.Counts("checkout")), ErrClosed)
 	expect(t, must(other.Counts("checkout")), []int{0, 0, 0})
 }
+
+func TestReadsLeaveNothingBehind(t *testing.T) {
+	store := shop(t)
+	must(store.Record(event("a", "view", 0), event("a", "add", 1)))
+	read := func() {
+		for range 10_000 {
+			must(store.Counts("checkout"))
+			must(store.Attempt("checkout", "a"))
+			must(store.Report("checkout", minute(90)))
+		}
+	}
+	read()
+	before := store.heap.size
+	read()
+	expect(t, store.heap.size, before)
+}
