@@ -63,6 +63,38 @@ func TestEveryLimitReachesTheLibrary(t *testing.T) {
 	expect(t, must(store.Counts("checkout")), []int{5, 3, 1})
 }
 
+func TestEveryDisqualifyingActionReachesTheLibrary(t *testing.T) {
+	store, funnel := shop(t), viewThenAdd(time.Hour, 0)
+	funnel.Unless, funnel.Steps[1].Unless = []string{"a", "b"}, []string{"c", "d"}
+	expect(t, store.AddFunnel("basket", funnel), nil)
+	for _, action := range []string{"a", "b", "c", "d", "harmless"} {
+		must(store.Record(event(action, "view", 0), event(action, action, 1), event(action, "add", 2)))
+	}
+	steps := must(store.Report("basket", minute(2)))
+	expect(t, steps[0].Exits, []Exit{{"a", true, 1}, {"b", true, 1}, {"c", true, 1}, {"d", true, 1}})
+	expect(t, steps[1].Shoppers, 1)
+}
+
+// If one got through, the library would stop the call, and the store would be lost.
+func TestNoBadUTF8ReachesTheLibrary(t *testing.T) {
+	const bad = "\xff"
+	store := shop(t)
+	expect(t, store.AddFunnel(bad, checkout), ErrNotUTF8)
+	expect(t, store.RemoveFunnel(bad), ErrNotUTF8)
+	expect(t, store.Join(bad, "a"), ErrNotUTF8)
+	expect(t, errorOf(store.Counts(bad)), ErrNotUTF8)
+	expect(t, errorOf(store.Report(bad, noon)), ErrNotUTF8)
+	expect(t, errorOf(store.Attempt(bad, "a")), ErrNotUTF8)
+	expect(t, errorOf(store.Attempt("checkout", bad)), ErrNotUTF8)
+	expect[error](t, errorOf(store.Record(Event{bad, "a", "view", noon})), &ItemError{0, ErrNotUTF8})
+	expect[error](t, errorOf(store.Record(Event{"1", "a", bad, noon})), &ItemError{0, ErrNotUTF8})
+
+	funnel := viewThenAdd(time.Hour, 0)
+	funnel.Steps[1].Unless = []string{"cancel", bad}
+	expect[error](t, store.AddFunnel("basket", funnel), &ItemError{1, ErrNotUTF8})
+	expect(t, must(store.Counts("checkout")), []int{0, 0, 0})
+}
+
 func TestRecordCountsNewEvents(t *testing.T) {
 	store := shop(t)
 	expect(t, must(store.Record()), 0)
