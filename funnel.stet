@@ -2,8 +2,9 @@
 
 import graph { UnionFind }
 import ./src/attempts { Mark, reaches }
-import ./src/definitions { Funnel, number }
+import ./src/definitions { Funnel }
 import ./src/ledger { Ledger, counts_are_exact }
+import ./src/numbering { number }
 import ./src/refusals { Refusal }
 import ./src/reports { StepReport, step_reports }
 

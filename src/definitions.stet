@@ -1,6 +1,7 @@
 // Funnels as the caller writes them.
 
 import ./attempts { Action, Limits, Plan, Stage }
+import ./numbering { are_numbers_of, is_number_of, keeps_numbers, number, numbers }
 import ./refusals { Refusal }
 
 // The shopper has to take `action` at most `within` after the step before, and do nothing that's in
@@ -11,8 +12,22 @@ pub data Step { action: Text, within: Duration? = none, unless: List<Text> = [] 
 // `unless` between the two.
 pub data Funnel { steps: List<Step>, within: Duration, unless: List<Text> = [] }
 
+pub spec fn Funnel.is_well_formed(self) -> Bool {
+  @steps.size > 0
+    and @within > 0s
+    and not @unless.has("")
+    and @steps[0].within is none
+    and @steps[0].unless.size == 0
+    and (every i in 1..@steps.size - 1 { not @unless.has(@steps[i].action) })
+    and every step in @steps {
+      step.action != "" and not step.unless.has("") and (step.within else @within) > 0s
+    }
+}
+
 // Fails if the funnel has a mistake that would silently spoil its counts.
 pub fn Funnel.check(self) fails Refusal {
+  claim succeeds == @is_well_formed()
+
   if @steps.is_empty() { fail Refusal { reason: :no_steps } }
   if @within <= 0s { fail Refusal { reason: :bad_time_limit } }
   if @unless.has("") { fail Refusal { reason: :empty_name } }
@@ -37,24 +52,33 @@ pub fn Funnel.check(self) fails Refusal {
   }
 }
 
+// The plan has the funnel's steps and limits, with each action's position in `actions` for its
+// name. A step with no time limit of its own gets the funnel's.
+pub spec fn is_plan_of(plan: Plan, funnel: Funnel, actions: Set<Text>) -> Bool {
+  plan.stages.size == funnel.steps.size
+    and plan.overall.within == funnel.within
+    and are_numbers_of(plan.overall.unless, funnel.unless, actions)
+    and every i, step in funnel.steps { is_stage_of(plan.stages[i], step, funnel.within, actions) }
+}
+
+pub spec fn is_stage_of(stage: Stage, step: Step, overall: Duration, actions: Set<Text>) -> Bool {
+  is_number_of(stage.action, step.action, actions)
+    and stage.limits.within == (step.within else overall)
+    and are_numbers_of(stage.limits.unless, step.unless, actions)
+}
+
 // Numbers the actions of a funnel that has passed `check`, by their positions in `actions`.
 pub fn Funnel.plan(self, edit actions: Set<Text>) -> Plan {
+  claim is_plan_of(result, self, actions) and keeps_numbers(old actions, actions)
+
   var stages = List<Stage>()
-  for step in @steps {
+  for position, step in @steps {
+    invariant stages.size == position and keeps_numbers(old actions, actions)
+    invariant every i, stage in stages { is_stage_of(stage, @steps[i], @within, actions) }
+
     limits = Limits { within: step.within else @within, unless: numbers(edit actions, step.unless) }
     stages.push(Stage { action: number(edit actions, step.action), limits })
   }
 
   Plan { stages, overall: Limits { within: @within, unless: numbers(edit actions, @unless) } }
-}
-
-// Returns a name's position in `names`, after adding it if it's new.
-pub fn number(edit names: Set<Text>, name: Str) -> Size {
-  if names.position(name) is some(position) { return position }
-  names.add(name)
-  names.size - 1
-}
-
-fn numbers(edit actions: Set<Text>, names: [Text]) -> List<Action> {
-  names.map(name => number(edit actions, name))
 }

@@ -1,5 +1,6 @@
 import ./attempts { furthest_attempt }
-import ./definitions { Funnel, Step, number }
+import ./definitions { Funnel, Step }
+import ./numbering { number }
 
 fn minute(n: Int) -> Moment { Moment.epoch() + n * 1m }
 
