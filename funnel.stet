@@ -2,7 +2,8 @@
 
 import graph { UnionFind }
 import ./src/attempts { Mark, reaches }
-import ./src/definitions { Funnel }
+import ./src/definitions { Funnel, is_plan_of }
+import ./src/history { History }
 import ./src/ledger { Ledger, counts_are_exact }
 import ./src/numbering { number }
 import ./src/refusals { Refusal }
@@ -24,20 +25,41 @@ pub type Store {
   joined: UnionFind = UnionFind.new(),
   events: Map<Text, Recorded> = Map(),
   ledger: Ledger = Ledger.new(),
+  // All that the store has been told. It takes no memory, since only proofs read it.
+  history: ProofOnly<History> = proof_only(History.empty()),
 }
+  // What's counted under each name is the funnel that the caller gave.
+  claim every name: Text { @ledger.tallies.has(name) == @history.funnels.has(name) }
+  claim every name, tally in @ledger.tallies {
+    is_plan_of(tally.plan, @history.funnels[name], @actions)
+  }
 
 export fn Store.new() -> Store { Store {} }
 
 // Adds a funnel, which also covers the events that are already here.
 export fn Store.add_funnel(edit self, name: Str, funnel: Funnel) fails Refusal {
+  claim succeeds
+    == (name != "" and not (old @history).funnels.has(name) and funnel.is_well_formed())
+  claim if succeeds {
+    identical(@history, (old @history).with_funnel(name, funnel))
+  }
+
+  claim if fails { identical(self, old self) }
+
   if name.is_empty() { fail Refusal { reason: :empty_name } }
   if @ledger.has_funnel(name) { fail Refusal { reason: :funnel_exists } }
   funnel.check()
   @ledger.add_funnel(name, funnel.plan(edit @actions))
+  @history = proof_only(@history.with_funnel(name, funnel))
 }
 
 export fn Store.remove_funnel(edit self, name: Str) fails Refusal {
+  claim succeeds == (old @history).funnels.has(name)
+  claim if succeeds { identical(@history, (old @history).without_funnel(name)) }
+  claim if fails { identical(self, old self) }
+
   if not @ledger.remove_funnel(name) { fail Refusal { reason: :unknown_funnel } }
+  @history = proof_only(@history.without_funnel(name))
 }
 
 // Takes events in any order, and returns how many were new. If one is refused, none is recorded.

@@ -35,7 +35,7 @@ pub fn Ledger.shopper_count(self) -> Size { @timelines.size }
 pub fn Ledger.has_funnel(self, name: Str) -> Bool { @tallies.has(name) }
 
 pub fn Ledger.add_shopper(edit self) {
-  claim @timelines == old @timelines + [[]]
+  claim @timelines == old @timelines + [[]] and has_same_funnels(@tallies, old @tallies)
 
   @timelines.push([])
   for _, edit tally in @tallies {

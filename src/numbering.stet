@@ -1,7 +1,7 @@
 // Gives names numbers, which are their positions in a set that only grows.
 
 pub spec fn is_number_of(position: Int, name: Str, known: Set<Text>) -> Bool {
-  0 <= position < known.size and known.key_at(position) == name
+  0 <= position < known.size and known.keys()[position] == name
 }
 
 pub spec fn are_numbers_of(positions: [Size], names: [Text], known: Set<Text>) -> Bool {
@@ -11,7 +11,7 @@ pub spec fn are_numbers_of(positions: [Size], names: [Text], known: Set<Text>) -
 
 // Each number that was given out still stands for the same name.
 pub spec fn keeps_numbers(before: Set<Text>, after: Set<Text>) -> Bool {
-  before.size <= after.size and every i in 0..before.size { after.key_at(i) == before.key_at(i) }
+  before.size <= after.size and every i in 0..before.size { after.keys()[i] == before.keys()[i] }
 }
 
 // Returns a name's number, after adding the name if it's new.
