@@ -4,8 +4,9 @@ import graph { UnionFind }
 import ./src/attempts { Mark, reaches }
 import ./src/definitions { Funnel, is_plan_of }
 import ./src/history { History }
+import ./src/joins { Join, follows_joins, has_roots, merge_follows_join, stranger_is_alone }
 import ./src/ledger { Ledger, counts_are_exact }
-import ./src/numbering { number }
+import ./src/numbering { is_number_of, keeps_numbers, number }
 import ./src/refusals { Refusal }
 import ./src/reports { StepReport, step_reports }
 
@@ -33,6 +34,10 @@ pub type Store {
   claim every name, tally in @ledger.tallies {
     is_plan_of(tally.plan, @history.funnels[name], @actions)
   }
+
+  // Sessions are one shopper if the caller joined them, and not otherwise.
+  claim @ledger.timelines.size == @sessions.size and has_roots(@joined, @sessions.size)
+  claim follows_joins(@joined, @sessions, @history.joins)
 
 export fn Store.new() -> Store { Store {} }
 
@@ -79,16 +84,29 @@ export fn Store.record(edit self, events: [Event]) -> Int fails Refusal {
 // Makes two sessions one shopper, for good, along with any that they're already joined to. Neither
 // needs to have events yet.
 export fn Store.join(edit self, first: Str, second: Str) fails Refusal {
+  claim succeeds == (first != "" and second != "")
+  claim if succeeds { identical(@history, (old @history).with_join(first, second)) }
+  claim if fails { identical(self, old self) }
+
   if first.is_empty() or second.is_empty() { fail Refusal { reason: :empty_name } }
 
   first_session = @session_number(first)
   second_session = @session_number(second)
+  spec before = @joined
   a = @joined.find(first_session)
   b = @joined.find(second_session)
-  if not @joined.union(a, b) { return }
+  if @joined.union(a, b) { @ledger.move_events(from: max(a, b), to: min(a, b)) }
 
-  root = @joined.find(a)
-  @ledger.move_events(from: if root == a { b } else { a }, to: root)
+  proof merge_follows_join(
+    before,
+    @joined,
+    @sessions,
+    @history.joins,
+    Join { first, second },
+    first_session,
+    second_session,
+  )
+  @history = proof_only(@history.with_join(first, second))
 }
 
 // Returns how many shoppers reached each step.
@@ -161,6 +179,10 @@ fn Store.is_same(self, recorded: Recorded, event: Event) -> Bool {
 }
 
 fn Store.session_number(edit self, name: Str) -> Size {
+  claim is_number_of(result, name, @sessions) and keeps_numbers(old @sessions, @sessions)
+  claim identical(self, Store { ..old self, sessions: @sessions, ledger: @ledger })
+
+  proof if not @sessions.keys().has(name) { stranger_is_alone(@history.joins, name) }
   session = number(edit @sessions, name)
   if session == @ledger.shopper_count() { @ledger.add_shopper() }
   session

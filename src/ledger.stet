@@ -85,7 +85,14 @@ pub fn Ledger.add_funnel(edit self, name: Str, take plan: Plan) {
 }
 
 // Returns false if there's no such funnel.
-pub fn Ledger.remove_funnel(edit self, name: Str) -> Bool { @tallies.swap_remove(name) is not none }
+pub fn Ledger.remove_funnel(edit self, name: Str) -> Bool {
+  claim result == (old @tallies).has(name) and not @tallies.has(name)
+  claim every other: Text {
+    other == name or identical(@tallies.get(other), (old @tallies).get(other))
+  }
+
+  @tallies.swap_remove(name) is not none
+}
 
 pub fn Ledger.tally(self, name: Str) -> read Tally? {
   require @changed.is_empty(), "call catch_up first"
