@@ -2,7 +2,7 @@
 
 import graph { UnionFind }
 import ./src/attempts { Mark, reaches }
-import ./src/definitions { Funnel, is_plan_of }
+import ./src/definitions { Event, Funnel, is_plan_of }
 import ./src/history { History }
 import ./src/joins { Join, follows_joins, has_roots, merge_follows_join, stranger_is_alone }
 import ./src/ledger { Ledger, counts_are_exact }
@@ -10,12 +10,14 @@ import ./src/numbering { is_number_of, keeps_numbers, number }
 import ./src/refusals { Refusal }
 import ./src/reports { StepReport, step_reports }
 
-// Something that happened in an anonymous session. `id` is what tells a second delivery from a
-// second event, so it has to be unique in the store.
-pub data Event { id: Text, session: Text, action: Text, at: Moment }
-
 // An event, with its session and action numbered.
 type Recorded { session: Size, mark: Mark }
+
+spec fn Recorded.stands_for(self, event: Event, sessions: Set<Text>, actions: Set<Text>) -> Bool {
+  is_number_of(@session, event.session, sessions)
+    and is_number_of(@mark.action, event.action, actions)
+    and @mark.at == event.at
+}
 
 pub type Store {
   // A name's position is its number.
@@ -38,6 +40,13 @@ pub type Store {
   // Sessions are one shopper if the caller joined them, and not otherwise.
   claim @ledger.timelines.size == @sessions.size and has_roots(@joined, @sessions.size)
   claim follows_joins(@joined, @sessions, @history.joins)
+
+  // Each event that was delivered is here once, and no other is.
+  claim @events.size == @history.events.size and every i, event in @history.events {
+    entry = @events.entry_list()[i]
+    entry.key == event.id and entry.value.stands_for(event, @sessions, @actions)
+  }
+  claim @history.events.all_distinct(event => event.id)
 
 export fn Store.new() -> Store { Store {} }
 
@@ -69,13 +78,22 @@ export fn Store.remove_funnel(edit self, name: Str) fails Refusal {
 
 // Takes events in any order, and returns how many were new. If one is refused, none is recorded.
 export fn Store.record(edit self, events: [Event]) -> Int fails Refusal {
+  claim succeeds == (old @history).accepts(events)
+  claim identical(@history, History { ..old @history, events: @history.events })
+  claim if succeeds {
+    result == @history.events.size - old @history.events.size and every event: Event {
+      @history.events.has(event) == ((old @history.events).has(event) or events.has(event))
+    }
+  }
+
+  claim if fails { identical(self, old self) }
+
   positions = @new_events(events)
-  for position in positions {
-    event = events[position]
-    session = @session_number(event.session)
-    mark = Mark { at: event.at, action: number(edit @actions, event.action) }
-    @events[event.id] = Recorded { session, mark }
-    @ledger.add_event(@joined.find(session), mark)
+  spec added = positions.map(position => events[position])
+  for done, position in positions {
+    invariant identical(@history, (old @history).with_events(added[..done]))
+
+    @add_event(events[position])
   }
 
   positions.size
@@ -153,8 +171,30 @@ export fn Store.attempt(edit self, name: Str, session: Str) -> List<Moment> fail
 
 // Checks a batch, and returns the positions of the events that haven't been delivered before.
 fn Store.new_events(self, events: [Event]) -> List<Int> fails Refusal {
+  claim succeeds == @history.accepts(events)
+  claim if succeeds {
+    (every i in result { 0 <= i < events.size and not @history.has_id(events[i].id) })
+      and result.all_distinct(i => events[i].id)
+      and every event in events {
+        @history.events.has(event) or any i in result { events[i] == event }
+      }
+  }
+
   var first_with_id = Map<Text, Int>()
   for position, event in events {
+    invariant every id, i in first_with_id {
+      0 <= i < position and events[i].id == id and not @events.has(id)
+    }
+
+    invariant @history.accepts(events[..position])
+    invariant every done in events[..position] {
+      if first_with_id.get(done.id) is some(i) {
+        events[i] == done
+      } else {
+        @history.events.has(done)
+      }
+    }
+
     if event.id.is_empty() or event.session.is_empty() or event.action.is_empty() {
       fail Refusal { reason: :empty_name, position }
     }
@@ -176,6 +216,17 @@ fn Store.is_same(self, recorded: Recorded, event: Event) -> Bool {
   recorded.mark.at == event.at
     and @actions.key_at(recorded.mark.action) == event.action
     and @sessions.key_at(recorded.session) == event.session
+}
+
+fn Store.add_event(edit self, event: Event) {
+  proved require not @history.has_id(event.id)
+  claim identical(@history, (old @history).with_events([event]))
+
+  session = @session_number(event.session)
+  mark = Mark { at: event.at, action: number(edit @actions, event.action) }
+  @events[event.id] = Recorded { session, mark }
+  @ledger.add_event(@joined.find(session), mark)
+  @history = proof_only(@history.with_events([event]))
 }
 
 fn Store.session_number(edit self, name: Str) -> Size {

@@ -1,8 +1,12 @@
-// Funnels as the caller writes them.
+// Events and funnels as the caller writes them.
 
 import ./attempts { Action, Limits, Plan, Stage }
 import ./numbering { are_numbers_of, is_number_of, keeps_numbers, number, numbers }
 import ./refusals { Refusal }
+
+// Something that happened in an anonymous session. `id` is what tells a second delivery from a
+// second event, so it has to be unique in the store.
+pub data Event { id: Text, session: Text, action: Text, at: Moment }
 
 // The shopper has to take `action` at most `within` after the step before, and do nothing that's in
 // `unless` between the two. The first step has no step before it, so it can have neither.

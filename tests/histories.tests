@@ -2,8 +2,8 @@
 // sessions, actions and times, so that ties, repeats and near misses are common.
 
 import random { Rng }
-import /funnel { Event, Store }
-import /src/definitions { Funnel, Step }
+import /funnel { Store }
+import /src/definitions { Event, Funnel, Step }
 import ./model { Model, counted_attempt }
 
 const sessions: List<Text> = ["s0", "s1", "s2", "s3"]

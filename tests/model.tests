@@ -1,7 +1,6 @@
 // A slow, plain version of the store, which lists every attempt. It calls none of the store's code.
 
-import /funnel { Event }
-import /src/definitions { Funnel }
+import /src/definitions { Event, Funnel }
 import /src/exits { Cause }
 import /src/reports { Delays, ExitCount, StepReport }
 
