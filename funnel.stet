@@ -3,21 +3,15 @@
 import graph { UnionFind }
 import ./src/attempts { Mark, reaches }
 import ./src/definitions { Event, Funnel, is_plan_of }
+import ./src/filing {
+  Recorded, is_filed, merge_moves_events, one_more_is_filed, same_roots_same_filing,
+}
 import ./src/history { History }
 import ./src/joins { Join, follows_joins, has_roots, merge_follows_join, stranger_is_alone }
 import ./src/ledger { Ledger, counts_are_exact }
 import ./src/numbering { is_number_of, keeps_numbers, number }
 import ./src/refusals { Refusal }
 import ./src/reports { StepReport, step_reports }
-
-// An event, with its session and action numbered.
-type Recorded { session: Size, mark: Mark }
-
-spec fn Recorded.stands_for(self, event: Event, sessions: Set<Text>, actions: Set<Text>) -> Bool {
-  is_number_of(@session, event.session, sessions)
-    and is_number_of(@mark.action, event.action, actions)
-    and @mark.at == event.at
-}
 
 pub type Store {
   // A name's position is its number.
@@ -47,6 +41,9 @@ pub type Store {
     entry.key == event.id and entry.value.stands_for(event, @sessions, @actions)
   }
   claim @history.events.all_distinct(event => event.id)
+
+  // Each event is filed under its shopper, and under nobody else.
+  claim is_filed(@events.values(), @joined, @ledger.timelines)
 
 export fn Store.new() -> Store { Store {} }
 
@@ -110,10 +107,13 @@ export fn Store.join(edit self, first: Str, second: Str) fails Refusal {
 
   first_session = @session_number(first)
   second_session = @session_number(second)
+  a = @shopper_of(first_session)
+  b = @shopper_of(second_session)
   spec before = @joined
-  a = @joined.find(first_session)
-  b = @joined.find(second_session)
-  if @joined.union(a, b) { @ledger.move_events(from: max(a, b), to: min(a, b)) }
+  if @joined.union(a, b) {
+    @ledger.move_events(from: max(a, b), to: min(a, b))
+    proof merge_moves_events(@events.values(), before, @joined, max(a, b), min(a, b))
+  }
 
   proof merge_follows_join(
     before,
@@ -164,9 +164,10 @@ export fn Store.report(edit self, name: Str, now: Moment) -> List<StepReport> fa
 // never took the first step, or the session is unknown.
 export fn Store.attempt(edit self, name: Str, session: Str) -> List<Moment> fails Refusal {
   @ledger.catch_up()
-  tally = @ledger.tally(name) else fail Refusal { reason: :unknown_funnel }
+  if not @ledger.has_funnel(name) { fail Refusal { reason: :unknown_funnel } }
   position = @sessions.position(session) else return []
-  tally.attempts[@joined.find(position)].map(mark => mark.at)
+  shopper = @shopper_of(position)
+  @ledger.tallies[name].attempts[shopper].map(mark => mark.at)
 }
 
 // Checks a batch, and returns the positions of the events that haven't been delivered before.
@@ -224,8 +225,12 @@ fn Store.add_event(edit self, event: Event) {
 
   session = @session_number(event.session)
   mark = Mark { at: event.at, action: number(edit @actions, event.action) }
-  @events[event.id] = Recorded { session, mark }
-  @ledger.add_event(@joined.find(session), mark)
+  shopper = @shopper_of(session)
+  recorded = Recorded { session, mark }
+  proof one_more_is_filed(@events.values(), @joined, @ledger.timelines, recorded)
+  @events[event.id] = recorded
+  prove @events.values() == (old @events).values() + [recorded]
+  @ledger.add_event(shopper, mark)
   @history = proof_only(@history.with_events([event]))
 }
 
@@ -237,4 +242,18 @@ fn Store.session_number(edit self, name: Str) -> Size {
   session = number(edit @sessions, name)
   if session == @ledger.shopper_count() { @ledger.add_shopper() }
   session
+}
+
+// It edits the store only to shorten the way to the root.
+fn Store.shopper_of(edit self, session: Size) -> Size {
+  claim result == @joined.smallest_in_set(session)
+  claim every other: Size {
+    @joined.smallest_in_set(other) == (old @joined).smallest_in_set(other)
+  }
+
+  claim identical(self, Store { ..old self, joined: @joined })
+
+  shopper = @joined.find(session)
+  proof same_roots_same_filing(@events.values(), old @joined, @joined, @ledger.timelines)
+  shopper
 }
