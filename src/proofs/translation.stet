@@ -1,0 +1,161 @@
+// Why searching numbered marks for a plan answers the same question as the caller's events and
+// funnel.
+
+import ../attempts { Limits, Mark, Plan, is_attempt, is_furthest, keeps_to, uses_each_event_once }
+import ../definitions { Event, Funnel, is_plan_of }
+import ../numbering { are_numbers_of }
+import ../rules { are_furthest_times, has_reached, is_drawn_from, is_valid, may_follow }
+
+pub spec fn mark_of(event: Event, actions: Set<Text>) -> Mark {
+  Mark { at: event.at, action: actions.position(event.action) else 0 }
+}
+
+pub spec fn marks_of(events: [Event], actions: Set<Text>) -> List<Mark> {
+  events.map(event => mark_of(event, actions))
+}
+
+// The timeline has a mark for each of a shopper's events, which are all different.
+pub spec fn is_timeline_of(timeline: [Mark], own: [Event], actions: Set<Text>) -> Bool {
+  own.all_distinct(event => event.id)
+    and (every event in own { actions.has(event.action) })
+    and is_permutation(timeline, marks_of(own, actions))
+}
+
+proof fn limits_agree(
+  limits: Limits,
+  unless: [Text],
+  actions: Set<Text>,
+  timeline: [Mark],
+  own: [Event],
+  from: Moment,
+  to: Moment,
+) {
+  require is_timeline_of(timeline, own, actions), are_numbers_of(limits.unless, unless, actions)
+  claim keeps_to(limits, timeline, from, to) == may_follow(own, from, to, limits.within, unless)
+
+  prove every event in own {
+    limits.unless.has(mark_of(event, actions).action) == unless.has(event.action)
+  }
+
+  prove every event in own { timeline.has(mark_of(event, actions)) }
+  prove every mark in timeline { marks_of(own, actions).has(mark) }
+}
+
+proof fn different_events_are_enough(own: [Event], attempt: [Event], actions: Set<Text>) {
+  require is_drawn_from(own, attempt)
+  decreases attempt.size
+  claim every mark: Mark {
+    marks_of(attempt, actions).count_of(mark) <= marks_of(own, actions).count_of(mark)
+  }
+
+  if attempt.last() is some(last) and own.find_where(event => event == last) is some(i) {
+    different_events_are_enough(own.without(i), attempt.without(attempt.size - 1), actions)
+    one_mark_fewer(own, i, actions)
+    one_mark_fewer(attempt, attempt.size - 1, actions)
+  }
+}
+
+proof fn one_mark_fewer(events: [Event], i: Int, actions: Set<Text>) {
+  require 0 <= i < events.size
+  claim every mark: Mark {
+    marks_of(events.without(i), actions).count_of(mark)
+      == marks_of(events, actions).count_of(mark) - Int(mark == mark_of(events[i], actions))
+  }
+}
+
+// Finds a different event for each mark.
+spec fn events_for(marks: [Mark], own: [Event], actions: Set<Text>) -> List<Event> {
+  decreases marks.size
+
+  last = marks.last() else return []
+  i = own.find_where(event => mark_of(event, actions) == last) else return []
+  events_for(marks[..marks.size - 1], own.without(i), actions) + [own[i]]
+}
+
+proof fn each_mark_gets_an_event(marks: [Mark], own: [Event], actions: Set<Text>) {
+  require own.all_distinct(event => event.id), uses_each_event_once(marks_of(own, actions), marks)
+  decreases marks.size
+  claim is_drawn_from(own, events_for(marks, own, actions))
+  claim marks_of(events_for(marks, own, actions), actions) == marks
+
+  if marks.last() is some(last) {
+    prove marks_of(own, actions).has(last)
+    if own.find_where(event => mark_of(event, actions) == last) is some(i) {
+      one_mark_fewer(own, i, actions)
+      distinct_without(own, i, event => event.id)
+      each_mark_gets_an_event(marks[..marks.size - 1], own.without(i), actions)
+    }
+  }
+}
+
+proof fn validity_agrees(
+  plan: Plan,
+  funnel: Funnel,
+  actions: Set<Text>,
+  timeline: [Mark],
+  own: [Event],
+  attempt: [Event],
+) {
+  require is_plan_of(plan, funnel, actions), is_timeline_of(timeline, own, actions)
+  require is_drawn_from(own, attempt), attempt.size <= funnel.steps.size
+  claim is_valid(funnel, own, attempt) == is_attempt(plan, timeline, marks_of(attempt, actions))
+
+  different_events_are_enough(own, attempt, actions)
+  prove uses_each_event_once(timeline, marks_of(attempt, actions))
+  prove every i, event in attempt {
+    (event.action == funnel.steps[i].action)
+      == (mark_of(event, actions).action == plan.stages[i].action)
+  }
+
+  prove every i in 1..attempt.size {
+    keeps_to(plan.overall, timeline, attempt[0].at, attempt[i].at)
+      == may_follow(own, attempt[0].at, attempt[i].at, funnel.within, funnel.unless)
+  } by {
+    limits_agree(plan.overall, funnel.unless, actions, timeline, own, attempt[0].at, attempt[i].at)
+  }
+
+  prove every i in 1..attempt.size {
+    keeps_to(plan.stages[i].limits, timeline, attempt[i - 1].at, attempt[i].at) == may_follow(
+      own,
+      attempt[i - 1].at,
+      attempt[i].at,
+      plan.stages[i].limits.within,
+      funnel.steps[i].unless,
+    )
+  } by {
+    limits_agree(
+      plan.stages[i].limits,
+      funnel.steps[i].unless,
+      actions,
+      timeline,
+      own,
+      attempt[i - 1].at,
+      attempt[i].at,
+    )
+  }
+}
+
+pub proof fn furthest_agrees(
+  plan: Plan,
+  funnel: Funnel,
+  actions: Set<Text>,
+  timeline: [Mark],
+  own: [Event],
+  kept: [Mark],
+) {
+  require is_plan_of(plan, funnel, actions), is_timeline_of(timeline, own, actions)
+  require is_furthest(plan, timeline, kept)
+  claim are_furthest_times(funnel, own, kept.map(mark => mark.at))
+
+  found = events_for(kept, own, actions)
+  each_mark_gets_an_event(kept, own, actions)
+  validity_agrees(plan, funnel, actions, timeline, own, found)
+  prove is_valid(funnel, own, found) and found.map(event => event.at) == kept.map(mark => mark.at)
+  prove every rival: List<Event> {
+    if is_valid(funnel, own, rival) { rival.size <= kept.size }
+  } by {
+    validity_agrees(plan, funnel, actions, timeline, own, rival)
+  }
+
+  prove every step in 0..kept.size { has_reached(funnel, own, step) }
+}

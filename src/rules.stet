@@ -1,0 +1,45 @@
+// What a valid attempt is, in the caller's own events and funnels. Only proofs use this.
+
+import ./definitions { Event, Funnel }
+
+// An attempt takes the first steps in order and within their limits, each with a different one of
+// the shopper's `own` events.
+pub spec fn is_valid(funnel: Funnel, own: [Event], attempt: [Event]) -> Bool {
+  attempt.size <= funnel.steps.size
+    and is_drawn_from(own, attempt)
+    and (every step, event in attempt { event.action == funnel.steps[step].action })
+    and every i in 1..attempt.size {
+      step = funnel.steps[i]
+      may_follow(own, attempt[i - 1].at, attempt[i].at, step.within, step.unless)
+        and may_follow(own, attempt[0].at, attempt[i].at, funnel.within, funnel.unless)
+    }
+}
+
+pub spec fn is_drawn_from(own: [Event], attempt: [Event]) -> Bool {
+  attempt.all_distinct(event => event.id) and every event in attempt { own.has(event) }
+}
+
+pub spec fn may_follow(
+  own: [Event],
+  from: Moment,
+  to: Moment,
+  within: Duration?,
+  unless: [Text],
+) -> Bool {
+  from <= to
+    and not (within is some(limit) and to - from > limit)
+    and every event in own { not (from < event.at < to and unless.has(event.action)) }
+}
+
+// Some valid attempt, whenever it began, includes this step, counting from 0.
+pub spec fn has_reached(funnel: Funnel, own: [Event], step: Int) -> Bool {
+  any attempt: List<Event> { is_valid(funnel, own, attempt) and attempt.size > step }
+}
+
+// These are the times of a valid attempt, and it has every step that the shopper has reached.
+pub spec fn are_furthest_times(funnel: Funnel, own: [Event], times: [Moment]) -> Bool {
+  (any attempt: List<Event> {
+    is_valid(funnel, own, attempt) and attempt.map(event => event.at) == times
+  })
+    and every step in 0..funnel.steps.size { has_reached(funnel, own, step) == (times.size > step) }
+}
