@@ -1,17 +1,23 @@
 // Keeps conversion funnels current through late events and joined sessions.
 
+part src/proofs/store
+
 import graph { UnionFind }
-import ./src/attempts { Mark, reaches }
+import ./src/attempts { Mark }
 import ./src/definitions { Event, Funnel, is_plan_of }
 import ./src/filing {
   Recorded, is_filed, merge_moves_events, one_more_is_filed, same_roots_same_filing,
 }
 import ./src/history { History }
-import ./src/joins { Join, follows_joins, has_roots, merge_follows_join, stranger_is_alone }
-import ./src/ledger { Ledger, counts_are_exact }
+import ./src/joins {
+  Join, are_joined, follows_joins, has_roots, merge_follows_join, stranger_is_alone,
+}
+import ./src/ledger { Ledger }
 import ./src/numbering { is_number_of, keeps_numbers, number }
+import ./src/proofs/translation { furthest_agrees, is_timeline_of, mark_of, marks_of }
 import ./src/refusals { Refusal }
 import ./src/reports { StepReport, step_reports }
+import ./src/rules { are_furthest_times, has_reached, is_valid }
 
 pub type Store {
   // A name's position is its number.
@@ -129,26 +135,26 @@ export fn Store.join(edit self, first: Str, second: Str) fails Refusal {
 
 // Returns how many shoppers reached each step.
 export fn Store.counts(edit self, name: Str) -> List<Int> fails Refusal {
-  claim succeeds == (old @ledger).tallies.has(name)
+  claim succeeds == @history.funnels.has(name) and identical(@history, old @history)
 
   // A step's count is the number of shoppers with any valid attempt that includes it.
-  claim if succeeds and @ledger.tallies.get(name) is some(tally) {
-    result.size == tally.plan.stages.size and every step, count in result {
-      count == @ledger.timelines.count(timeline => reaches(tally.plan, timeline, step))
-    }
+  claim if succeeds {
+    funnel = @history.funnels[name]
+    result.size == funnel.steps.size
+      and every step, count in result { count == @history.count(funnel, step) }
   }
 
   claim if succeeds {
-    every count in result { 0 <= count <= @ledger.timelines.size }
+    every count in result { 0 <= count <= @history.shoppers().size }
   }
 
   claim if succeeds {
     every step in 1..result.size { result[step] <= result[step - 1] }
   }
 
-  @ledger.catch_up()
+  @catch_up()
   tally = @ledger.tally(name) else fail Refusal { reason: :unknown_funnel }
-  proof counts_are_exact(tally, @ledger.timelines, @ledger.changed)
+  proof counts_are_exact(self, name, @history.shoppers())
   tally.counts
 }
 
@@ -163,10 +169,17 @@ export fn Store.report(edit self, name: Str, now: Moment) -> List<StepReport> fa
 // Returns when a session's shopper took each step of their furthest attempt. That's empty if they
 // never took the first step, or the session is unknown.
 export fn Store.attempt(edit self, name: Str, session: Str) -> List<Moment> fails Refusal {
-  @ledger.catch_up()
+  claim succeeds == @history.funnels.has(name) and identical(@history, old @history)
+  claim if succeeds {
+    are_furthest_times(@history.funnels[name], @history.events_of(session), result)
+  }
+
+  @catch_up()
   if not @ledger.has_funnel(name) { fail Refusal { reason: :unknown_funnel } }
+  proof stranger_has_no_attempt(self, @history.funnels[name], session)
   position = @sessions.position(session) else return []
   shopper = @shopper_of(position)
+  proof kept_attempt_is_furthest(self, name, position)
   @ledger.tallies[name].attempts[shopper].map(mark => mark.at)
 }
 
@@ -217,6 +230,12 @@ fn Store.is_same(self, recorded: Recorded, event: Event) -> Bool {
   recorded.mark.at == event.at
     and @actions.key_at(recorded.mark.action) == event.action
     and @sessions.key_at(recorded.session) == event.session
+}
+
+fn Store.catch_up(edit self) {
+  claim @ledger.changed.is_empty() and identical(self, Store { ..old self, ledger: @ledger })
+
+  @ledger.catch_up()
 }
 
 fn Store.add_event(edit self, event: Event) {

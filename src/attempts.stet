@@ -46,11 +46,6 @@ pub spec fn is_furthest(plan: Plan, events: [Mark], attempt: [Mark]) -> Bool {
   }
 }
 
-// Some valid attempt includes this step, counting from 0.
-pub spec fn reaches(plan: Plan, events: [Mark], step: Int) -> Bool {
-  any attempt: List<Mark> { is_attempt(plan, events, attempt) and attempt.size > step }
-}
-
 pub spec fn is_in_order(marks: [Mark]) -> Bool {
   every later in 0..marks.size {
     every earlier in 0..later { marks[earlier].at <= marks[later].at }

@@ -1,7 +1,8 @@
 // What a store has been told, and what that means, in the caller's terms. Only proofs use this.
 
 import ./definitions { Event, Funnel }
-import ./joins { Join }
+import ./joins { Join, are_joined }
+import ./rules { has_reached }
 
 pub spec data History { funnels: SpecMap<Text, Funnel>, joins: List<Join>, events: List<Event> }
 
@@ -38,4 +39,38 @@ pub spec fn History.has_id(self, id: Text) -> Bool {
 
 pub spec fn History.with_events(self, added: [Event]) -> History {
   History { ..self, events: @events + added }
+}
+
+// The events of a session, and of all those that it's joined to.
+pub spec fn History.events_of(self, session: Text) -> List<Event> {
+  @events.filter(event => are_joined(@joins, event.session, session))
+}
+
+// Every shopper who has an event is named by just one of these sessions, and nobody else is.
+pub spec fn History.names_each_shopper_once(self, sessions: [Text]) -> Bool {
+  (every event in @events {
+    any session in sessions { are_joined(@joins, event.session, session) }
+  })
+    and (every session in sessions {
+      any event in @events { event.session == session }
+    })
+    and every i in 0..sessions.size {
+      every j in 0..i { not are_joined(@joins, sessions[i], sessions[j]) }
+    }
+}
+
+// One session for each shopper, which is that of the first of their events to arrive.
+pub spec fn History.shoppers(self) -> List<Text> {
+  decreases @events.size
+  claim @names_each_shopper_once(result)
+
+  last = @events.last() else return []
+  earlier = History { ..self, events: @events[..@events.size - 1] }.shoppers()
+  is_known = earlier.any(session => are_joined(@joins, last.session, session))
+  if is_known { earlier } else { earlier + [last.session] }
+}
+
+// How many shoppers have a valid attempt that includes a step.
+pub spec fn History.count(self, funnel: Funnel, step: Int) -> Int {
+  @shoppers().count(session => has_reached(funnel, @events_of(session), step))
 }

@@ -8,6 +8,8 @@ pub data Join { first: Text, second: Text }
 // Each join connects everything that was joined to one of its sessions with everything that was
 // joined to the other.
 pub spec fn are_joined(joins: [Join], a: Text, b: Text) -> Bool {
+  claim a != b or result
+
   join = joins.last() else return a == b
   earlier = joins[..joins.size - 1]
   are_joined(earlier, a, b)

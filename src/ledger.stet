@@ -3,7 +3,7 @@
 // A change only notes its shopper, who's revised before the next read. So a busy shopper whose
 // events come one at a time costs one search for each read, and not one for each event.
 
-import ./attempts { Mark, Plan, is_furthest, is_in_order, reaches }
+import ./attempts { Mark, Plan, is_furthest, is_in_order }
 import ./tallies { Shopper, Tally }
 
 pub type Ledger {
@@ -131,10 +131,3 @@ fn put_in_order(edit timeline: [Mark]) {
 }
 
 proof fn no_events_no_attempt(plan: Plan) { claim is_furthest(plan, [], []) }
-
-pub proof fn counts_are_exact(tally: Tally, timelines: [List<Mark>], changed: Set<Shopper>) {
-  require is_current(tally, timelines, changed), changed.is_empty()
-  claim every step, count in tally.counts {
-    count == timelines.count(timeline => reaches(tally.plan, timeline, step))
-  }
-}
