@@ -16,7 +16,7 @@ import ./src/ledger { Ledger }
 import ./src/numbering { is_number_of, keeps_numbers, number }
 import ./src/proofs/translation { furthest_agrees, is_timeline_of, mark_of, marks_of }
 import ./src/refusals { Refusal }
-import ./src/reports { StepReport, step_reports }
+import ./src/reports { StepReport, accounts_for_everyone, step_reports }
 import ./src/rules { are_furthest_times, has_reached, is_valid }
 
 pub type Store {
@@ -161,8 +161,21 @@ export fn Store.counts(edit self, name: Str) -> List<Int> fails Refusal {
 // Returns each step's count, typical delays and exits. `now` only decides who's still in progress,
 // so events after it count too.
 export fn Store.report(edit self, name: Str, now: Moment) -> List<StepReport> fails Refusal {
-  @ledger.catch_up()
+  claim succeeds == @history.funnels.has(name) and identical(@history, old @history)
+
+  // It has the funnel's steps, with the same numbers as `counts`.
+  claim if succeeds {
+    funnel = @history.funnels[name]
+    result.size == funnel.steps.size and every step, report in result {
+      report.action == funnel.steps[step].action and report.shoppers == @history.count(funnel, step)
+    }
+  }
+
+  claim if succeeds { accounts_for_everyone(result) }
+
+  @catch_up()
   tally = @ledger.tally(name) else fail Refusal { reason: :unknown_funnel }
+  proof counts_are_exact(self, name, @history.shoppers())
   step_reports(tally, @ledger, @actions, now)
 }
 
