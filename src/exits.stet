@@ -1,13 +1,27 @@
 // Says how an unfinished attempt ended.
 
-import ./attempts { Action, Mark, Plan }
+import ./attempts { Action, Mark, Plan, is_attempt, is_in_order }
 
 pub type Cause = timed_out | disqualified
 
 // `action` is the one that disqualified the shopper, or else their last before time ran out.
 pub data Exit { cause: Cause, action: Action }
 
-// Returns none if the shopper can still take the next step at `now`. `events` is in order of time.
+// A step at this time would be within both the funnel's limit and the next step's.
+spec fn is_in_time(plan: Plan, attempt: [Mark], at: Moment) -> Bool {
+  0 < attempt.size < plan.stages.size
+    and at - attempt[0].at <= plan.overall.within
+    and at - attempt[attempt.size - 1].at <= plan.stages[attempt.size].limits.within
+}
+
+spec fn disqualifies(plan: Plan, attempt: [Mark], event: Mark) -> Bool {
+  if not is_in_time(plan, attempt, event.at) { return false }
+  next = plan.stages[attempt.size].limits
+  (event.at > attempt[0].at and plan.overall.unless.has(event.action))
+    or (event.at > attempt[attempt.size - 1].at and next.unless.has(event.action))
+}
+
+// Returns none if the shopper can still take the next step at `now`.
 //
 // Of events with the same time, the one whose name sorts first is chosen. Their numbers and their
 // order in `events` would both depend on which arrived first.
@@ -19,6 +33,21 @@ pub fn exit_of(
   now: Moment,
 ) -> Exit? {
   require 0 < attempt.size < plan.stages.size
+  proved require is_in_order(events), is_attempt(plan, events, attempt)
+
+  spec is_disqualified = events.any(event => disqualifies(plan, attempt, event))
+  claim (result is none) == (is_in_time(plan, attempt, now) and not is_disqualified)
+  claim if result is some(exit) { (exit.cause == :disqualified) == is_disqualified }
+
+  // No action is blamed that the shopper didn't take in time.
+  claim if result is some(exit) {
+    (exit.cause == :timed_out and exit.action == attempt[attempt.size - 1].action)
+      or any event in events {
+        event.action == exit.action
+          and is_in_time(plan, attempt, event.at)
+          and disqualifies(plan, attempt, event) == is_disqualified
+      }
+  }
 
   first = attempt[0]
   last = attempt[attempt.size - 1]

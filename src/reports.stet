@@ -3,7 +3,7 @@
 import sorted
 import ./attempts { Mark }
 import ./exits { Cause, Exit, exit_of }
-import ./ledger { Ledger }
+import ./ledger { Ledger, is_current }
 import ./numbering { is_number_of }
 import ./tallies { Tally }
 
@@ -63,6 +63,7 @@ pub fn step_reports(
   names: Set<Text>,
   now: Moment,
 ) -> List<StepReport> {
+  proved require ledger.changed.is_empty(), is_current(tally, ledger.timelines, ledger.changed)
   claim result.size == tally.counts.size and accounts_for_everyone(result)
   claim every step, report in result {
     report.shoppers == tally.counts[step]
@@ -94,6 +95,7 @@ pub fn step_reports(
 }
 
 fn step_totals(tally: Tally, ledger: Ledger, names: Set<Text>, now: Moment) -> List<Totals> {
+  proved require ledger.changed.is_empty(), is_current(tally, ledger.timelines, ledger.changed)
   claim result.size == tally.counts.size
   claim every step, total in result { total.has_endings_of(tally.attempts, step, result.size) }
 
