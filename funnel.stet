@@ -16,7 +16,7 @@ import ./src/ledger { Ledger }
 import ./src/numbering { is_number_of, keeps_numbers, number }
 import ./src/proofs/translation { furthest_agrees, is_timeline_of, mark_of, marks_of }
 import ./src/refusals { Refusal }
-import ./src/reports { StepReport, accounts_for_everyone, step_reports }
+import ./src/reports { StepReport, accounts_for_everyone, has_delays_within, step_reports }
 import ./src/rules { are_furthest_times, has_reached, is_valid }
 
 pub type Store {
@@ -172,6 +172,7 @@ export fn Store.report(edit self, name: Str, now: Moment) -> List<StepReport> fa
   }
 
   claim if succeeds { accounts_for_everyone(result) }
+  claim if succeeds { has_delays_within(result, @history.funnels[name].within) }
 
   @catch_up()
   tally = @ledger.tally(name) else fail Refusal { reason: :unknown_funnel }

@@ -1,7 +1,7 @@
 // Sums up a tally as counts, typical delays and common exits.
 
 import sorted
-import ./attempts { Mark }
+import ./attempts { Mark, is_attempt }
 import ./exits { Cause, Exit, exit_of }
 import ./ledger { Ledger, is_current }
 import ./numbering { is_number_of }
@@ -26,10 +26,13 @@ pub data StepReport {
   exits: List<ExitCount>,
 }
 
+// The prover can follow Ints through `select_nth`, but not Durations.
+type Micros = Int
+
 // What the shoppers at one step add up to.
 type Totals {
-  since_previous: List<Duration> = [],
-  since_start: List<Duration> = [],
+  since_previous: List<Micros> = [],
+  since_start: List<Micros> = [],
   in_progress: Int = 0,
   exits: Map<Exit, Int> = Map(),
 }
@@ -57,6 +60,21 @@ pub spec fn is_ranking(exits: [ExitCount]) -> Bool {
     and every i in 1..exits.size { exits[i].shoppers <= exits[i - 1].shoppers }
 }
 
+// Each later step that somebody reached has delays, and none is negative or over the funnel's
+// limit. Go relies on that to fit them in its own durations.
+pub spec fn has_delays_within(reports: [StepReport], limit: Duration) -> Bool {
+  every step, report in reports {
+    is_expected = step > 0 and report.shoppers > 0
+    is_within(report.since_previous, is_expected, limit)
+      and is_within(report.since_start, is_expected, limit)
+  }
+}
+
+spec fn is_within(delays: Delays?, is_expected: Bool, limit: Duration) -> Bool {
+  given = delays else return not is_expected
+  is_expected and 0s <= given.median <= limit and 0s <= given.p90 <= limit
+}
+
 pub fn step_reports(
   tally: Tally,
   ledger: Ledger,
@@ -65,6 +83,7 @@ pub fn step_reports(
 ) -> List<StepReport> {
   proved require ledger.changed.is_empty(), is_current(tally, ledger.timelines, ledger.changed)
   claim result.size == tally.counts.size and accounts_for_everyone(result)
+  claim has_delays_within(result, tally.plan.overall.within)
   claim every step, report in result {
     report.shoppers == tally.counts[step]
       and is_number_of(tally.plan.stages[step].action, report.action, names)
@@ -75,6 +94,11 @@ pub fn step_reports(
   for step, edit total in totals {
     invariant reports.size == step
       and every i in 0..totals.size { totals[i].endings() == endings[i] }
+    invariant has_delays_within(reports, tally.plan.overall.within)
+    invariant every i in step..totals.size {
+      totals[i].has_delays_of(tally.attempts, i, tally.plan.overall.within)
+    }
+
     invariant every i, report in reports {
       report.shoppers == tally.counts[i]
         and is_number_of(tally.plan.stages[i].action, report.action, names)
@@ -98,6 +122,9 @@ fn step_totals(tally: Tally, ledger: Ledger, names: Set<Text>, now: Moment) -> L
   proved require ledger.changed.is_empty(), is_current(tally, ledger.timelines, ledger.changed)
   claim result.size == tally.counts.size
   claim every step, total in result { total.has_endings_of(tally.attempts, step, result.size) }
+  claim every step, total in result {
+    total.has_delays_of(tally.attempts, step, tally.plan.overall.within)
+  }
 
   var totals = List.filled(tally.plan.stages.size, Totals {})
   for shopper, attempt in tally.attempts {
@@ -106,11 +133,17 @@ fn step_totals(tally: Tally, ledger: Ledger, names: Set<Text>, now: Moment) -> L
       total.has_endings_of(tally.attempts[..shopper], step, totals.size)
     }
 
-    for step in 1..attempt.size {
-      totals[step].since_previous.push(attempt[step].at - attempt[step - 1].at)
-      totals[step].since_start.push(attempt[step].at - attempt[0].at)
+    invariant every step, total in totals {
+      total.has_delays_of(tally.attempts[..shopper], step, tally.plan.overall.within)
     }
 
+    prove is_attempt(tally.plan, ledger.timelines[shopper], attempt)
+    prove every step in 1..attempt.size {
+      attempt[0].at <= attempt[step - 1].at <= attempt[step].at
+        and attempt[step].at - attempt[0].at <= tally.plan.overall.within
+    }
+
+    add_delays(edit totals, attempt)
     if 0 < attempt.size < tally.plan.stages.size {
       totals[attempt.size - 1].add_ending(
         exit_of(tally.plan, attempt, ledger.timeline(shopper), names, now)
@@ -130,6 +163,22 @@ spec fn Totals.has_endings_of(self, attempts: [List<Mark>], step: Int, steps: In
     == if step + 1 < steps { attempts.count(attempt => attempt.size == step + 1) } else { 0 }
 }
 
+// There are delays for each attempt that includes this step, unless it's the first.
+spec fn Totals.has_delays_of(self, attempts: [List<Mark>], step: Int, limit: Duration) -> Bool {
+  size = if step > 0 { attempts.count(attempt => attempt.size > step) } else { 0 }
+  @since_previous.size == size
+    and @since_start.size == size
+    and (every delay in @since_previous { 0 <= delay <= limit.micros() })
+    and every delay in @since_start { 0 <= delay <= limit.micros() }
+}
+
+fn add_delays(edit totals: [Totals], attempt: [Mark]) {
+  for step in 1..attempt.size {
+    totals[step].since_previous.push((attempt[step].at - attempt[step - 1].at).micros())
+    totals[step].since_start.push((attempt[step].at - attempt[0].at).micros())
+  }
+}
+
 fn Totals.add_ending(edit self, ending: Exit?) {
   claim @endings() == (old self).endings() + 1
 
@@ -139,13 +188,20 @@ fn Totals.add_ending(edit self, ending: Exit?) {
   }
 }
 
-fn typical(edit delays: [Duration]) -> Delays? {
+fn typical(edit delays: [Micros]) -> Delays? {
+  claim (result is none) == delays.is_empty()
+  claim if result is some(found) {
+    (any delay in old delays { found.median == delay * 1us })
+      and any delay in old delays { found.p90 == delay * 1us }
+  }
+
   if delays.is_empty() { return none }
-  Delays { median: percentile(edit delays, 50), p90: percentile(edit delays, 90) }
+  Delays { median: percentile(edit delays, 50) * 1us, p90: percentile(edit delays, 90) * 1us }
 }
 
-fn percentile(edit delays: [Duration], percent: Int) -> Duration {
+fn percentile(edit delays: [Micros], percent: Int) -> Micros {
   require delays.size > 0, 0 < percent <= 100
+  claim is_permutation(delays, old delays) and (old delays).has(result)
 
   rank = (delays.size * percent).ceil_div(100) - 1
   sorted.select_nth(edit delays, rank, (a, b) => a < b)
