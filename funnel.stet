@@ -10,7 +10,8 @@ import ./src/filing {
 }
 import ./src/history { History }
 import ./src/joins {
-  Join, are_joined, follows_joins, has_roots, merge_follows_join, stranger_is_alone,
+  Join, are_joined, follows_joins, has_roots, joins_are_for_good, merge_follows_join,
+  stranger_is_alone,
 }
 import ./src/ledger { Ledger }
 import ./src/numbering { is_number_of, keeps_numbers, number }
@@ -51,7 +52,11 @@ pub type Store {
   // Each event is filed under its shopper, and under nobody else.
   claim is_filed(@events.values(), @joined, @ledger.timelines)
 
-export fn Store.new() -> Store { Store {} }
+export fn Store.new() -> Store {
+  claim identical(result.history, History.empty())
+
+  Store {}
+}
 
 // Adds a funnel, which also covers the events that are already here.
 export fn Store.add_funnel(edit self, name: Str, funnel: Funnel) fails Refusal {

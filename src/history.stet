@@ -74,3 +74,9 @@ pub spec fn History.shoppers(self) -> List<Text> {
 pub spec fn History.count(self, funnel: Funnel, step: Int) -> Int {
   @shoppers().count(session => has_reached(funnel, @events_of(session), step))
 }
+
+// They have the same events and joins, in any order and however often each was delivered.
+pub spec fn History.has_same_visits(self, other: History) -> Bool {
+  (every event: Event { @events.has(event) == other.events.has(event) })
+    and every join: Join { @joins.has(join) == other.joins.has(join) }
+}

@@ -17,6 +17,35 @@ pub spec fn are_joined(joins: [Join], a: Text, b: Text) -> Bool {
     or (are_joined(earlier, a, join.second) and are_joined(earlier, join.first, b))
 }
 
+// Joins work both ways, and carry over from one session to the next.
+pub proof fn joins_carry_over(joins: [Join]) {
+  claim every join in joins { are_joined(joins, join.first, join.second) }
+  claim every a: Text {
+    every b: Text { are_joined(joins, a, b) == are_joined(joins, b, a) }
+  }
+
+  claim every a: Text {
+    every b: Text {
+      every c: Text {
+        not (are_joined(joins, a, b) and are_joined(joins, b, c)) or are_joined(joins, a, c)
+      }
+    }
+  }
+
+  if joins.size > 0 { joins_carry_over(joins[..joins.size - 1]) }
+}
+
+// Sessions stay joined however the joins are reordered, repeated or added to.
+pub proof fn joins_are_for_good(joins: [Join], more: [Join]) {
+  require every join in joins { more.has(join) }
+  claim every a: Text {
+    every b: Text { not are_joined(joins, a, b) or are_joined(more, a, b) }
+  }
+
+  joins_carry_over(more)
+  if joins.size > 0 { joins_are_for_good(joins[..joins.size - 1], more) }
+}
+
 // Each session has a root that's its own root, and no number past the last session is in use.
 pub spec fn has_roots(joined: UnionFind, sessions: Int) -> Bool {
   every session: Size {

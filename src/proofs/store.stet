@@ -2,6 +2,38 @@
 
 part of funnel
 
+// Two stores that were told the same things have the same counts when they're read.
+pub proof fn order_of_arrival_is_ignored(a: Store, b: Store, name: Text) {
+  require a.ledger.changed.is_empty(), b.ledger.changed.is_empty()
+  require a.history.has_same_visits(b.history)
+  require a.history.funnels.has(name), a.history.funnels.get(name) == b.history.funnels.get(name)
+  claim a.ledger.tallies[name].counts == b.ledger.tallies[name].counts
+
+  funnel = a.history.funnels[name]
+  shoppers = a.history.shoppers()
+  joins_are_for_good(a.history.joins, b.history.joins)
+  joins_are_for_good(b.history.joins, a.history.joins)
+  counts_are_exact(a, name, shoppers)
+  counts_are_exact(b, name, shoppers)
+  prove every session in shoppers {
+    every step in 0..funnel.steps.size {
+      has_reached(funnel, a.history.events_of(session), step)
+        == has_reached(funnel, b.history.events_of(session), step)
+    }
+  } by {
+    order_of_events_is_ignored(funnel, a.history.events_of(session), b.history.events_of(session))
+  }
+}
+
+proof fn order_of_events_is_ignored(funnel: Funnel, a: [Event], b: [Event]) {
+  require every event: Event { a.has(event) == b.has(event) }
+  claim every step in 0..funnel.steps.size {
+    has_reached(funnel, a, step) == has_reached(funnel, b, step)
+  }
+
+  prove every attempt: List<Event> { is_valid(funnel, a, attempt) == is_valid(funnel, b, attempt) }
+}
+
 proof fn root_has_the_timeline(store: Store, session: Size) {
   require session < store.sessions.size
   claim is_timeline_of(
