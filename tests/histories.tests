@@ -4,12 +4,13 @@
 import random { Rng }
 import /funnel { Store }
 import /src/definitions { Event, Funnel, Step }
+import /src/refusals { Refusal }
 import ./model { Model, counted_attempt }
 
 const sessions: List<Text> = ["s0", "s1", "s2", "s3"]
 const actions: List<Text> = ["a", "b", "c", "d"]
 
-type Call = record(List<Event>) | join(Text, Text) | add_funnel(Text, Funnel)
+type Call = record(List<Event>) | join(Text, Text) | add_funnel(Text, Funnel) | remove_funnel(Text)
 
 fn pick(edit rng: Rng, names: [Text]) -> Text { names[rng.below(names.size)] }
 
@@ -50,6 +51,13 @@ fn random_history(edit rng: Rng) -> List<Call> {
   }
 
   for n in 0..3 { calls.push(:add_funnel("{n}", random_funnel(edit rng))) }
+
+  // One name is removed and used again, so some of these are refused.
+  for _ in 0..2 {
+    calls.push(:add_funnel("reused", random_funnel(edit rng)))
+    calls.push(:remove_funnel("reused"))
+  }
+
   rng.shuffle(edit calls)
   calls
 }
@@ -82,9 +90,19 @@ test "the store agrees with the model, whatever order things arrive in" {
         store.join(a, b)
         model.joins.push((a, b))
       }
+      :add_funnel(name, funnel) if funnels.has(name) => {
+        expect store.add_funnel(name, funnel) fails Refusal { reason: :funnel_exists, .. }
+      }
       :add_funnel(name, funnel) => {
         store.add_funnel(name, funnel)
         funnels[name] = funnel
+      }
+      :remove_funnel(name) if not funnels.has(name) => {
+        expect store.remove_funnel(name) fails Refusal { reason: :unknown_funnel, .. }
+      }
+      :remove_funnel(name) => {
+        store.remove_funnel(name)
+        funnels.swap_remove(name)
       }
     }
 
