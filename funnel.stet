@@ -2,6 +2,9 @@
 
 part src/proofs/store
 
+// A panic would cost the caller its whole store, so each index has to be proved.
+must only panic explicitly
+
 import graph { UnionFind }
 import ./src/attempts { Mark }
 import ./src/definitions { Event, Funnel, is_plan_of }
@@ -17,7 +20,9 @@ import ./src/ledger { Ledger }
 import ./src/numbering { is_number_of, keeps_numbers, number }
 import ./src/proofs/translation { furthest_agrees, is_timeline_of, mark_of, marks_of }
 import ./src/refusals { Refusal }
-import ./src/reports { StepReport, accounts_for_everyone, has_delays_within, step_reports }
+import ./src/reports {
+  StepReport, accounts_for_everyone, has_delays_within, has_every_name, step_reports,
+}
 import ./src/rules { are_furthest_times, has_reached, is_valid }
 
 pub type Store {
@@ -182,6 +187,7 @@ export fn Store.report(edit self, name: Str, now: Moment) -> List<StepReport> fa
   @catch_up()
   tally = @ledger.tally(name) else fail Refusal { reason: :unknown_funnel }
   proof counts_are_exact(self, name, @history.shoppers())
+  proof every_action_has_a_name(self, name)
   step_reports(tally, @ledger, @actions, now)
 }
 
@@ -246,6 +252,8 @@ fn Store.new_events(self, events: [Event]) -> List<Int> fails Refusal {
 }
 
 fn Store.is_same(self, recorded: Recorded, event: Event) -> Bool {
+  proved require recorded.mark.action < @actions.size, recorded.session < @sessions.size
+
   recorded.mark.at == event.at
     and @actions.key_at(recorded.mark.action) == event.action
     and @sessions.key_at(recorded.session) == event.session

@@ -73,6 +73,7 @@ pub spec fn is_stage_of(stage: Stage, step: Step, overall: Duration, actions: Se
 
 // Numbers the actions of a funnel that has passed `check`, by their positions in `actions`.
 pub fn Funnel.plan(self, edit actions: Set<Text>) -> Plan {
+  proved require @is_well_formed()
   claim is_plan_of(result, self, actions) and keeps_numbers(old actions, actions)
 
   var stages = List<Stage>()

@@ -34,6 +34,7 @@ pub fn exit_of(
 ) -> Exit? {
   require 0 < attempt.size < plan.stages.size
   proved require is_in_order(events), is_attempt(plan, events, attempt)
+  proved require every event in events { event.action < names.size }
 
   spec is_disqualified = events.any(event => disqualifies(plan, attempt, event))
   claim (result is none) == (is_in_time(plan, attempt, now) and not is_disqualified)

@@ -13,6 +13,7 @@ pub type Ledger {
   pub readonly tallies: Map<Text, Tally> = Map(),
 }
   claim every shopper, timeline in @timelines { @changed.has(shopper) or is_in_order(timeline) }
+  claim every shopper in @changed { shopper < @timelines.size }
   claim every _, tally in @tallies { is_current(tally, @timelines, @changed) }
 
 // The tally has the furthest attempt of every shopper, apart from those who have changed.
@@ -45,6 +46,7 @@ pub fn Ledger.add_shopper(edit self) {
 }
 
 pub fn Ledger.add_event(edit self, shopper: Shopper, event: Mark) {
+  proved require shopper < @timelines.size
   claim @timelines == (old @timelines).with_item_at(shopper, old @timelines[shopper] + [event])
 
   @timelines[shopper].push(event)
@@ -54,6 +56,7 @@ pub fn Ledger.add_event(edit self, shopper: Shopper, event: Mark) {
 // Gives all of one shopper's events to another, which leaves the first counting for no step.
 pub fn Ledger.move_events(edit self, from: Shopper, to: Shopper) {
   require from != to
+  proved require from < @timelines.size, to < @timelines.size
   claim @timelines[from].is_empty()
   claim is_permutation(@timelines[to], old @timelines[to] + old @timelines[from])
   claim every other in 0..@timelines.size {
@@ -101,6 +104,7 @@ pub fn Ledger.tally(self, name: Str) -> read Tally? {
 }
 
 pub fn Ledger.timeline(self, shopper: Shopper) -> [Mark] {
+  proved require shopper < @timelines.size
   require @changed.is_empty(), "call catch_up first"
 
   @timelines[shopper]
@@ -115,6 +119,7 @@ pub fn Ledger.catch_up(edit self) {
 }
 
 fn Ledger.revise(edit self, shopper: Shopper) {
+  proved require shopper < @timelines.size
   claim @timelines == (old @timelines).with_item_at(shopper, @timelines[shopper])
   claim is_permutation(@timelines[shopper], old @timelines[shopper])
   claim has_same_funnels(@tallies, old @tallies)

@@ -75,6 +75,13 @@ spec fn is_within(delays: Delays?, is_expected: Bool, limit: Duration) -> Bool {
   is_expected and 0s <= given.median <= limit and 0s <= given.p90 <= limit
 }
 
+pub spec fn has_every_name(tally: Tally, ledger: Ledger, names: Set<Text>) -> Bool {
+  (every stage in tally.plan.stages { stage.action < names.size })
+    and every timeline in ledger.timelines {
+      every event in timeline { event.action < names.size }
+    }
+}
+
 pub fn step_reports(
   tally: Tally,
   ledger: Ledger,
@@ -82,6 +89,7 @@ pub fn step_reports(
   now: Moment,
 ) -> List<StepReport> {
   proved require ledger.changed.is_empty(), is_current(tally, ledger.timelines, ledger.changed)
+  proved require has_every_name(tally, ledger, names)
   claim result.size == tally.counts.size and accounts_for_everyone(result)
   claim has_delays_within(result, tally.plan.overall.within)
   claim every step, report in result {
@@ -92,8 +100,10 @@ pub fn step_reports(
   var totals = step_totals(tally, ledger, names, now), reports = List<StepReport>()
   spec endings = totals.map(total => total.endings())
   for step, edit total in totals {
-    invariant reports.size == step
-      and every i in 0..totals.size { totals[i].endings() == endings[i] }
+    invariant reports.size == step and every i in 0..totals.size {
+      totals[i].endings() == endings[i] and totals[i].has_names_in(names)
+    }
+
     invariant has_delays_within(reports, tally.plan.overall.within)
     invariant every i in step..totals.size {
       totals[i].has_delays_of(tally.attempts, i, tally.plan.overall.within)
@@ -120,8 +130,12 @@ pub fn step_reports(
 
 fn step_totals(tally: Tally, ledger: Ledger, names: Set<Text>, now: Moment) -> List<Totals> {
   proved require ledger.changed.is_empty(), is_current(tally, ledger.timelines, ledger.changed)
+  proved require has_every_name(tally, ledger, names)
   claim result.size == tally.counts.size
-  claim every step, total in result { total.has_endings_of(tally.attempts, step, result.size) }
+  claim every step, total in result {
+    total.has_endings_of(tally.attempts, step, result.size) and total.has_names_in(names)
+  }
+
   claim every step, total in result {
     total.has_delays_of(tally.attempts, step, tally.plan.overall.within)
   }
@@ -131,6 +145,7 @@ fn step_totals(tally: Tally, ledger: Ledger, names: Set<Text>, now: Moment) -> L
     invariant totals.size == tally.counts.size
     invariant every step, total in totals {
       total.has_endings_of(tally.attempts[..shopper], step, totals.size)
+        and total.has_names_in(names)
     }
 
     invariant every step, total in totals {
@@ -154,6 +169,10 @@ fn step_totals(tally: Tally, ledger: Ledger, names: Set<Text>, now: Moment) -> L
   totals
 }
 
+spec fn Totals.has_names_in(self, names: Set<Text>) -> Bool {
+  every exit, _ in @exits { exit.action < names.size }
+}
+
 // How many shoppers are in progress or in an exit.
 spec fn Totals.endings(self) -> Int { @in_progress + @exits.values().sum() }
 
@@ -173,6 +192,8 @@ spec fn Totals.has_delays_of(self, attempts: [List<Mark>], step: Int, limit: Dur
 }
 
 fn add_delays(edit totals: [Totals], attempt: [Mark]) {
+  proved require attempt.size <= totals.size
+
   for step in 1..attempt.size {
     totals[step].since_previous.push((attempt[step].at - attempt[step - 1].at).micros())
     totals[step].since_start.push((attempt[step].at - attempt[0].at).micros())
@@ -209,7 +230,7 @@ fn percentile(edit delays: [Micros], percent: Int) -> Micros {
 }
 
 fn commonest_first(exits: Map<Exit, Int>, names: Set<Text>) -> List<ExitCount> {
-  proved require every _, shoppers in exits { shoppers > 0 }
+  proved require every exit, shoppers in exits { exit.action < names.size and shoppers > 0 }
   claim is_ranking(result) and result.sum(exit => exit.shoppers) == exits.values().sum()
 
   var counts = exits.map((exit, shoppers) => {

@@ -32,7 +32,7 @@ pub fn Tally.add_shopper(edit self) {
 
 // Replaces a shopper's result. A late disqualifying action or a join can take steps away.
 pub fn Tally.revise(edit self, shopper: Shopper, timeline: [Mark]) {
-  proved require is_in_order(timeline)
+  proved require is_in_order(timeline), shopper < @attempts.size
   claim @plan == old @plan and is_furthest(@plan, timeline, @attempts[shopper])
   claim @attempts == (old @attempts).with_item_at(shopper, @attempts[shopper])
 

@@ -195,3 +195,10 @@ proof fn only_roots_count(attempts: [List<Mark>], roots: [Int], step: Int) {
     )
   }
 }
+
+proof fn every_action_has_a_name(store: Store, name: Text) {
+  require store.ledger.tallies.has(name)
+  claim has_every_name(store.ledger.tallies[name], store.ledger, store.actions)
+
+  prove every event in store.events.values() { event.mark.action < store.actions.size }
+}
