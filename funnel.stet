@@ -8,9 +8,7 @@ must only panic explicitly
 import graph { UnionFind }
 import ./src/attempts { Mark }
 import ./src/definitions { Event, Funnel, is_plan_of }
-import ./src/filing {
-  Recorded, is_filed, merge_moves_events, one_more_is_filed, same_roots_same_filing,
-}
+import ./src/filing { Recorded, is_filed, merge_moves_events, one_more_is_filed }
 import ./src/history { History }
 import ./src/joins {
   Join, are_joined, follows_joins, has_roots, joins_are_for_good, merge_follows_join,
@@ -299,7 +297,5 @@ fn Store.shopper_of(edit self, session: Size) -> Size {
 
   claim identical(self, Store { ..old self, joined: @joined })
 
-  shopper = @joined.find(session)
-  proof same_roots_same_filing(@events.values(), old @joined, @joined, @ledger.timelines)
-  shopper
+  @joined.find(session)
 }

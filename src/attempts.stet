@@ -90,6 +90,7 @@ pub fn furthest_attempt(plan: Plan, events: [Mark]) -> List<Mark> {
 
     // Longer attempts go first, so that each builds on one that ended before this instant.
     for size in reverse 1..plan.stages.size + 1 {
+      // The sizes that are left stop short of this instant, and those that are done include it.
       invariant every k in 0..size { is_latest(plan, events, latest[k], k, now.micros()) }
       invariant every k in size..latest.size {
         is_latest(plan, events, latest[k], k, now.micros() + 1)

@@ -71,17 +71,3 @@ pub proof fn one_more_is_filed(
     timelines.with_item_at(shopper, timelines[shopper] + [event.mark]),
   )
 }
-
-pub proof fn same_roots_same_filing(
-  events: [Recorded],
-  before: UnionFind,
-  after: UnionFind,
-  timelines: [List<Mark>],
-) {
-  require is_filed(events, before, timelines)
-  require every session: Size {
-    after.smallest_in_set(session) == before.smallest_in_set(session)
-  }
-
-  claim is_filed(events, after, timelines)
-}

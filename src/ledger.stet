@@ -24,9 +24,11 @@ pub spec fn is_current(tally: Tally, timelines: [List<Mark>], changed: Set<Shopp
 }
 
 pub spec fn has_same_funnels(a: Map<Text, Tally>, b: Map<Text, Tally>) -> Bool {
-  every name: Text {
-    a.has(name) == b.has(name) and (not a.has(name) or a[name].plan == b[name].plan)
-  }
+  every name: Text { has_same_funnel(a, b, name) }
+}
+
+pub spec fn has_same_funnel(a: Map<Text, Tally>, b: Map<Text, Tally>, name: Text) -> Bool {
+  a.has(name) == b.has(name) and (not a.has(name) or a[name].plan == b[name].plan)
 }
 
 pub fn Ledger.new() -> Ledger { Ledger {} }
@@ -39,10 +41,7 @@ pub fn Ledger.add_shopper(edit self) {
   claim @timelines == old @timelines + [[]] and has_same_funnels(@tallies, old @tallies)
 
   @timelines.push([])
-  for _, edit tally in @tallies {
-    proof no_events_no_attempt(tally.plan)
-    tally.add_shopper()
-  }
+  for _, edit tally in @tallies { tally.add_shopper() }
 }
 
 pub fn Ledger.add_event(edit self, shopper: Shopper, event: Mark) {
@@ -73,6 +72,9 @@ pub fn Ledger.move_events(edit self, from: Shopper, to: Shopper) {
 
 pub fn Ledger.add_funnel(edit self, name: Str, take plan: Plan) {
   claim @tallies.get(name) is some(added) and added.plan == old plan
+  claim every other: Text {
+    other == name or has_same_funnel(@tallies, old @tallies, other)
+  }
 
   @catch_up()
   var tally = Tally.new(plan, @timelines.size)
@@ -134,5 +136,3 @@ fn put_in_order(edit timeline: [Mark]) {
 
   timeline.sort_by_int(event => event.at.micros())
 }
-
-proof fn no_events_no_attempt(plan: Plan) { claim is_furthest(plan, [], []) }

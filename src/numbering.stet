@@ -27,12 +27,5 @@ pub fn number(edit known: Set<Text>, name: Str) -> Size {
 pub fn numbers(edit known: Set<Text>, names: [Text]) -> List<Size> {
   claim are_numbers_of(result, names, known) and keeps_numbers(old known, known)
 
-  var positions = List<Size>()
-  for done, name in names {
-    invariant are_numbers_of(positions, names[..done], known) and keeps_numbers(old known, known)
-
-    positions.push(number(edit known, name))
-  }
-
-  positions
+  names.map(name => number(edit known, name))
 }

@@ -241,7 +241,6 @@ fn commonest_first(exits: Map<Exit, Int>, names: Set<Text>) -> List<ExitCount> {
     counts[i].cause == entry.key.cause and is_number_of(entry.key.action, counts[i].action, names)
   }
 
-  prove counts.all_distinct(exit => (exit.cause, exit.action))
   counts.sort_by(count => (-count.shoppers, count.action[..], Int(count.cause)))
   counts
 }

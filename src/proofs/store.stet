@@ -56,13 +56,6 @@ proof fn root_has_the_timeline(store: Store, session: Size) {
   }
 
   prove every mark: Mark {
-    store.ledger.timelines[root].count_of(mark) == events.count(
-      event => are_joined(store.history.joins, event.session, name)
-        and mark_of(event, store.actions) == mark
-    )
-  }
-
-  prove every mark: Mark {
     marks_of(store.history.events_of(name), store.actions).count_of(mark) == events.count(
       event => are_joined(store.history.joins, event.session, name)
         and mark_of(event, store.actions) == mark
@@ -98,11 +91,7 @@ proof fn stranger_has_no_attempt(store: Store, funnel: Funnel, session: Text) {
   claim store.sessions.has(session)
     or are_furthest_times(funnel, store.history.events_of(session), [])
 
-  if not store.sessions.has(session) {
-    stranger_is_alone(store.history.joins, session)
-    prove store.history.events_of(session).size == 0
-    prove is_valid(funnel, store.history.events_of(session), [])
-  }
+  if not store.sessions.has(session) { stranger_is_alone(store.history.joins, session) }
 }
 
 // It doesn't matter which of their sessions a shopper is named by.
@@ -188,11 +177,6 @@ proof fn only_roots_count(attempts: [List<Mark>], roots: [Int], step: Int) {
   if roots.last() is some(last) {
     rest = attempts.with_item_at(last, [])
     only_roots_count(rest, roots[..roots.size - 1], step)
-    count_same(
-      roots[..roots.size - 1],
-      root => size_at(attempts, root) > step,
-      root => size_at(rest, root) > step,
-    )
   }
 }
 

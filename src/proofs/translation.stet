@@ -32,13 +32,6 @@ proof fn limits_agree(
 ) {
   require is_timeline_of(timeline, own, actions), are_numbers_of(limits.unless, unless, actions)
   claim keeps_to(limits, timeline, from, to) == may_follow(own, from, to, limits.within, unless)
-
-  prove every event in own {
-    limits.unless.has(mark_of(event, actions).action) == unless.has(event.action)
-  }
-
-  prove every event in own { timeline.has(mark_of(event, actions)) }
-  prove every mark in timeline { marks_of(own, actions).has(mark) }
 }
 
 proof fn different_events_are_enough(own: [Event], attempt: [Event], actions: Set<Text>) {
@@ -50,8 +43,6 @@ proof fn different_events_are_enough(own: [Event], attempt: [Event], actions: Se
 
   if attempt.last() is some(last) and own.find_where(event => event == last) is some(i) {
     different_events_are_enough(own.without(i), attempt.without(attempt.size - 1), actions)
-    one_mark_fewer(own, i, actions)
-    one_mark_fewer(attempt, attempt.size - 1, actions)
   }
 }
 
@@ -101,7 +92,6 @@ proof fn validity_agrees(
   claim is_valid(funnel, own, attempt) == is_attempt(plan, timeline, marks_of(attempt, actions))
 
   different_events_are_enough(own, attempt, actions)
-  prove uses_each_event_once(timeline, marks_of(attempt, actions))
   prove every i, event in attempt {
     (event.action == funnel.steps[i].action)
       == (mark_of(event, actions).action == plan.stages[i].action)
