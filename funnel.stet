@@ -271,10 +271,15 @@ fn Store.add_event(edit self, event: Event) {
   mark = Mark { at: event.at, action: number(edit @actions, event.action) }
   shopper = @shopper_of(session)
   recorded = Recorded { session, mark }
-  proof one_more_is_filed(@events.values(), @joined, @ledger.timelines, recorded)
+  prove not @events.has(event.id)
+  spec before = self
   @events[event.id] = recorded
-  prove @events.values() == (old @events).values() + [recorded]
   @ledger.add_event(shopper, mark)
+  prove is_filed(@events.values(), @joined, @ledger.timelines) by {
+    prove identical(@events.values(), before.events.values() + [recorded])
+    one_more_is_filed(before.events.values(), @joined, before.ledger.timelines, recorded)
+  }
+
   @history = proof_only(@history.with_events([event]))
 }
 

@@ -46,7 +46,10 @@ pub fn Ledger.add_shopper(edit self) {
 
 pub fn Ledger.add_event(edit self, shopper: Shopper, event: Mark) {
   proved require shopper < @timelines.size
-  claim @timelines == (old @timelines).with_item_at(shopper, old @timelines[shopper] + [event])
+  claim identical(
+    @timelines,
+    (old @timelines).with_item_at(shopper, old @timelines[shopper] + [event]),
+  )
 
   @timelines[shopper].push(event)
   @changed.add(shopper)
@@ -75,6 +78,9 @@ pub fn Ledger.add_funnel(edit self, name: Str, take plan: Plan) {
   claim every other: Text {
     other == name or has_same_funnel(@tallies, old @tallies, other)
   }
+
+  claim @timelines.size == old @timelines.size
+  claim every shopper, timeline in @timelines { is_permutation(timeline, old @timelines[shopper]) }
 
   @catch_up()
   var tally = Tally.new(plan, @timelines.size)
@@ -124,7 +130,7 @@ fn Ledger.revise(edit self, shopper: Shopper) {
   proved require shopper < @timelines.size
   claim @timelines == (old @timelines).with_item_at(shopper, @timelines[shopper])
   claim is_permutation(@timelines[shopper], old @timelines[shopper])
-  claim has_same_funnels(@tallies, old @tallies)
+  claim has_same_funnels(@tallies, old @tallies) and not @changed.has(shopper)
 
   put_in_order(edit @timelines[shopper])
   for _, edit tally in @tallies { tally.revise(shopper, @timelines[shopper]) }

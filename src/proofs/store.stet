@@ -13,6 +13,16 @@ pub proof fn order_of_arrival_is_ignored(a: Store, b: Store, name: Text) {
   shoppers = a.history.shoppers()
   joins_are_for_good(a.history.joins, b.history.joins)
   joins_are_for_good(b.history.joins, a.history.joins)
+
+  // So each shopper has the same events in both, and can be named by the same session.
+  prove every session in shoppers {
+    every event: Event {
+      a.history.events_of(session).has(event) == b.history.events_of(session).has(event)
+    }
+  }
+
+  prove b.history.names_each_shopper_once(shoppers)
+  prove identical(b.history.funnels[name], funnel)
   counts_are_exact(a, name, shoppers)
   counts_are_exact(b, name, shoppers)
   prove every session in shoppers {
@@ -151,6 +161,7 @@ proof fn shopper_is_named(store: Store, sessions: [Text], shopper: Int, mark: Ma
   claim any session in sessions { root_of(store, session) == shopper }
 
   recorded = store.events.values()
+  prove every session in sessions { store.sessions.has(session) }
   prove any event in recorded { store.joined.smallest_in_set(event.session) == shopper }
   if recorded.find_where(event => store.joined.smallest_in_set(event.session) == shopper)
       is some(i) {
