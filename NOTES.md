@@ -10,10 +10,13 @@
 4. An abandoned early attempt never hides a later one that succeeds.
 5. Nobody is counted for a step that they took out of order, too late or after a disqualifying action.
 6. The answers are current, and don't depend on the order in which events, joins and funnels arrived.
+7. `Counts`, `Report` and `Attempt` agree, and each shopper at a step before the last went on, is in progress or is in exactly one exit.
+8. A refused call changes nothing, and no bad argument loses the store.
+9. Calls on a store take turns, and that includes `Close`.
 
 ## Other rules
 - Names and IDs are non-empty UTF-8, and are compared byte for byte. An ID is unique across all sessions.
-- Times and limits are cut to whole microseconds. Go's zero time is refused as unset, and so is a time over about 18,000 years from 1970.
+- Times and limits are cut to whole microseconds, so a shorter limit than that is refused. Go's zero time is refused as unset, and so is a time over about 18,000 years from 1970.
 - A funnel needs at least one step and a positive `Within`. Its first step can have no limits of its own, and no step in its middle can be in the funnel's `Unless`.
 - A funnel's name can't be used again until it's removed.
 - Joining a session to itself, or repeating a join, does nothing.

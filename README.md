@@ -81,14 +81,27 @@ Goroutines may share a store, and their calls take turns. `go doc -all` in hosts
 - **Counts can fall,** since a late event may disqualify an attempt, and a join makes two shoppers one.
 
 ## What's proved, and what's tested
-These are proved for every funnel, and for any events that the store has filed under each shopper:
-- Each of `Counts` is exactly the number of shoppers who have a valid attempt that includes the step, however late their events came. So a shopper counts at most once per step, and an abandoned attempt never hides a later one.
+**These are proved** for any sequence of calls, in terms of the events, joins and funnels that the store was given. src/rules.stet and src/history.stet have the exact definitions.
+- Each of `Counts` is exactly the number of shoppers who have a valid attempt that includes the step. A valid attempt is in order, keeps to every time limit and crosses no disqualifying action. So an abandoned attempt never hides a later one.
+- Sessions are one shopper exactly when they were joined, directly or through others. A shopper counts at most once per step, however many sessions they have.
 - No step's count exceeds the one before it.
-- The attempt that's kept for a shopper is made of their own events, uses none twice, is in order, keeps to every time limit and crosses no disqualifying action. No valid attempt gets further.
+- Each step of an attempt has an event with a different ID, however often an event was delivered.
+- The counts don't depend on the order in which events, joins and funnels arrived.
+- `Attempt` gives the times of a valid attempt by the session's shopper, with exactly the steps that they're counted for.
+- `Report` has the funnel's steps, with the same numbers as `Counts`. At each step before the last, the numbers who went on, are in progress and are in each exit add up to the step's count. The last step has nobody in progress and no exits. No exit is empty or listed twice, and the commonest comes first.
+- A step has delays exactly when it isn't the first and somebody reached it. None is negative or over the funnel's `Within`.
+- A call is refused exactly when it has an empty name or ID, a reused ID, a funnel with a mistake or a name that's taken, or an unknown funnel. (`Attempt` takes an empty session as an unknown one.) A refused call changes no answer, and `Record` returns how many events were new.
+- No index in the library's own Stet code is out of range.
 
-The rest is only tested: ignoring repeated deliveries, filing each event under the right shopper as sessions are joined, turning a funnel's names and limits into the form that the proofs cover, the choice among equally far attempts, and what `Report` and `Attempt` make of the results. For those, 1,000 random histories are compared with a model that lists every attempt. Refusals and the Go package have example tests, including goroutines that share a store.
+**The proofs stop** at the exports of funnel.stet, and cover the calls that return. They take the claims of Stet's own libraries as given, including some that those libraries assume without proof.
 
-Internal indexes are checked at run time. If such a check fails, or the library can't get memory, the store is lost, and that call and later ones return `ErrClosed`.
+**These are only tested:**
+- Which of a shopper's equally far attempts is used, the values of the median and the 90th percentile, which action an exit names, and the order of exits that tie. So it's also only tested that these don't depend on the order of arrival. For them, 1,000 random histories are compared with a model that lists every attempt, and the percentiles are also tried on longer lists.
+- That each unfinished shopper is added to the right one of a report's numbers, by the same model. Whether one attempt is in progress, timed out or disqualified is proved.
+- Which reason and index a refusal gives.
+- The Go package. Its tests cover times and limits to the microsecond, bad UTF-8 in each argument, and goroutines that share a store or close it during other calls, under the race detector. That `Close` gives the memory back was only measured by hand.
+
+**These are checked at run time:** that a counter doesn't overflow, that the store has fewer than about four billion events, sessions or actions, and that there's memory for it. If such a check fails, the store is lost, and that call and later ones return `ErrClosed`.
 
 ## Speed
 On one core, with a million shoppers, three million shuffled events and one funnel, the store took 200,000 to 300,000 events a second while being counted after each 1,000. A report took 0.1 to 0.3 s, and the store held about 700 MiB. To repeat that, run `go test -v -run Large . -size 1000000` in hosts/go.
@@ -97,7 +110,8 @@ On one core, with a million shoppers, three million shuffled events and one funn
 | Path | What it has |
 |-|-|
 | funnel.stet | The store, and what Go can call |
-| src/ | The search for attempts and its proof, the running counts, exits and reports |
+| src/ | The search for attempts, the running counts, exits and reports, and the terms that the claims use |
+| src/proofs/ | The longer proofs |
 | tests/ | The model, and the random histories |
 | hosts/go/ | The Go package, its tests and the demo |
 | NOTES.md | Open questions, the rules that must hold, and smaller rules |
