@@ -71,6 +71,8 @@ pub fn furthest_attempt(plan: Plan, events: [Mark]) -> List<Mark> {
 
     // The heart of the proof: no attempt among the events so far is later than the one that's kept.
     invariant every size in 0..latest.size { is_latest(plan, events, latest[size], size, horizon) }
+
+    // An attempt of the furthest size has really been found.
     invariant 0 <= furthest < latest.size and latest[furthest].size == furthest
 
     now = events[start].at
@@ -82,6 +84,8 @@ pub fn furthest_attempt(plan: Plan, events: [Mark]) -> List<Mark> {
     }
 
     proof instant_is_whole(events, start, end, now)
+
+    // Nothing happened between the last instant and this one.
     prove every size in 0..latest.size {
       is_latest(plan, events, latest[size], size, now.micros())
     } by {

@@ -22,7 +22,6 @@ pub proof fn order_of_arrival_is_ignored(a: Store, b: Store, name: Text) {
   }
 
   prove b.history.names_each_shopper_once(shoppers)
-  prove identical(b.history.funnels[name], funnel)
   counts_are_exact(a, name, shoppers)
   counts_are_exact(b, name, shoppers)
   prove every session in shoppers {

@@ -92,10 +92,6 @@ proof fn validity_agrees(
   claim is_valid(funnel, own, attempt) == is_attempt(plan, timeline, marks_of(attempt, actions))
 
   different_events_are_enough(own, attempt, actions)
-  prove every i, event in attempt {
-    (event.action == funnel.steps[i].action)
-      == (mark_of(event, actions).action == plan.stages[i].action)
-  }
 
   prove every i in 1..attempt.size {
     keeps_to(plan.overall, timeline, attempt[0].at, attempt[i].at)
