@@ -37,6 +37,18 @@ test "a late event can add steps, or take them away" {
   expect store.counts("checkout") == [1, 1, 0]
 }
 
+test "an action that disqualifies on both sides of a step also does at the same time as it" {
+  var store = Store.new()
+  add = Step { action: "add", unless: ["cancel"] }
+  pay = Step { action: "pay", unless: ["cancel"] }
+  store.add_funnel("strict", Funnel { steps: [Step { action: "view" }, add, pay], within: 1h })
+  _ = store.record([event("a", "view", 0), event("a", "add", 1), event("a", "pay", 2)])
+  _ = store.record([event("a", "cancel", 1)])
+  expect store.counts("strict") == [1, 1, 0]
+  expect store.report("strict", minute(2))[1].exits
+    == [ExitCount { cause: :disqualified, action: "cancel", shoppers: 1 }]
+}
+
 test "an event that's delivered twice doesn't satisfy two steps" {
   var store = Store.new()
   store.add_funnel("browse", Funnel { steps: steps(["view", "view"]), within: 1h })
