@@ -8,6 +8,9 @@ pub spec fn is_valid(funnel: Funnel, own: [Event], attempt: [Event]) -> Bool {
   attempt.size <= funnel.steps.size
     and is_drawn_from(own, attempt)
     and (every step, event in attempt { event.action == funnel.steps[step].action })
+    and (every event in own {
+      attempt.has(event) or has_harmless_place(funnel, attempt, event)
+    })
     and every i in 1..attempt.size {
       step = funnel.steps[i]
       may_follow(own, attempt[i - 1].at, attempt[i].at, step.within, step.unless)
@@ -17,6 +20,17 @@ pub spec fn is_valid(funnel: Funnel, own: [Event], attempt: [Event]) -> Bool {
 
 pub spec fn is_drawn_from(own: [Event], attempt: [Event]) -> Bool {
   attempt.all_distinct(event => event.id) and every event in attempt { own.has(event) }
+}
+
+// An event may have come before or after a step that has the same time, but not both. So it needs
+// one place, outside the attempt or between two of its steps, where no step's `unless` forbids it.
+pub spec fn has_harmless_place(funnel: Funnel, attempt: [Event], event: Event) -> Bool {
+  not 0 < attempt.size <= funnel.steps.size
+    or not attempt[0].at < event.at < attempt[attempt.size - 1].at
+    or any i in 1..attempt.size {
+      attempt[i - 1].at <= event.at <= attempt[i].at
+        and not funnel.steps[i].unless.has(event.action)
+    }
 }
 
 pub spec fn may_follow(

@@ -3,35 +3,14 @@
 
 import random { Rng }
 import /funnel { Store }
-import /src/definitions { Event, Funnel, Step }
+import /src/definitions { Event, Funnel }
 import /src/refusals { Refusal }
+import ./draws { actions, pick, random_funnel }
 import ./model { Model, counted_attempt }
 
 const sessions: List<Text> = ["s0", "s1", "s2", "s3"]
-const actions: List<Text> = ["a", "b", "c", "d"]
 
 type Call = record(List<Event>) | join(Text, Text) | add_funnel(Text, Funnel) | remove_funnel(Text)
-
-fn pick(edit rng: Rng, names: [Text]) -> Text { names[rng.below(names.size)] }
-
-fn random_unless(edit rng: Rng) -> List<Text> { actions.filter(_ => rng.below(6) == 0) }
-
-fn random_funnel(edit rng: Rng) -> Funnel {
-  var steps: List<Step> = [Step { action: pick(edit rng, actions[..3]) }]
-  for _ in 0..rng.below(5) {
-    within: Duration? = if rng.below(2) == 0 { (1 + rng.below(4)) * 1m } else { none }
-    steps.push(Step {
-      action: pick(edit rng, actions[..3]),
-      within,
-      unless: random_unless(edit rng),
-    })
-  }
-
-  // The store refuses a funnel that a step in its middle disqualifies.
-  var unless = random_unless(edit rng)
-  for step in 1..steps.size - 1 { unless.retain(action => action != steps[step].action) }
-  Funnel { steps, within: (1 + rng.below(8)) * 1m, unless }
-}
 
 fn random_history(edit rng: Rng) -> List<Call> {
   minutes = 1 + rng.below(16)

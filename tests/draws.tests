@@ -1,0 +1,30 @@
+// Random funnels. They have few actions and short limits, so that near misses are common.
+
+import random { Rng }
+import /src/definitions { Funnel, Step }
+
+pub const actions: List<Text> = ["a", "b", "c", "d"]
+
+pub fn pick(edit rng: Rng, names: [Text]) -> Text { names[rng.below(names.size)] }
+
+fn random_unless(edit rng: Rng, odds: Int) -> List<Text> {
+  actions.filter(_ => rng.below(odds) == 0)
+}
+
+// Each action has one chance in `odds` of being in each `unless`.
+pub fn random_funnel(edit rng: Rng, odds: Int = 6) -> Funnel {
+  var steps: List<Step> = [Step { action: pick(edit rng, actions[..3]) }]
+  for _ in 0..rng.below(5) {
+    within: Duration? = if rng.below(2) == 0 { (1 + rng.below(4)) * 1m } else { none }
+    steps.push(Step {
+      action: pick(edit rng, actions[..3]),
+      within,
+      unless: random_unless(edit rng, odds),
+    })
+  }
+
+  // The store refuses a funnel that a step in its middle disqualifies.
+  var unless = random_unless(edit rng, odds)
+  for step in 1..steps.size - 1 { unless.retain(action => action != steps[step].action) }
+  Funnel { steps, within: (1 + rng.below(8)) * 1m, unless }
+}

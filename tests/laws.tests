@@ -1,0 +1,77 @@
+// Checks the store's answers against its other answers. The model has the same rules as the store,
+// so it would share a mistake in them, and these laws don't.
+
+import random { Rng }
+import /funnel { Store }
+import /src/definitions { Event, Funnel }
+import ./draws { actions, pick, random_funnel }
+
+// One shopper takes the funnel's first steps, and does other things at the same times.
+fn tied_visit(edit rng: Rng, funnel: Funnel) -> List<Event> {
+  var events = List<Event>(), at = Moment.epoch()
+  for step in funnel.steps.first_items(2 + rng.below(4)) {
+    events.push(Event { id: "{events.size}", session: "s", action: step.action, at })
+    if rng.below(3) > 0 { at += 1m }
+  }
+
+  for _ in 0..1 + rng.below(2) {
+    twin = events[rng.below(events.size)]
+    events.push(Event { ..twin, id: "{events.size}", action: pick(edit rng, actions) })
+  }
+
+  events
+}
+
+// Returns each way that a finer clock could have told the events apart.
+fn untied(events: [Event]) -> List<List<Event>> {
+  start = events.map(event => event.at).min() else return [[]]
+  var orders = List<List<Event>>()
+  for first in events.filter(event => event.at == start) {
+    for rest in untied(events.filter(event => event != first)) {
+      orders.push(rest + [Event { ..first, at: first.at - rest.size * 1us }])
+    }
+  }
+
+  orders
+}
+
+fn store_of(funnel: Funnel, events: [Event]) -> Store {
+  var store = Store.new()
+  store.add_funnel("f", funnel)
+  _ = store.record(events)
+  store
+}
+
+fn steps_taken(funnel: Funnel, events: [Event]) -> Int {
+  var store = store_of(funnel, events)
+  store.counts("f").sum()
+}
+
+test "events with the same time get a shopper just as far as their best order would" {
+  var rng = random.new(each(0..1000))
+  var funnel = random_funnel(edit rng, odds: 2)
+
+  // Telling the events apart mustn't take one past a limit.
+  funnel.within += 1s
+  for edit step in funnel.steps { step.within = step.within.map(limit => limit + 1s) }
+
+  events = tied_visit(edit rng, funnel)
+  best = untied(events).map(order => steps_taken(funnel, order)).max()
+  expect steps_taken(funnel, events) == best
+}
+
+test "a shopper is in progress exactly if the next step would count" {
+  var rng = random.new(each(0..1000))
+  funnel = random_funnel(edit rng, odds: 2)
+  events = tied_visit(edit rng, funnel)
+  now = (events.map(event => event.at).max() else panic("no events")) + (1 + rng.below(3)) * 1m
+
+  var store = store_of(funnel, events)
+  in_progress = store.report("f", now).sum(step => step.in_progress)
+  can_go_on = actions.any(action => {
+    next = Event { id: "next", session: "s", action, at: now }
+    steps_taken(funnel, events + [next]) > steps_taken(funnel, events)
+  })
+
+  expect in_progress == Int(can_go_on)
+}
