@@ -1,6 +1,6 @@
 # Notes
 ## Open questions
-- **In what order did events with the same time happen?** The spec doesn't say, and a coarse clock makes ties common. They're taken to have no order, and the shopper gets the benefit of the doubt: they may satisfy consecutive steps, and a disqualifying action only counts if it's strictly between two steps.
+- **In what order did events with the same time happen?** The spec doesn't say, and a coarse clock makes ties common. The shopper gets the benefit of the doubt: for each funnel, they're taken in the order that gets furthest. So a "pay" and a "cancel" in the same second count as a sale. The alternatives are the order that gets least far, or a sequence number from the service.
 - **Should old visits be forgotten?** The spec sets no limit on how late an event may be, so the store keeps everything, in memory, until it's closed. The service has to replay its events and joins after a restart.
 
 ## What must always hold

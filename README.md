@@ -75,7 +75,7 @@ Goroutines may share a store, and their calls take turns. `go doc -all` in hosts
 ## How shoppers are counted
 - **An attempt** takes the steps in order, each with an event of its own. Other actions may come between them.
 - **Limits.** A funnel's `Within` and `Unless` apply from its first step, and a step's from the step before. A step exactly at its time limit counts. An action in `Unless` ends the attempt, which keeps the steps that it had, and the shopper may try again.
-- **Events with the same time** may satisfy steps in any order. A disqualifying action has to be strictly between two steps to count.
+- **Events with the same time** are taken in whichever order gets the shopper furthest. So a disqualifying action at the same time as a step only counts if it would both before and after that step.
 - **Delays and exits come from one attempt for each shopper:** their first finish, or else the latest of their furthest attempts. If they repeated an earlier step, its latest valid time is used.
 - **An exit** is the action that disqualified a shopper, or else the last thing that they did before their time ran out. Until then, they're in progress.
 - **Counts can fall,** since a late event may disqualify an attempt, and a join makes two shoppers one.

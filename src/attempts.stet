@@ -22,6 +22,9 @@ pub spec fn is_attempt(plan: Plan, events: [Mark], attempt: [Mark]) -> Bool {
   attempt.size <= plan.stages.size
     and (every step in 0..attempt.size { attempt[step].action == plan.stages[step].action })
     and uses_each_event_once(events, attempt)
+    and (every mark: Mark {
+      not (is_spare(events, attempt, mark) and crosses(plan, attempt, mark))
+    })
     and every step in 1..attempt.size {
       keeps_to(plan.stages[step].limits, events, attempt[step - 1].at, attempt[step].at)
         and keeps_to(plan.overall, events, attempt[0].at, attempt[step].at)
@@ -31,6 +34,33 @@ pub spec fn is_attempt(plan: Plan, events: [Mark], attempt: [Mark]) -> Bool {
 // Two steps can only have the same time and action if two events do.
 pub spec fn uses_each_event_once(events: [Mark], attempt: [Mark]) -> Bool {
   every mark in attempt { attempt.count_of(mark) <= events.count_of(mark) }
+}
+
+// Some event with this time and action isn't one of the attempt's steps.
+pub spec fn is_spare(events: [Mark], attempt: [Mark], mark: Mark) -> Bool {
+  events.count_of(mark) > attempt.count_of(mark)
+}
+
+// It's inside the attempt, and some step's `unless` forbids it in every place that its time allows.
+pub spec fn crosses(plan: Plan, attempt: [Mark], mark: Mark) -> Bool {
+  0 < attempt.size <= plan.stages.size
+    and attempt[0].at < mark.at < attempt[attempt.size - 1].at
+    and every step in 1..attempt.size {
+      not attempt[step - 1].at <= mark.at <= attempt[step].at
+        or plan.stages[step].limits.unless.has(mark.action)
+    }
+}
+
+// It has the same time as the attempt's last step, and disqualifies whichever came first.
+pub spec fn is_tied_foul(plan: Plan, events: [Mark], attempt: [Mark], mark: Mark) -> Bool {
+  0 < attempt.size < plan.stages.size
+    and attempt[0].at < mark.at
+    and mark.at == attempt[attempt.size - 1].at
+    and is_spare(events, attempt, mark)
+    and plan.stages[attempt.size].limits.unless.has(mark.action)
+    and every step in 0..attempt.size {
+      attempt[step].at != mark.at or plan.stages[step].limits.unless.has(mark.action)
+    }
 }
 
 pub spec fn keeps_to(limits: Limits, events: [Mark], from: Moment, to: Moment) -> Bool {
@@ -64,6 +94,9 @@ pub fn furthest_attempt(plan: Plan, events: [Mark]) -> List<Mark> {
 
   search = Search.new(plan, events)
   var latest = List.filled(plan.stages.size + 1, List<Mark>()), furthest = 0, start = 0
+
+  // Which of those attempts have a tied foul, and so can go no further.
+  var ended = List.filled(latest.size, false)
   spec var horizon = if events.size > 0 { events[0].at.micros() } else { 0 }
   proof every_size_starts_empty(plan, events, latest, horizon)
   while start < events.size and furthest < plan.stages.size {
@@ -71,6 +104,8 @@ pub fn furthest_attempt(plan: Plan, events: [Mark]) -> List<Mark> {
 
     // The heart of the proof: no attempt among the events so far is later than the one that's kept.
     invariant every size in 0..latest.size { is_latest(plan, events, latest[size], size, horizon) }
+
+    invariant are_ended(plan, events, latest, ended)
 
     // An attempt of the furthest size has really been found.
     invariant 0 <= furthest < latest.size and latest[furthest].size == furthest
@@ -100,9 +135,13 @@ pub fn furthest_attempt(plan: Plan, events: [Mark]) -> List<Mark> {
         is_latest(plan, events, latest[k], k, now.micros() + 1)
       }
 
+      invariant are_ended(plan, events, latest, ended)
       invariant 0 <= furthest < latest.size and latest[furthest].size == furthest
 
-      if search.latest_ending_at(now, events[start..end], size, latest) is some(attempt) {
+      if search.latest_ending_at(now, events[start..end], size, latest, ended) is some(attempt) {
+        proof attempt_is_in_order(attempt)
+        ended[size] = not tied_fouls(plan, attempt, events[start..end]).is_empty()
+        proof instant_has_the_tied_fouls(plan, events, events[start..end], attempt, now)
         latest[size] = attempt
         furthest = max(furthest, size)
       }
@@ -137,19 +176,22 @@ fn Search.latest_ending_at(
   instant: [Mark],
   size: Size,
   latest: [List<Mark>],
+  ended: [Bool],
 ) -> List<Mark>? {
   require 0 < size <= @plan.stages.size, size < latest.size
-  proved require is_instant(@events, instant, now)
+  proved require is_instant(@events, instant, now), are_ended(@plan, @events, latest, ended)
   proved require every k in 0..=size { is_latest(@plan, @events, latest[k], k, now.micros()) }
   claim if result is some(attempt) {
-    attempt.size == size and is_latest(@plan, @events, attempt, size, now.micros() + 1)
+    attempt.size == size
+      and attempt[size - 1].at == now
+      and is_latest(@plan, @events, attempt, size, now.micros() + 1)
   }
 
   claim result is not none or is_latest(@plan, @events, latest[size], size, now.micros() + 1)
 
   first = run_start(@plan.stages, size, instant)
   for done in first..size {
-    if done == 0 or @can_resume(latest[done], now) {
+    if done == 0 or (not ended[done] and @can_resume(latest[done], now)) {
       attempt = latest[done] + run_at(@plan.stages[done..size], now)
       proof first_choice_is_latest(@plan, @events, instant, latest, done, size, now, attempt)
       return attempt
@@ -172,6 +214,31 @@ fn Search.can_resume(self, attempt: [Mark], now: Moment) -> Bool {
   first = attempt.first() else return false
   last = attempt[attempt.size - 1]
   @overall.allows(first.at, now) and @referees[attempt.size].allows(last.at, now)
+}
+
+// Returns the events at the time of an attempt's last step that rule out its next one. They can't
+// have come before that step, since they'd have disqualified the shopper there too.
+pub fn tied_fouls(plan: Plan, attempt: [Mark], events: [Mark]) -> List<Mark> {
+  require attempt.size > 0
+  proved require is_in_order(attempt)
+  claim every mark: Mark {
+    result.has(mark) == is_tied_foul(plan, events, attempt, mark)
+  }
+
+  claim result.is_empty() != has_tied_foul(plan, events, attempt)
+
+  next = plan.stages.get(attempt.size) else return []
+  at = attempt[attempt.size - 1].at
+  first = attempt.partition_point(mark => mark.at < at)
+  if first == 0 { return [] }
+
+  actions = next.limits.unless.filter(action => {
+    foul = Mark { at, action }
+    plan.stages[first..attempt.size].all(stage => stage.limits.unless.has(action))
+      and events.count(event => event == foul) > attempt.count(mark => mark == foul)
+  })
+
+  actions.map(action => Mark { at, action })
 }
 
 // Returns the first stage of the longest run that ends before `size`, and for each of whose stages

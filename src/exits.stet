@@ -1,6 +1,8 @@
 // Says how an unfinished attempt ended.
 
-import ./attempts { Action, Mark, Plan, is_attempt, is_in_order }
+import ./attempts {
+  Action, Mark, Plan, attempt_is_in_order, is_attempt, is_in_order, is_tied_foul, tied_fouls,
+}
 
 pub type Cause = timed_out | disqualified
 
@@ -14,11 +16,12 @@ spec fn is_in_time(plan: Plan, attempt: [Mark], at: Moment) -> Bool {
     and at - attempt[attempt.size - 1].at <= plan.stages[attempt.size].limits.within
 }
 
-spec fn disqualifies(plan: Plan, attempt: [Mark], event: Mark) -> Bool {
+spec fn disqualifies(plan: Plan, events: [Mark], attempt: [Mark], event: Mark) -> Bool {
   if not is_in_time(plan, attempt, event.at) { return false }
   next = plan.stages[attempt.size].limits
   (event.at > attempt[0].at and plan.overall.unless.has(event.action))
     or (event.at > attempt[attempt.size - 1].at and next.unless.has(event.action))
+    or is_tied_foul(plan, events, attempt, event)
 }
 
 // Returns none if the shopper can still take the next step at `now`.
@@ -36,7 +39,7 @@ pub fn exit_of(
   proved require is_in_order(events), is_attempt(plan, events, attempt)
   proved require every event in events { event.action < names.size }
 
-  spec is_disqualified = events.any(event => disqualifies(plan, attempt, event))
+  spec is_disqualified = events.any(event => disqualifies(plan, events, attempt, event))
   claim (result is none) == (is_in_time(plan, attempt, now) and not is_disqualified)
   claim if result is some(exit) { (exit.cause == :disqualified) == is_disqualified }
 
@@ -46,7 +49,7 @@ pub fn exit_of(
       or any event in events {
         event.action == exit.action
           and is_in_time(plan, attempt, event.at)
-          and disqualifies(plan, attempt, event) == is_disqualified
+          and disqualifies(plan, events, attempt, event) == is_disqualified
       }
   }
 
@@ -57,7 +60,8 @@ pub fn exit_of(
 
   started = events[events.partition_point(event => event.at <= first.at)..]
   in_time = started[..started.partition_point(event => event.at <= deadline)]
-  fouls = in_time.filter(event => {
+  proof attempt_is_in_order(attempt)
+  fouls = tied_fouls(plan, attempt, in_time) + in_time.filter(event => {
     plan.overall.unless.has(event.action) or (event.at > last.at and next.unless.has(event.action))
   })
 

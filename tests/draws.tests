@@ -1,7 +1,7 @@
-// Random funnels. They have few actions and short limits, so that near misses are common.
+// Random funnels and visits, with few actions and short limits so that near misses are common.
 
 import random { Rng }
-import /src/definitions { Funnel, Step }
+import /src/definitions { Event, Funnel, Step }
 
 pub const actions: List<Text> = ["a", "b", "c", "d"]
 
@@ -27,4 +27,20 @@ pub fn random_funnel(edit rng: Rng, odds: Int = 6) -> Funnel {
   var unless = random_unless(edit rng, odds)
   for step in 1..steps.size - 1 { unless.retain(action => action != steps[step].action) }
   Funnel { steps, within: (1 + rng.below(8)) * 1m, unless }
+}
+
+// One shopper takes the funnel's first steps, and does other things at the same times.
+pub fn tied_visit(edit rng: Rng, funnel: Funnel) -> List<Event> {
+  var events = List<Event>(), at = Moment.epoch()
+  for step in funnel.steps.first_items(2 + rng.below(4)) {
+    events.push(Event { id: "{events.size}", session: "s0", action: step.action, at })
+    if rng.below(3) > 0 { at += 1m }
+  }
+
+  for _ in 0..1 + rng.below(2) {
+    twin = events[rng.below(events.size)]
+    events.push(Event { ..twin, id: "{events.size}", action: pick(edit rng, actions) })
+  }
+
+  events
 }

@@ -5,7 +5,7 @@ import random { Rng }
 import /funnel { Store }
 import /src/definitions { Event, Funnel }
 import /src/refusals { Refusal }
-import ./draws { actions, pick, random_funnel }
+import ./draws { actions, pick, random_funnel, tied_visit }
 import ./model { Model, counted_attempt }
 
 const sessions: List<Text> = ["s0", "s1", "s2", "s3"]
@@ -90,4 +90,14 @@ test "the store agrees with the model, whatever order things arrive in" {
   }
 
   expect_agreement(edit store, model, funnels)
+}
+
+test "the store agrees with the model when disqualifying actions tie with steps" {
+  var rng = random.new(each(0..1000))
+  funnel = random_funnel(edit rng, odds: 2)
+  events = tied_visit(edit rng, funnel)
+  var store = Store.new()
+  store.add_funnel("f", funnel)
+  _ = store.record(events)
+  expect_agreement(edit store, Model { events }, Map.of_pairs([("f", funnel)]))
 }

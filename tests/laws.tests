@@ -1,26 +1,10 @@
 // Checks the store's answers against its other answers. The model has the same rules as the store,
 // so it would share a mistake in them, and these laws don't.
 
-import random { Rng }
+import random
 import /funnel { Store }
 import /src/definitions { Event, Funnel }
-import ./draws { actions, pick, random_funnel }
-
-// One shopper takes the funnel's first steps, and does other things at the same times.
-fn tied_visit(edit rng: Rng, funnel: Funnel) -> List<Event> {
-  var events = List<Event>(), at = Moment.epoch()
-  for step in funnel.steps.first_items(2 + rng.below(4)) {
-    events.push(Event { id: "{events.size}", session: "s", action: step.action, at })
-    if rng.below(3) > 0 { at += 1m }
-  }
-
-  for _ in 0..1 + rng.below(2) {
-    twin = events[rng.below(events.size)]
-    events.push(Event { ..twin, id: "{events.size}", action: pick(edit rng, actions) })
-  }
-
-  events
-}
+import ./draws { actions, random_funnel, tied_visit }
 
 // Returns each way that a finer clock could have told the events apart.
 fn untied(events: [Event]) -> List<List<Event>> {
@@ -69,7 +53,7 @@ test "a shopper is in progress exactly if the next step would count" {
   var store = store_of(funnel, events)
   in_progress = store.report("f", now).sum(step => step.in_progress)
   can_go_on = actions.any(action => {
-    next = Event { id: "next", session: "s", action, at: now }
+    next = Event { ..events[0], id: "next", action, at: now }
     steps_taken(funnel, events + [next]) > steps_taken(funnel, events)
   })
 

@@ -65,11 +65,24 @@ fn ending(funnel: Funnel, times: [Moment], events: [Event], now: Moment) -> (Cau
     if not is_in_time(funnel, times, event.at) { break }
     ends_any_step = event.at > times[0] and funnel.unless.has(event.action)
     ends_this_step = event.at > previous and next.unless.has(event.action)
-    if ends_any_step or ends_this_step { return (Cause.disqualified, event.action) }
+    if ends_any_step or ends_this_step or disqualifies_either_way(funnel, times, events, event) {
+      return (Cause.disqualified, event.action)
+    }
+
     if event.at > latest { (latest, last_action) = (event.at, event.action) }
   }
 
   if is_in_time(funnel, times, now) { none } else { (Cause.timed_out, last_action) }
+}
+
+// It has the time of the last step that was taken, and every step that it may have led up to bans
+// it.
+fn disqualifies_either_way(funnel: Funnel, times: [Moment], events: [Event], event: Event) -> Bool {
+  first = times.find(event.at) else return false
+  twins = events.count(other => other.at == event.at and other.action == event.action)
+  times.last() == event.at
+    and funnel.steps[first..=times.size].all(step => step.unless.has(event.action))
+    and twins > funnel.steps[first..times.size].count(step => step.action == event.action)
 }
 
 fn is_in_time(funnel: Funnel, times: [Moment], at: Moment) -> Bool {
@@ -121,8 +134,10 @@ fn can_follow(funnel: Funnel, events: [Event], attempt: [Event], next: Event) ->
   previous = attempt[attempt.size - 1].at
   if next.at < previous or next.at - start > funnel.within { return false }
   if step.within is some(limit) and next.at - previous > limit { return false }
+  times = attempt.map(event => event.at)
   not events.any(event => {
     (start < event.at < next.at and funnel.unless.has(event.action))
       or (previous < event.at < next.at and step.unless.has(event.action))
+      or (event.at < next.at and disqualifies_either_way(funnel, times, events, event))
   })
 }

@@ -29,7 +29,9 @@ spec fn Referee.stands_for(self, limits: Limits, events: [Mark]) -> Bool {
 
 spec fn is_instant(events: [Mark], instant: [Mark], now: Moment) -> Bool {
   every action: Action {
-    supply(instant, action) == events.count_of(Mark { at: now, action })
+    mark = Mark { at: now, action }
+    supply(instant, action) == events.count_of(mark)
+      and instant.count_of(mark) == events.count_of(mark)
   }
 }
 
@@ -56,6 +58,15 @@ spec fn may_resume(plan: Plan, events: [Mark], attempt: [Mark], now: Moment) -> 
     and keeps_to(plan.stages[attempt.size].limits, events, attempt[attempt.size - 1].at, now)
 }
 
+spec fn has_tied_foul(plan: Plan, events: [Mark], attempt: [Mark]) -> Bool {
+  any mark: Mark { is_tied_foul(plan, events, attempt, mark) }
+}
+
+spec fn are_ended(plan: Plan, events: [Mark], latest: [List<Mark>], ended: [Bool]) -> Bool {
+  ended.size == latest.size
+    and every size in 0..latest.size { ended[size] == has_tied_foul(plan, events, latest[size]) }
+}
+
 // Whether `kept`, which has `done` steps, can grow to `size` at this instant.
 spec fn can_finish(
   plan: Plan,
@@ -68,21 +79,31 @@ spec fn can_finish(
 ) -> Bool {
   0 <= done < size <= plan.stages.size
     and has_enough(instant, plan.stages[done..size])
-    and (done == 0 or may_resume(plan, events, kept, now))
+    and (done == 0
+      or (may_resume(plan, events, kept, now) and not has_tied_foul(plan, events, kept)))
 }
 
-proof fn attempt_is_in_order(plan: Plan, events: [Mark], attempt: [Mark]) {
-  require is_attempt(plan, events, attempt)
+pub proof fn attempt_is_in_order(attempt: [Mark]) {
+  require every step in 1..attempt.size { attempt[step - 1].at <= attempt[step].at }
   claim is_in_order(attempt)
 
-  if attempt.size > 0 {
-    attempt_is_in_order(plan, events, attempt[..attempt.size - 1])
-  }
+  if attempt.size > 0 { attempt_is_in_order(attempt[..attempt.size - 1]) }
 }
 
 proof fn prefix_is_attempt(plan: Plan, events: [Mark], attempt: [Mark], size: Int) {
   require is_attempt(plan, events, attempt), 0 <= size <= attempt.size
   claim is_attempt(plan, events, attempt[..size])
+
+  attempt_is_in_order(attempt)
+  prove every mark: Mark {
+    if crosses(plan, attempt[..size], mark) {
+      crosses(plan, attempt, mark) and attempt.count_of(mark) == attempt[..size].count_of(mark)
+    }
+  } by {
+    prove attempt == attempt[..size] + attempt[size..]
+    prove attempt[size..].count_of(mark) == 0
+    count_of_concat(attempt[..size], attempt[size..], mark)
+  }
 }
 
 // No step is made up: each one is something that the shopper did, at that time.
@@ -95,6 +116,21 @@ proof fn instant_is_whole(events: [Mark], start: Int, end: Int, now: Moment) {
   require 0 <= start <= end <= events.size
   require every i in 0..events.size { (start <= i < end) == (events[i].at == now) }
   claim is_instant(events, events[start..end], now)
+}
+
+proof fn instant_has_the_tied_fouls(
+  plan: Plan,
+  events: [Mark],
+  instant: [Mark],
+  attempt: [Mark],
+  now: Moment,
+) {
+  require is_instant(events, instant, now), attempt.size > 0, attempt[attempt.size - 1].at == now
+  claim has_tied_foul(plan, events, attempt) == has_tied_foul(plan, instant, attempt)
+
+  prove every mark: Mark {
+    is_tied_foul(plan, events, attempt, mark) == is_tied_foul(plan, instant, attempt, mark)
+  }
 }
 
 proof fn one_more_stage(instant: [Mark], stages: [Stage]) {
@@ -163,7 +199,43 @@ proof fn latest_can_follow(
   claim can_finish(plan, events, instant, kept, done, rival.size, now)
 
   last_run_fits(plan, events, instant, rival, done, now)
-  if done > 0 { prefix_is_attempt(plan, events, rival, done) }
+  if done > 0 {
+    prefix_is_attempt(plan, events, rival, done)
+    prove every mark: Mark { not is_tied_foul(plan, events, kept, mark) } by {
+      tied_foul_stops_rivals(plan, events, rival, kept, mark)
+    }
+  }
+}
+
+// A tied foul that ends the latest attempt also ends any that's no later, so none is lost by
+// keeping only the latest.
+proof fn tied_foul_stops_rivals(
+  plan: Plan,
+  events: [Mark],
+  rival: [Mark],
+  kept: [Mark],
+  mark: Mark,
+) {
+  require is_attempt(plan, events, rival),
+    is_attempt(plan, events, kept),
+    0 < kept.size < rival.size
+  require is_as_late(kept, rival[..kept.size]), kept[kept.size - 1].at < rival[kept.size].at
+  claim not is_tied_foul(plan, events, kept, mark)
+
+  attempt_is_in_order(rival)
+  attempt_is_in_order(kept)
+  if is_tied_foul(plan, events, kept, mark) {
+    prove crosses(plan, rival, mark)
+    has_as_many(kept, rival, mark)
+  }
+}
+
+proof fn has_as_many(kept: [Mark], rival: [Mark], mark: Mark) {
+  require every i in 0..rival.size { rival[i] != mark or (i < kept.size and kept[i] == mark) }
+  decreases rival.size
+  claim rival.count_of(mark) <= kept.count_of(mark)
+
+  if rival.size > 0 and kept.size > 0 { has_as_many(kept[1..], rival[1..], mark) }
 }
 
 proof fn run_has_its_own_events(
@@ -205,6 +277,36 @@ proof fn run_extends(
     plan.stages[kept.size..kept.size + run.size],
     now,
   )
+
+  prove every mark: Mark {
+    not (is_spare(events, kept + run, mark) and crosses(plan, kept + run, mark))
+  } by {
+    nothing_crosses_run(plan, events, kept, run, now, mark)
+  }
+}
+
+proof fn nothing_crosses_run(
+  plan: Plan,
+  events: [Mark],
+  kept: [Mark],
+  run: [Mark],
+  now: Moment,
+  mark: Mark,
+) {
+  require is_attempt(plan, events, kept), run.size > 0, every step in run { step.at == now }
+  require kept.size == 0
+    or (may_resume(plan, events, kept, now) and not is_tied_foul(plan, events, kept, mark))
+  claim not (is_spare(events, kept + run, mark) and crosses(plan, kept + run, mark))
+
+  attempt_is_in_order(kept)
+  count_of_concat(kept, run, mark)
+  if kept.size > 0 and is_spare(events, kept + run, mark) and crosses(plan, kept + run, mark) {
+    prove is_spare(events, kept, mark) and events.has(mark)
+    last = kept[kept.size - 1].at
+    prove if mark.at < last { crosses(plan, kept, mark) }
+    prove if mark.at >= last { plan.stages[kept.size].limits.unless.has(mark.action) }
+    prove if mark.at == last { is_tied_foul(plan, events, kept, mark) }
+  }
 }
 
 // The fewer steps an attempt took before now, the later it is.
@@ -222,7 +324,7 @@ proof fn beats_rival(
   require done <= steps_before(rival, now), every mark in run { mark.at == now }
   claim is_as_late(kept + run, rival)
 
-  attempt_is_in_order(plan, events, rival)
+  attempt_is_in_order(rival)
   prefix_is_attempt(plan, events, rival, done)
 }
 

@@ -1,10 +1,14 @@
 // Why searching numbered marks for a plan answers the same question as the caller's events and
 // funnel.
 
-import ../attempts { Limits, Mark, Plan, is_attempt, is_furthest, keeps_to, uses_each_event_once }
+import ../attempts {
+  Limits, Mark, Plan, crosses, is_attempt, is_furthest, is_spare, keeps_to, uses_each_event_once,
+}
 import ../definitions { Event, Funnel, is_plan_of }
 import ../numbering { are_numbers_of }
-import ../rules { are_furthest_times, has_reached, is_drawn_from, is_valid, may_follow }
+import ../rules {
+  are_furthest_times, has_harmless_place, has_reached, is_drawn_from, is_valid, may_follow,
+}
 
 pub spec fn mark_of(event: Event, actions: Set<Text>) -> Mark {
   Mark { at: event.at, action: actions.position(event.action) else 0 }
@@ -43,6 +47,58 @@ proof fn different_events_are_enough(own: [Event], attempt: [Event], actions: Se
 
   if attempt.last() is some(last) and own.find_where(event => event == last) is some(i) {
     different_events_are_enough(own.without(i), attempt.without(attempt.size - 1), actions)
+  }
+}
+
+proof fn spares_agree(own: [Event], attempt: [Event], actions: Set<Text>, mark: Mark) {
+  require is_drawn_from(own, attempt), own.all_distinct(event => event.id)
+  claim is_spare(marks_of(own, actions), marks_of(attempt, actions), mark)
+    == any event in own { mark_of(event, actions) == mark and not attempt.has(event) }
+
+  if own.find_where(event => mark_of(event, actions) == mark and not attempt.has(event))
+      is some(i) {
+    different_events_are_enough(own, attempt + [own[i]], actions)
+  } else {
+    alike = own.filter(event => mark_of(event, actions) == mark)
+    different_events_are_enough(attempt, alike, actions)
+    prove marks_of(alike, actions).count_of(mark) == marks_of(own, actions).count_of(mark)
+  }
+}
+
+proof fn places_agree(
+  plan: Plan,
+  funnel: Funnel,
+  actions: Set<Text>,
+  timeline: [Mark],
+  own: [Event],
+  attempt: [Event],
+) {
+  spec marks = marks_of(attempt, actions)
+
+  require is_plan_of(plan, funnel, actions), is_timeline_of(timeline, own, actions)
+  require is_drawn_from(own, attempt), attempt.size <= funnel.steps.size
+
+  claim (every event in own {
+    attempt.has(event) or has_harmless_place(funnel, attempt, event)
+  })
+    == every mark: Mark {
+      not (is_spare(timeline, marks, mark) and crosses(plan, marks, mark))
+    }
+
+  prove every event in own {
+    has_harmless_place(funnel, attempt, event) != crosses(plan, marks, mark_of(event, actions))
+  } by {
+    prove every i in 0..funnel.steps.size {
+      funnel.steps[i].unless.has(event.action)
+        == plan.stages[i].limits.unless.has(mark_of(event, actions).action)
+    }
+  }
+
+  prove every mark: Mark {
+    is_spare(timeline, marks, mark)
+      == any event in own { mark_of(event, actions) == mark and not attempt.has(event) }
+  } by {
+    spares_agree(own, attempt, actions, mark)
   }
 }
 
@@ -92,6 +148,7 @@ proof fn validity_agrees(
   claim is_valid(funnel, own, attempt) == is_attempt(plan, timeline, marks_of(attempt, actions))
 
   different_events_are_enough(own, attempt, actions)
+  places_agree(plan, funnel, actions, timeline, own, attempt)
 
   prove every i in 1..attempt.size {
     keeps_to(plan.overall, timeline, attempt[0].at, attempt[i].at)
