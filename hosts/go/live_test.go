@@ -1,39 +1,61 @@
 package funnel
 
 import (
+	"fmt"
 	"slices"
 	"testing"
 	"time"
 )
 
-// roundTime gives a robot a past of some minutes, and then returns how long a round typically takes.
-// Each round gets a later minute. The median leaves out the rounds that the machine interrupted.
-func roundTime(t *testing.T, past int, round func(store *Store, n int)) time.Duration {
+// Each of these happens to a robot at about minute n.
+var recentChanges = map[string]func(store *Store, n int){
+	"a new event":  func(s *Store, n int) { must(s.Record(event("robot", "view", n))) },
+	"a late event": func(s *Store, n int) { must(s.Record(event("robot", "add", n-30))) },
+	"a late foul":  func(s *Store, n int) { must(s.Record(event("robot", "cancel", n-30))) },
+	"a new session": func(s *Store, n int) {
+		must(s.Record(event(fmt.Sprint(n), "view", n)))
+		must(0, s.Join(fmt.Sprint(n), "robot"))
+	},
+	"an empty session":  func(s *Store, n int) { must(0, s.Join("robot", fmt.Sprint(n))) },
+	"a second delivery": func(s *Store, _ int) { must(s.Record(event("robot", "view", 0))) },
+}
+
+// readTime returns how long it typically takes to make a change and then every kind of read. The
+// robot's past has an event a minute, and they're all views after its opening.
+func readTime(t *testing.T, opening []string, past int, change func(*Store, int)) time.Duration {
 	store := shop(t)
 	defer store.Close()
 	events := make([]Event, past)
 	for n := range events {
 		events[n] = event("robot", "view", n)
 	}
+	for n, action := range opening {
+		events[n] = event("robot", action, n)
+	}
 	must(store.Record(events...))
 
+	// The median leaves out the rounds that the machine interrupted.
 	times := make([]time.Duration, 101)
 	for i := range times {
 		start := time.Now()
-		round(store, past+i)
+		change(store, past+i)
+		must(store.Counts("checkout"))
+		must(store.Attempt("checkout", "robot"))
+		must(store.Report("checkout", minute(past+1000)))
 		times[i] = time.Since(start)
 	}
 	slices.Sort(times)
 	return times[len(times)/2]
 }
 
-func TestLargePastDoesNotSlowReads(t *testing.T) {
-	round := func(store *Store, n int) {
-		must(store.Record(event("robot", "view", n)))
-		must(store.Counts("checkout"))
-	}
-	short, long := roundTime(t, 100, round), roundTime(t, *size, round)
-	if long > 20*short {
-		t.Errorf("a round takes %v after 100 events, and %v after %d", short, long, *size)
+func TestALongPastDoesNotSlowReads(t *testing.T) {
+	const past = 50_000
+	for _, opening := range [][]string{{"view"}, {"view", "add"}, {"view", "add", "pay"}} {
+		for name, change := range recentChanges {
+			short, long := readTime(t, opening, 100, change), readTime(t, opening, past, change)
+			if long > 20*short {
+				t.Errorf("%v, then %s: %v after 100 events, but %v after %d", opening, name, short, long, past)
+			}
+		}
 	}
 }
