@@ -106,6 +106,8 @@ Goroutines may share a store, and their calls take turns. `go doc -all` in hosts
 ## Speed
 On one core, with a million shoppers, three million shuffled events and one funnel, the store took 200,000 to 300,000 events a second while being counted after each 1,000. A report took 0.1 to 0.3 s, and the store held about 700 MiB. To repeat that, run `go test -v -run Large . -size 1000000` in hosts/go.
 
+A read brings every funnel up to date, by searching each changed shopper's events from one `Within` before their earliest change. So a long past costs nothing, but a robot with many events inside that time slows each read after it acts, by about 30 ns an event for each funnel. A shopper's whole past is only searched if a change took steps away from them, or joined them to an older session with fewer events.
+
 ## Where things are
 | Path | What it has |
 |-|-|

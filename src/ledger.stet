@@ -4,22 +4,41 @@
 // events come one at a time costs one search for each read, and not one for each event.
 
 import ./attempts { Mark, Plan, is_furthest, is_in_order }
+import ./revisions { is_furthest_before, is_in_order_before, past_is_unchanged, put_in_order }
 import ./tallies { Shopper, Tally }
+
+// No event is earlier, since arithmetic on times stops at the ends of their range.
+const beginning = Moment.epoch() - Duration.from_seconds(Int.max_value())
 
 pub type Ledger {
   // Each shopper's events, which are in order of time unless the shopper is in `changed`.
   pub readonly timelines: List<List<Mark>> = [],
-  pub readonly changed: Set<Shopper> = Set(),
+  // Who has changed since they were last revised, and from what time onward.
+  pub readonly changed: Map<Shopper, Moment> = Map(),
   pub readonly tallies: Map<Text, Tally> = Map(),
 }
-  claim every shopper, timeline in @timelines { @changed.has(shopper) or is_in_order(timeline) }
-  claim every shopper in @changed { shopper < @timelines.size }
+  claim every shopper, timeline in @timelines {
+    if @changed.get(shopper) is some(since) {
+      is_in_order_before(timeline, since)
+    } else {
+      is_in_order(timeline)
+    }
+  }
+  claim every shopper, _ in @changed { shopper < @timelines.size }
   claim every _, tally in @tallies { is_current(tally, @timelines, @changed) }
 
-// The tally has the furthest attempt of every shopper, apart from those who have changed.
-pub spec fn is_current(tally: Tally, timelines: [List<Mark>], changed: Set<Shopper>) -> Bool {
+// The tally has the furthest attempt of every shopper, apart from their changes.
+pub spec fn is_current(
+  tally: Tally,
+  timelines: [List<Mark>],
+  changed: Map<Shopper, Moment>,
+) -> Bool {
   tally.attempts.size == timelines.size and every shopper in 0..timelines.size {
-    changed.has(shopper) or is_furthest(tally.plan, timelines[shopper], tally.attempts[shopper])
+    if changed.get(shopper) is some(since) {
+      is_furthest_before(tally.plan, timelines[shopper], tally.attempts[shopper], since)
+    } else {
+      is_furthest(tally.plan, timelines[shopper], tally.attempts[shopper])
+    }
   }
 }
 
@@ -51,8 +70,11 @@ pub fn Ledger.add_event(edit self, shopper: Shopper, event: Mark) {
     (old @timelines).with_item_at(shopper, old @timelines[shopper] + [event]),
   )
 
+  since = min(@changed.get(shopper) else event.at, event.at)
+  spec before = @timelines[shopper]
   @timelines[shopper].push(event)
-  @changed.add(shopper)
+  proof past_is_unchanged(before, @timelines[shopper], since)
+  @changed[shopper] = since
 }
 
 // Gives all of one shopper's events to another, which leaves the first counting for no step.
@@ -66,11 +88,19 @@ pub fn Ledger.move_events(edit self, from: Shopper, to: Shopper) {
   }
 
   // Copying only the shorter timeline keeps a long chain of joins from taking quadratic time.
-  if @timelines[from].size > @timelines[to].size { @timelines.swap(from, to) }
+  if @timelines[from].size > @timelines[to].size {
+    @timelines.swap(from, to)
+    @changed[to] = beginning
+  }
+
   moved = replace(edit @timelines[from], [])
-  @timelines[to].append(moved)
-  @changed.add(from)
-  @changed.add(to)
+  @changed[from] = beginning
+  spec before = @timelines
+  for done, event in moved {
+    invariant identical(@timelines, before.with_item_at(to, before[to] + moved[..done]))
+
+    @add_event(to, event)
+  }
 }
 
 pub fn Ledger.add_funnel(edit self, name: Str, take plan: Plan) {
@@ -89,7 +119,7 @@ pub fn Ledger.add_funnel(edit self, name: Str, take plan: Plan) {
       is_furthest(tally.plan, @timelines[done], tally.attempts[done])
     }
 
-    tally.revise(shopper, timeline)
+    tally.revise(shopper, timeline, beginning)
   }
 
   @tallies[name] = tally
@@ -127,18 +157,15 @@ pub fn Ledger.catch_up(edit self) {
 }
 
 fn Ledger.revise(edit self, shopper: Shopper) {
-  proved require shopper < @timelines.size
+  proved require @changed.has(shopper)
   claim @timelines == (old @timelines).with_item_at(shopper, @timelines[shopper])
   claim is_permutation(@timelines[shopper], old @timelines[shopper])
   claim has_same_funnels(@tallies, old @tallies) and not @changed.has(shopper)
 
-  put_in_order(edit @timelines[shopper])
-  for _, edit tally in @tallies { tally.revise(shopper, @timelines[shopper]) }
+  since = @changed[shopper]
+  spec before = @timelines[shopper]
+  put_in_order(edit @timelines[shopper], since)
+  proof past_is_unchanged(before, @timelines[shopper], since)
+  for _, edit tally in @tallies { tally.revise(shopper, @timelines[shopper], since) }
   @changed.swap_remove(shopper)
-}
-
-fn put_in_order(edit timeline: [Mark]) {
-  claim is_in_order(timeline) and is_permutation(timeline, old timeline)
-
-  timeline.sort_by_int(event => event.at.micros())
 }

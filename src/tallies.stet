@@ -1,6 +1,7 @@
 // One funnel's results: how far each shopper got, and how many reached each step.
 
-import ./attempts { Mark, Plan, furthest_attempt, is_furthest, is_in_order }
+import ./attempts { Mark, Plan, is_furthest, is_in_order }
+import ./revisions { is_furthest_before, revised_attempt }
 
 // A shopper's position among the timelines.
 pub type Shopper = Size
@@ -30,13 +31,15 @@ pub fn Tally.add_shopper(edit self) {
   @attempts.push([])
 }
 
-// Replaces a shopper's result. A late disqualifying action or a join can take steps away.
-pub fn Tally.revise(edit self, shopper: Shopper, timeline: [Mark]) {
+// Replaces the result of a shopper whose events from `since` onward have changed. A late
+// disqualifying action or a join can take steps away.
+pub fn Tally.revise(edit self, shopper: Shopper, timeline: [Mark], since: Moment) {
   proved require is_in_order(timeline), shopper < @attempts.size
+  proved require is_furthest_before(@plan, timeline, @attempts[shopper], since)
   claim @plan == old @plan and is_furthest(@plan, timeline, @attempts[shopper])
   claim @attempts == (old @attempts).with_item_at(shopper, @attempts[shopper])
 
-  attempt = furthest_attempt(@plan, timeline)
+  attempt = revised_attempt(@plan, timeline, @attempts[shopper], since)
   before = @attempts[shopper].size
   for step in before..attempt.size { @counts[step] += 1 }
   for step in attempt.size..before { @counts[step] -= 1 }

@@ -4,7 +4,7 @@
 import random
 import /funnel { Store }
 import /src/definitions { Event, Funnel }
-import ./draws { actions, random_funnel, tied_visit }
+import ./draws { actions, pick, random_funnel, tied_visit }
 
 // Returns each way that a finer clock could have told the events apart.
 fn untied(events: [Event]) -> List<List<Event>> {
@@ -58,4 +58,20 @@ test "a shopper is in progress exactly if the next step would count" {
   })
 
   expect in_progress == Int(can_go_on)
+}
+
+test "a store that was read after every event answers as a new one does" {
+  var rng = random.new(each(0..200))
+  funnel = random_funnel(edit rng)
+  var store = store_of(funnel, []), events = List<Event>()
+  for n in 0..60 {
+    lateness = rng.below(if rng.below(8) == 0 { 30 } else { 3 })
+    at = Moment.epoch() + (n / 2 - lateness) * 1m
+    events.push(Event { id: "{n}", session: "s0", action: pick(edit rng, actions), at })
+    _ = store.record(events[n..])
+
+    var fresh = store_of(funnel, events)
+    expect store.attempt("f", "s0") == fresh.attempt("f", "s0")
+    expect store.report("f", at) == fresh.report("f", at)
+  }
 }
