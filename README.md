@@ -87,7 +87,7 @@ Goroutines may share a store, and their calls take turns. `go doc -all` in hosts
 - No step's count exceeds the one before it.
 - Each step of an attempt has an event with a different ID, however often an event was delivered.
 - The counts don't depend on the order in which events, joins and funnels arrived.
-- `Attempt` gives the times of a valid attempt by the session's shopper, with exactly the steps that they're counted for.
+- `Attempt` gives the times of a valid attempt by the session's shopper, with exactly the steps that they're counted for. It's their first finish, or else the latest of their furthest attempts.
 - `Report` has the funnel's steps, with the same numbers as `Counts`. At each step before the last, the numbers who went on, are in progress and are in each exit add up to the step's count. The last step has nobody in progress and no exits. No exit is empty or listed twice, and the commonest comes first.
 - A step has delays exactly when it isn't the first and somebody reached it. None is negative or over the funnel's `Within`.
 - A call is refused exactly when it has an empty name or ID, a reused ID, a funnel with a mistake or a name that's taken, or an unknown funnel. (`Attempt` takes an empty session as an unknown one.) A refused call changes no answer, and `Record` returns how many events were new.
@@ -96,7 +96,7 @@ Goroutines may share a store, and their calls take turns. `go doc -all` in hosts
 **The proofs stop** at the exports of funnel.stet, and cover the calls that return. They take the claims of Stet's own libraries as given, including some that those libraries assume without proof.
 
 **These are only tested:**
-- Which of a shopper's equally far attempts is used, the values of the median and the 90th percentile, which action an exit names, and the order of exits that tie. So it's also only tested that these don't depend on the order of arrival. For them, 1,000 random histories are compared with a model that lists every attempt, and the percentiles are also tried on longer lists.
+- The values of the median and the 90th percentile, which action an exit names, and the order of exits that tie. So it's also only tested that these don't depend on the order of arrival. For them, 1,000 random histories are compared with a model that lists every attempt, and the percentiles are also tried on longer lists.
 - That each unfinished shopper is added to the right one of a report's numbers, by the same model. Whether one attempt is in progress, timed out or disqualified is proved.
 - Which reason and index a refusal gives.
 - The Go package. Its tests cover times and limits to the microsecond, bad UTF-8 in each argument, and goroutines that share a store or close it during other calls, under the race detector. That `Close` gives the memory back was only measured by hand.

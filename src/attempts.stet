@@ -69,10 +69,21 @@ pub spec fn keeps_to(limits: Limits, events: [Mark], from: Moment, to: Moment) -
   }
 }
 
-// No attempt, whenever it began, gets further than this one.
+// It gets further than its rival, or finishes sooner, or else takes every step at least as late.
+pub spec fn is_preferred(plan: Plan, attempt: [Mark], rival: [Mark]) -> Bool {
+  if rival.size != attempt.size { return rival.size < attempt.size }
+  last = plan.stages.size - 1
+  if last < rival.size and attempt[last].at != rival[last].at {
+    return attempt[last].at < rival[last].at
+  }
+
+  every step in 0..rival.size { rival[step].at <= attempt[step].at }
+}
+
+// No attempt, whenever it began, gets further than this one, or is preferred to it.
 pub spec fn is_furthest(plan: Plan, events: [Mark], attempt: [Mark]) -> Bool {
   is_attempt(plan, events, attempt) and every rival: List<Mark> {
-    not is_attempt(plan, events, rival) or rival.size <= attempt.size
+    not is_attempt(plan, events, rival) or is_preferred(plan, attempt, rival)
   }
 }
 
@@ -110,6 +121,8 @@ pub fn furthest_attempt(plan: Plan, events: [Mark]) -> List<Mark> {
     // An attempt of the furthest size has really been found.
     invariant 0 <= furthest < latest.size and latest[furthest].size == furthest
 
+    invariant is_first_finish(plan, events, latest[plan.stages.size])
+
     now = events[start].at
     var end = start + 1
     while end < events.size and events[end].at == now {
@@ -126,6 +139,8 @@ pub fn furthest_attempt(plan: Plan, events: [Mark]) -> List<Mark> {
     } by {
       nothing_ends_between(plan, events, latest[size], size, horizon, now.micros())
     }
+
+    prove is_latest(plan, events, [], plan.stages.size, now.micros())
 
     // Longer attempts go first, so that each builds on one that ended before this instant.
     for size in reverse 1..plan.stages.size + 1 {

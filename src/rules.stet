@@ -50,10 +50,26 @@ pub spec fn has_reached(funnel: Funnel, own: [Event], step: Int) -> Bool {
   any attempt: List<Event> { is_valid(funnel, own, attempt) and attempt.size > step }
 }
 
-// These are the times of a valid attempt, and it has every step that the shopper has reached.
+// These are the times of a valid attempt, and it has every step that the shopper has reached. Of
+// the attempts that get as far, it's the one that delays and exits come from.
 pub spec fn are_furthest_times(funnel: Funnel, own: [Event], times: [Moment]) -> Bool {
   (any attempt: List<Event> {
     is_valid(funnel, own, attempt) and attempt.map(event => event.at) == times
   })
     and every step in 0..funnel.steps.size { has_reached(funnel, own, step) == (times.size > step) }
+    and every rival: List<Event> {
+      not (is_valid(funnel, own, rival) and rival.size == times.size)
+        or is_chosen_over(funnel, times, rival)
+    }
+}
+
+// It's the shopper's first finish, and otherwise takes every step as late as it could.
+pub spec fn is_chosen_over(funnel: Funnel, times: [Moment], rival: [Event]) -> Bool {
+  last = times.size - 1
+  rival.size == times.size
+    and if last >= 0 and times.size == funnel.steps.size and times[last] != rival[last].at {
+      times[last] < rival[last].at
+    } else {
+      every step, event in rival { event.at <= times[step] }
+    }
 }

@@ -21,6 +21,13 @@ spec fn is_as_late(kept: [Mark], rival: [Mark]) -> Bool {
   kept.size == rival.size and every step in 0..rival.size { rival[step].at <= kept[step].at }
 }
 
+// If `kept` finishes the funnel, no attempt does so sooner.
+spec fn is_first_finish(plan: Plan, events: [Mark], kept: [Mark]) -> Bool {
+  kept.size != plan.stages.size or every rival: List<Mark> {
+    not ends_before(plan, events, rival, kept.size, kept[kept.size - 1].at.micros())
+  }
+}
+
 spec fn Referee.stands_for(self, limits: Limits, events: [Mark]) -> Bool {
   @within == limits.within
     and (every foul in @fouls { events.has(foul) and limits.unless.has(foul.action) })
@@ -399,14 +406,55 @@ proof fn longest_is_furthest(
 ) {
   require latest.size == plan.stages.size + 1, 0 <= furthest < latest.size
   require every size in 0..latest.size { is_latest(plan, events, latest[size], size, horizon) }
-  require latest[furthest].size == furthest
+  require latest[furthest].size == furthest, is_first_finish(plan, events, latest[plan.stages.size])
   require every size in furthest + 1..latest.size { latest[size].size == 0 }
   require furthest == plan.stages.size or every event in events { event.at.micros() < horizon }
   claim is_furthest(plan, events, latest[furthest])
 
   prove every rival: List<Mark> {
-    if is_attempt(plan, events, rival) { rival.size <= furthest }
+    if is_attempt(plan, events, rival) { is_preferred(plan, latest[furthest], rival) }
   } by {
     if rival.size > furthest { prove ends_before(plan, events, rival, rival.size, horizon) }
+  }
+}
+
+// An attempt that has been at least as late as a rival can go on as the rival did.
+pub proof fn later_start_can_switch(
+  plan: Plan,
+  events: [Mark],
+  attempt: [Mark],
+  rival: [Mark],
+  step: Int,
+) {
+  require is_attempt(plan, events, attempt), is_attempt(plan, events, rival)
+  require 0 < step < rival.size, attempt.size == rival.size, attempt[step].at < rival[step].at
+  require every i in 0..step { rival[i].at <= attempt[i].at }
+  claim is_attempt(plan, events, attempt[..step] + rival[step..])
+
+  head = attempt[..step]
+  switched = head + rival[step..]
+  attempt_is_in_order(attempt)
+  attempt_is_in_order(rival)
+  prefix_is_attempt(plan, events, attempt, step)
+  prove every mark: Mark {
+    switched.count_of(mark)
+      == if mark.at < rival[step].at { head.count_of(mark) } else { rival.count_of(mark) }
+  } by {
+    prove rival == rival[..step] + rival[step..]
+    count_of_concat(rival[..step], rival[step..], mark)
+    count_of_concat(head, rival[step..], mark)
+  }
+
+  prove uses_each_event_once(events, switched)
+  prove every mark: Mark {
+    if is_spare(events, switched, mark) { not crosses(plan, switched, mark) }
+  } by {
+    if mark.at < rival[step].at {
+      tied_foul_stops_rivals(plan, events, rival, head, mark)
+      nothing_crosses_run(plan, events, head, [rival[step]], rival[step].at, mark)
+      prove if crosses(plan, switched, mark) { crosses(plan, head + [rival[step]], mark) }
+    } else {
+      prove if crosses(plan, switched, mark) { crosses(plan, rival, mark) }
+    }
   }
 }

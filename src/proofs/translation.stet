@@ -7,7 +7,8 @@ import ../attempts {
 import ../definitions { Event, Funnel, is_plan_of }
 import ../numbering { are_numbers_of }
 import ../rules {
-  are_furthest_times, has_harmless_place, has_reached, is_drawn_from, is_valid, may_follow,
+  are_furthest_times, has_harmless_place, has_reached, is_chosen_over, is_drawn_from, is_valid,
+  may_follow,
 }
 
 pub spec fn mark_of(event: Event, actions: Set<Text>) -> Mark {
@@ -195,7 +196,9 @@ pub proof fn furthest_agrees(
   validity_agrees(plan, funnel, actions, timeline, own, found)
   prove is_valid(funnel, own, found) and found.map(event => event.at) == kept.map(mark => mark.at)
   prove every rival: List<Event> {
-    if is_valid(funnel, own, rival) { rival.size <= kept.size }
+    if is_valid(funnel, own, rival) {
+      rival.size < kept.size or is_chosen_over(funnel, kept.map(mark => mark.at), rival)
+    }
   } by {
     validity_agrees(plan, funnel, actions, timeline, own, rival)
   }
