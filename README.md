@@ -96,8 +96,8 @@ Goroutines may share a store, and their calls take turns. `go doc -all` in hosts
 **The proofs stop** at the exports of funnel.stet, and cover the calls that return. They take the claims of Stet's own libraries as given, including some that those libraries assume without proof.
 
 **These are only tested:**
-- The values of the median and the 90th percentile, which action an exit names, and the order of exits that tie. So it's also only tested that these don't depend on the order of arrival. For them, 1,000 random histories are compared with a model that lists every attempt, and the percentiles are also tried on longer lists.
-- That each unfinished shopper is added to the right one of a report's numbers, by the same model. Whether one attempt is in progress, timed out or disqualified is proved.
+- The values of the median and the 90th percentile, which of several simultaneous actions an exit names, and the order of exits that tie. So it's also only tested that these don't depend on the order of arrival. For them, 1,000 random histories are compared with a model that lists every attempt, and the percentiles are also tried on longer lists.
+- That each unfinished shopper is added to the right one of a report's numbers, by the same model. For one attempt, it's proved whether it's in progress, timed out or disqualified, and that its exit names the first disqualifying action or else the last action in time.
 - Which reason and index a refusal gives.
 - The Go package. Its tests cover times and limits to the microsecond, bad UTF-8 in each argument, and goroutines that share a store or close it during other calls, under the race detector. That `Close` gives the memory back was only measured by hand.
 

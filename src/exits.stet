@@ -43,14 +43,26 @@ pub fn exit_of(
   claim (result is none) == (is_in_time(plan, attempt, now) and not is_disqualified)
   claim if result is some(exit) { (exit.cause == :disqualified) == is_disqualified }
 
-  // No action is blamed that the shopper didn't take in time.
-  claim if result is some(exit) {
-    (exit.cause == :timed_out and exit.action == attempt[attempt.size - 1].action)
-      or any event in events {
-        event.action == exit.action
-          and is_in_time(plan, attempt, event.at)
-          and disqualifies(plan, events, attempt, event) == is_disqualified
-      }
+  // The first action that disqualified them is blamed.
+  claim if result is some(exit) and is_disqualified {
+    any blamed in events {
+      blamed.action == exit.action
+        and disqualifies(plan, events, attempt, blamed)
+        and every event in events {
+          event.at >= blamed.at or not disqualifies(plan, events, attempt, event)
+        }
+    }
+  }
+
+  // Otherwise it's the last thing that they did in time.
+  claim if result is some(exit) and not is_disqualified {
+    any blamed in events {
+      blamed.action == exit.action
+        and is_in_time(plan, attempt, blamed.at)
+        and every event in events {
+          event.at <= blamed.at or not is_in_time(plan, attempt, event.at)
+        }
+    }
   }
 
   first = attempt[0]
@@ -61,11 +73,24 @@ pub fn exit_of(
   started = events[events.partition_point(event => event.at <= first.at)..]
   in_time = started[..started.partition_point(event => event.at <= deadline)]
   proof attempt_is_in_order(attempt)
+  prove every mark: Mark {
+    not first.at < mark.at <= deadline or in_time.count_of(mark) == events.count_of(mark)
+  }
+
   fouls = tied_fouls(plan, attempt, in_time) + in_time.filter(event => {
     plan.overall.unless.has(event.action) or (event.at > last.at and next.unless.has(event.action))
   })
 
+  prove every foul in fouls {
+    events.has(foul) and disqualifies(plan, events, attempt, foul)
+  }
+
+  prove every event in events {
+    not disqualifies(plan, events, attempt, event) or fouls.has(event)
+  }
+
   if fouls.min_by(foul => (foul.at, names.key_at(foul.action)[..])) is some(foul) {
+    prove every other in fouls { foul.at <= other.at }
     return Exit { cause: :disqualified, action: foul.action }
   }
 
