@@ -214,6 +214,7 @@ func TestRunningOutOfMemoryClosesOnlyThatStore(t *testing.T) {
 		_, err = store.Record(event("a", "view", n))
 	}
 	expect(t, errors.Is(err, ErrClosed), true)
+	expect(t, fmt.Sprint(err), "funnel: the store is closed, because a call stopped: Memory")
 	expect(t, errorOf(store.Counts("checkout")), ErrClosed)
 	expect(t, must(other.Counts("checkout")), []int{0, 0, 0})
 }
