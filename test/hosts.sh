@@ -9,3 +9,15 @@ go test -race -count=1 ./...
 
 # The race detector would make this size slow.
 go test -count=1 -v -run Large . -size 200000
+
+# Run the README's example in a service of its own. Vendoring leaves out any file of the package
+# that Go doesn't know it needs.
+package=$PWD
+service=$(mktemp -d)
+trap 'rm -rf "$service"' EXIT
+awk '/^```/ { is_go = ($0 == "```go"); next } is_go' ../../README.md > "$service/main.go"
+cd "$service"
+go mod init service
+go mod edit -require funnel@v0.0.0 -replace "funnel=$package"
+go mod vendor
+test "$(go run .)" = "1 paid, typically after 9m0s"
