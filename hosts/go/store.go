@@ -6,17 +6,18 @@ package funnel
 import "C"
 
 import (
-	_ "embed"
+	"embed"
 	"fmt"
 	"runtime"
 	"sync"
 	"unsafe"
 )
 
-// Go's build cache doesn't look at an archive in LDFLAGS. This makes it notice a new one.
+// Go's build cache doesn't look at an archive in LDFLAGS. This makes it notice a new one. It also
+// makes `go mod vendor` copy the generated files, which are in no Go package's folder.
 //
-//go:embed lib/libfunnel.a
-var _ string
+//go:embed lib
+var _ embed.FS
 
 // A Store holds events and funnels in memory. Make one with New. Any number of goroutines may
 // use it, and their calls take turns.
