@@ -140,6 +140,7 @@ pub fn furthest_attempt(plan: Plan, events: [Mark]) -> List<Mark> {
       nothing_ends_between(plan, events, latest[size], size, horizon, now.micros())
     }
 
+    // No attempt has finished yet.
     prove is_latest(plan, events, [], plan.stages.size, now.micros())
 
     // Longer attempts go first, so that each builds on one that ended before this instant.
@@ -154,9 +155,7 @@ pub fn furthest_attempt(plan: Plan, events: [Mark]) -> List<Mark> {
       invariant 0 <= furthest < latest.size and latest[furthest].size == furthest
 
       if search.latest_ending_at(now, events[start..end], size, latest, ended) is some(attempt) {
-        proof attempt_is_in_order(attempt)
         ended[size] = not tied_fouls(plan, attempt, events[start..end]).is_empty()
-        proof instant_has_the_tied_fouls(plan, events, events[start..end], attempt, now)
         latest[size] = attempt
         furthest = max(furthest, size)
       }

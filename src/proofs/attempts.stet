@@ -102,15 +102,6 @@ proof fn prefix_is_attempt(plan: Plan, events: [Mark], attempt: [Mark], size: In
   claim is_attempt(plan, events, attempt[..size])
 
   attempt_is_in_order(attempt)
-  prove every mark: Mark {
-    if crosses(plan, attempt[..size], mark) {
-      crosses(plan, attempt, mark) and attempt.count_of(mark) == attempt[..size].count_of(mark)
-    }
-  } by {
-    prove attempt == attempt[..size] + attempt[size..]
-    prove attempt[size..].count_of(mark) == 0
-    count_of_concat(attempt[..size], attempt[size..], mark)
-  }
 }
 
 // No step is made up: each one is something that the shopper did, at that time.
@@ -123,21 +114,6 @@ proof fn instant_is_whole(events: [Mark], start: Int, end: Int, now: Moment) {
   require 0 <= start <= end <= events.size
   require every i in 0..events.size { (start <= i < end) == (events[i].at == now) }
   claim is_instant(events, events[start..end], now)
-}
-
-proof fn instant_has_the_tied_fouls(
-  plan: Plan,
-  events: [Mark],
-  instant: [Mark],
-  attempt: [Mark],
-  now: Moment,
-) {
-  require is_instant(events, instant, now), attempt.size > 0, attempt[attempt.size - 1].at == now
-  claim has_tied_foul(plan, events, attempt) == has_tied_foul(plan, instant, attempt)
-
-  prove every mark: Mark {
-    is_tied_foul(plan, events, attempt, mark) == is_tied_foul(plan, instant, attempt, mark)
-  }
 }
 
 proof fn one_more_stage(instant: [Mark], stages: [Stage]) {
@@ -231,10 +207,7 @@ proof fn tied_foul_stops_rivals(
 
   attempt_is_in_order(rival)
   attempt_is_in_order(kept)
-  if is_tied_foul(plan, events, kept, mark) {
-    prove crosses(plan, rival, mark)
-    has_as_many(kept, rival, mark)
-  }
+  if is_tied_foul(plan, events, kept, mark) { has_as_many(kept, rival, mark) }
 }
 
 proof fn has_as_many(kept: [Mark], rival: [Mark], mark: Mark) {
@@ -287,8 +260,6 @@ proof fn run_extends(
 
   prove every mark: Mark {
     not (is_spare(events, kept + run, mark) and crosses(plan, kept + run, mark))
-  } by {
-    nothing_crosses_run(plan, events, kept, run, now, mark)
   }
 }
 
@@ -304,16 +275,6 @@ proof fn nothing_crosses_run(
   require kept.size == 0
     or (may_resume(plan, events, kept, now) and not is_tied_foul(plan, events, kept, mark))
   claim not (is_spare(events, kept + run, mark) and crosses(plan, kept + run, mark))
-
-  attempt_is_in_order(kept)
-  count_of_concat(kept, run, mark)
-  if kept.size > 0 and is_spare(events, kept + run, mark) and crosses(plan, kept + run, mark) {
-    prove is_spare(events, kept, mark) and events.has(mark)
-    last = kept[kept.size - 1].at
-    prove if mark.at < last { crosses(plan, kept, mark) }
-    prove if mark.at >= last { plan.stages[kept.size].limits.unless.has(mark.action) }
-    prove if mark.at == last { is_tied_foul(plan, events, kept, mark) }
-  }
 }
 
 // The fewer steps an attempt took before now, the later it is.
@@ -452,9 +413,6 @@ pub proof fn later_start_can_switch(
     if mark.at < rival[step].at {
       tied_foul_stops_rivals(plan, events, rival, head, mark)
       nothing_crosses_run(plan, events, head, [rival[step]], rival[step].at, mark)
-      prove if crosses(plan, switched, mark) { crosses(plan, head + [rival[step]], mark) }
-    } else {
-      prove if crosses(plan, switched, mark) { crosses(plan, rival, mark) }
     }
   }
 }

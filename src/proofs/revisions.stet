@@ -16,8 +16,6 @@ proof fn attempt_is_local(plan: Plan, a: [Mark], b: [Mark], attempt: [Mark]) {
     attempt_is_in_order(attempt)
     prove every mark in b {
       not attempt[0].at <= mark.at <= attempt[attempt.size - 1].at or a.has(mark)
-    } by {
-      prove b.count_of(mark) > 0
     }
   }
 }
@@ -29,10 +27,7 @@ pub proof fn past_is_unchanged(a: [Mark], b: [Mark], since: Moment) {
       not is_over_by(attempt, since) or is_attempt(plan, a, attempt) == is_attempt(plan, b, attempt)
     }
   } by {
-    if is_over_by(attempt, since) {
-      attempt_is_local(plan, a, b, attempt)
-      attempt_is_local(plan, b, a, attempt)
-    }
+    if is_over_by(attempt, since) { attempt_is_local(plan, a, b, attempt) }
   }
 }
 
@@ -53,16 +48,7 @@ proof fn recent_events_are_enough(plan: Plan, events: [Mark], start: Int, since:
   } by {
     if attempt.size > 0 and since - attempt[0].at <= plan.overall.within {
       attempt_is_local(plan, events, events[start..], attempt)
-      attempt_is_local(plan, events[start..], events, attempt)
     }
-  }
-
-  prove every mark: Mark {
-    events[start..].count_of(mark)
-      == if since - mark.at > plan.overall.within { 0 } else { events.count_of(mark) }
-  } by {
-    prove events == events[..start] + events[start..]
-    count_of_concat(events[..start], events[start..], mark)
   }
 }
 
@@ -89,6 +75,8 @@ proof fn no_older_attempt_is_later(
         switched = recent[..step] + rival[step..]
         later_start_can_switch(plan, events, recent, rival, step)
         prove is_attempt(plan, events[start..], switched)
+
+        // These can't both be true, so there's no such step.
         prove is_preferred(plan, recent, switched) and switched[step].at > recent[step].at
       }
     }

@@ -62,7 +62,6 @@ proof fn spares_agree(own: [Event], attempt: [Event], actions: Set<Text>, mark: 
   } else {
     alike = own.filter(event => mark_of(event, actions) == mark)
     different_events_are_enough(attempt, alike, actions)
-    prove marks_of(alike, actions).count_of(mark) == marks_of(own, actions).count_of(mark)
   }
 }
 
