@@ -98,15 +98,17 @@ Goroutines may share a store, and their calls take turns. `go doc -all` in hosts
 **These are only tested:**
 - The values of the median and the 90th percentile, which of several simultaneous actions an exit names, and the order of exits that tie. So it's also only tested that these don't depend on the order of arrival. For them, 1,000 random histories are compared with a model that lists every attempt, and the percentiles are also tried on longer lists.
 - That each unfinished shopper is added to the right one of a report's numbers, by the same model. For one attempt, it's proved whether it's in progress, timed out or disqualified, and that its exit names the first disqualifying action or else the last action in time.
+- That the rule for events with the same time gives just what their best order would, and that a shopper is in progress exactly if their next step would count.
+- That a shopper's long past doesn't slow a read.
 - Which reason and index a refusal gives.
-- The Go package. Its tests cover times and limits to the microsecond, bad UTF-8 in each argument, and goroutines that share a store or close it during other calls, under the race detector. That `Close` gives the memory back was only measured by hand.
+- The Go package. Its tests cover times and limits to the microsecond, bad UTF-8 in each argument, and goroutines that share a store or close it during other calls, under the race detector. The example above is run in a service that vendors the package. That `Close` gives the memory back was only measured by hand.
 
-**These are checked at run time:** that a counter doesn't overflow, that the store has fewer than about four billion events, sessions or actions, and that there's memory for it. If such a check fails, the store is lost, and that call and later ones return `ErrClosed`.
+**These are checked at run time:** that a counter doesn't overflow, that the store has fewer than about four billion events, sessions or actions, and that there's memory for it. If such a check fails, the store is lost, and that call and later ones return `ErrClosed`. The store has no memory limit of its own, so the system may kill the whole process first.
 
 ## Speed
 On one core, with a million shoppers, three million shuffled events and one funnel, the store took 200,000 to 300,000 events a second while being counted after each 1,000. A report took 0.1 to 0.3 s, and the store held about 700 MiB. To repeat that, run `go test -v -run Large . -size 1000000` in hosts/go.
 
-A read brings every funnel up to date, by searching each changed shopper's events from one `Within` before their earliest change. So a long past costs nothing, but a robot with many events inside that time slows each read after it acts, by about 30 ns an event for each funnel. A shopper's whole past is only searched if a change took steps away from them, or joined them to an older session with fewer events.
+A read brings every funnel up to date, by searching each changed shopper's events from one `Within` before their earliest change. So a long past takes no time, but a robot with many events inside that time slows each read after it acts, by about 30 ns an event for each funnel. A read searches a shopper's whole past if a change took steps away from them, or joined them to a shopper with fewer events whom the store met first.
 
 ## Where things are
 | Path | What it has |
@@ -114,6 +116,6 @@ A read brings every funnel up to date, by searching each changed shopper's event
 | funnel.stet | The store, and what Go can call |
 | src/ | The search for attempts, the running counts, exits and reports, and the terms that the claims use |
 | src/proofs/ | The longer proofs |
-| tests/ | The model, and the random histories |
+| tests/ | The model, the random histories and the laws |
 | hosts/go/ | The Go package, its tests and the demo |
 | NOTES.md | Open questions, the rules that must hold, and smaller rules |
