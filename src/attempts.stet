@@ -141,7 +141,7 @@ pub fn furthest_attempt(plan: Plan, events: [Mark]) -> List<Mark> {
     }
 
     // No attempt has finished yet.
-    prove is_latest(plan, events, [], plan.stages.size, now.micros())
+    prove latest[plan.stages.size].size == 0
 
     // Longer attempts go first, so that each builds on one that ended before this instant.
     for size in reverse 1..plan.stages.size + 1 {
