@@ -1,8 +1,6 @@
 # Notes
 ## Open questions
-- **In what order did events with the same time happen?** The spec doesn't say, and a coarse clock makes ties common. The shopper gets the benefit of the doubt: for each funnel, they're taken in the order that gets furthest. So a "pay" and a "cancel" in the same second count as a sale. The alternatives are the order that gets least far, or a sequence number from the service.
-- **Should old visits be forgotten?** The spec sets no limit on how late an event may be, so the store keeps everything, in memory, until it's closed. The service has to replay its events and joins after a restart. With one funnel, that's about 200 to 250 bytes an event, and each further funnel adds at least 24 bytes a session. The alternative is to forget what's past a given age, and refuse later events from that time.
-- **Should events from the future count?** The spec doesn't say, so they do. A view that a wrong clock dates years ahead can replace a shopper's real exit, and leave them in progress until then. The service can refuse such events, or `Report` could ignore those after `now`, though it would then disagree with `Counts`.
+None.
 
 ## What must always hold
 1. A shopper counts at most once per step, however often they try and however many sessions they have.
@@ -13,7 +11,11 @@
 6. The answers are current, and don't depend on the order in which events, joins and funnels arrived.
 7. `Counts`, `Report` and `Attempt` agree, and each shopper at a step before the last went on, is in progress or is in exactly one exit.
 8. A refused call changes nothing, and no bad argument loses the store.
-9. Calls on a store take turns, and that includes `Close`.
+9. Calls on a store take turns, and that includes `Close`. So all of a trend comes from one state of the store.
+10. A period counts exactly the shoppers with a valid attempt that begins in it and includes the step. Rules 1 to 7 hold for each period, among the attempts that begin in it.
+11. Each entry of a trend equals that period's own report. At each step, the whole span's count is at least any one period's, and at most their sum. A period that holds every event gives the all-time report.
+12. Nobody is in progress in a complete period.
+13. A trend's cost grows with the events plus the periods, and not with their product, even if the funnel's `Within` spans many periods.
 
 ## Other rules
 - Names and IDs are non-empty UTF-8, and are compared byte for byte. An ID is unique across all sessions.
@@ -21,7 +23,10 @@
 - A funnel needs at least one step and a positive `Within`. Its first step can have no limits of its own, and no step in its middle can be in the funnel's `Unless`.
 - A funnel's name can't be used again until it's removed.
 - Joining a session to itself, or repeating a join, does nothing.
-- A report's `now` only decides who's still in progress. Events that are dated after it count too.
+- A report's `now` only decides who's still in progress, and whether a period is complete. Events that are dated after it count too, however far ahead, since checking clocks is the service's job.
+- No visit is forgotten until the store is closed, and the service has to replay its events and joins after a restart. With one funnel, that's about 200 to 250 bytes an event, and each further funnel adds at least 24 bytes a session.
+- Boundaries are cut to microseconds before they're compared, and come back cut and in UTC.
+- Of several faults in a call about periods, bad UTF-8 or a bad time is reported first, then too few boundaries or the first that's out of order, and then an unknown funnel. Only a trend's boundary has an index.
 - A shopper whose furthest attempt has ended stays in that step's exits while a new attempt is less far along.
 - Of simultaneous events that could be a shopper's exit, the action that sorts first is used. If nothing came strictly after their last step, a timed-out shopper's exit is that step's action.
 - Exits are listed by count, then by action, with timed out before disqualified.
