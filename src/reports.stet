@@ -1,9 +1,9 @@
-// Sums up a tally as counts, typical delays and common exits.
+// Sums up attempts as counts, typical delays and common exits.
 
 part proofs/reports
 
 import sorted
-import ./attempts { Mark, is_attempt }
+import ./attempts { Mark, Plan, is_attempt }
 import ./exits { Cause, Exit, exit_of }
 import ./ledger { Ledger, is_current }
 import ./numbering { is_number_of }
@@ -33,12 +33,16 @@ type Micros = Int
 
 // What the shoppers at one step add up to.
 type Totals {
+  shoppers: Int = 0,
   since_previous: List<Micros> = [],
   since_start: List<Micros> = [],
   in_progress: Int = 0,
   exits: Map<Exit, Int> = Map(),
 }
   claim @in_progress >= 0 and every _, shoppers in @exits { shoppers > 0 }
+
+// A report in the making, to which each shopper's attempt is added.
+pub type Summary { totals: List<Totals> }
 
 // Each shopper at a step before the last went on, is in progress or is in exactly one exit, and
 // nobody who finished is in progress or in an exit.
@@ -99,84 +103,70 @@ pub fn step_reports(
       and is_number_of(tally.plan.stages[step].action, report.action, names)
   }
 
-  var totals = step_totals(tally, ledger, names, now), reports = List<StepReport>()
-  spec endings = totals.map(total => total.endings())
-  for step, edit total in totals {
-    invariant reports.size == step and every i in 0..totals.size {
-      totals[i].endings() == endings[i] and totals[i].has_names_in(names)
+  var summary = Summary.new(tally.plan)
+  for shopper, attempt in tally.attempts {
+    invariant summary.is_of(tally.plan, names)
+    invariant every step in 0..tally.counts.size {
+      summary.shoppers_at(step) == tally.attempts[..shopper].count(done => done.size > step)
     }
 
-    invariant has_delays_within(reports, tally.plan.overall.within)
-    invariant every i in step..totals.size {
-      totals[i].has_delays_of(tally.attempts, i, tally.plan.overall.within)
+    prove is_attempt(tally.plan, ledger.timelines[shopper], attempt)
+    ending = if 0 < attempt.size < tally.plan.stages.size {
+      exit_of(tally.plan, attempt, ledger.timeline(shopper), names, now)
+    } else {
+      none
     }
 
-    invariant every i, report in reports {
-      report.shoppers == tally.counts[i]
-        and is_number_of(tally.plan.stages[i].action, report.action, names)
-        and report.accounts_for(endings[i])
-    }
+    summary.add(attempt, ending)
+  }
 
-    reports.push(StepReport {
-      action: names.key_at(tally.plan.stages[step].action),
-      shoppers: tally.counts[step],
-      since_previous: typical(edit total.since_previous),
-      since_start: typical(edit total.since_start),
-      in_progress: total.in_progress,
-      exits: commonest_first(total.exits, names),
-    })
+  summary.reports(tally.plan, names)
+}
+
+pub fn Summary.new(plan: Plan) -> Summary {
+  Summary { totals: List.filled(plan.stages.size, Totals {}) }
+}
+
+// An unfinished attempt with no `ending` is in progress.
+pub fn Summary.add(edit self, attempt: [Mark], ending: Exit?) {
+  proved require attempt.size <= @totals.size
+
+  for step in 0..attempt.size { @totals[step].shoppers += 1 }
+  for step in 1..attempt.size {
+    @totals[step].since_previous.push((attempt[step].at - attempt[step - 1].at).micros())
+    @totals[step].since_start.push((attempt[step].at - attempt[0].at).micros())
+  }
+
+  if 0 < attempt.size < @totals.size { @totals[attempt.size - 1].add_ending(ending) }
+}
+
+pub fn Summary.reports(take self, plan: Plan, names: Set<Text>) -> List<StepReport> {
+  proved require @is_of(plan, names)
+  claim result.size == plan.stages.size and accounts_for_everyone(result)
+  claim has_delays_within(result, plan.overall.within)
+  claim every step, report in result {
+    report.shoppers == (old self).shoppers_at(step)
+      and is_number_of(plan.stages[step].action, report.action, names)
+  }
+
+  var reports = List<StepReport>()
+  for step, total in take @totals {
+    reports.push(total.report(names.key_at(plan.stages[step].action), names))
   }
 
   reports
 }
 
-fn step_totals(tally: Tally, ledger: Ledger, names: Set<Text>, now: Moment) -> List<Totals> {
-  proved require ledger.changed.is_empty(), is_current(tally, ledger.timelines, ledger.changed)
-  proved require has_every_name(tally, ledger, names)
-  claim result.size == tally.counts.size
-  claim every step, total in result {
-    total.has_endings_of(tally.attempts, step, result.size) and total.has_names_in(names)
-  }
+fn Totals.report(take self, action: Str, names: Set<Text>) -> StepReport {
+  proved require @has_names_in(names)
 
-  claim every step, total in result {
-    total.has_delays_of(tally.attempts, step, tally.plan.overall.within)
-  }
-
-  var totals = List.filled(tally.plan.stages.size, Totals {})
-  for shopper, attempt in tally.attempts {
-    invariant totals.size == tally.counts.size
-    invariant every step, total in totals {
-      total.has_endings_of(tally.attempts[..shopper], step, totals.size)
-        and total.has_names_in(names)
-    }
-
-    invariant every step, total in totals {
-      total.has_delays_of(tally.attempts[..shopper], step, tally.plan.overall.within)
-    }
-
-    prove is_attempt(tally.plan, ledger.timelines[shopper], attempt)
-    prove every step in 1..attempt.size {
-      attempt[0].at <= attempt[step - 1].at <= attempt[step].at
-        and attempt[step].at - attempt[0].at <= tally.plan.overall.within
-    }
-
-    add_delays(edit totals, attempt)
-    if 0 < attempt.size < tally.plan.stages.size {
-      totals[attempt.size - 1].add_ending(
-        exit_of(tally.plan, attempt, ledger.timeline(shopper), names, now)
-      )
-    }
-  }
-
-  totals
-}
-
-fn add_delays(edit totals: [Totals], attempt: [Mark]) {
-  proved require attempt.size <= totals.size
-
-  for step in 1..attempt.size {
-    totals[step].since_previous.push((attempt[step].at - attempt[step - 1].at).micros())
-    totals[step].since_start.push((attempt[step].at - attempt[0].at).micros())
+  StepReport {
+    action,
+    shoppers: @shoppers,
+    since_previous: typical(edit @since_previous),
+    since_start: typical(edit @since_start),
+    in_progress: @in_progress,
+    exits: commonest_first(@exits, names),
   }
 }
 

@@ -1,4 +1,4 @@
-// What a step's totals hold, in terms of the attempts that have been added up.
+// What a summary holds once attempts have been added to it.
 
 part of reports
 
@@ -9,17 +9,26 @@ spec fn Totals.has_names_in(self, names: Set<Text>) -> Bool {
 // How many shoppers are in progress or in an exit.
 spec fn Totals.endings(self) -> Int { @in_progress + @exits.values().sum() }
 
-// There's an ending for each unfinished attempt that stops at this step.
-spec fn Totals.has_endings_of(self, attempts: [List<Mark>], step: Int, steps: Int) -> Bool {
-  @endings()
-    == if step + 1 < steps { attempts.count(attempt => attempt.size == step + 1) } else { 0 }
-}
-
-// There are delays for each attempt that includes this step, unless it's the first.
-spec fn Totals.has_delays_of(self, attempts: [List<Mark>], step: Int, limit: Duration) -> Bool {
-  size = if step > 0 { attempts.count(attempt => attempt.size > step) } else { 0 }
+// There are delays for each shopper at this step, unless it's the first.
+spec fn Totals.has_delays(self, step: Int, limit: Duration) -> Bool {
+  size = if step > 0 { @shoppers } else { 0 }
   @since_previous.size == size
     and @since_start.size == size
     and (every delay in @since_previous { 0 <= delay <= limit.micros() })
     and every delay in @since_start { 0 <= delay <= limit.micros() }
+}
+
+pub spec fn Summary.shoppers_at(self, step: Int) -> Int {
+  if 0 <= step < @totals.size { @totals[step].shoppers } else { 0 }
+}
+
+// It sums up valid attempts at this plan, with an ending for each that's unfinished.
+pub spec fn Summary.is_of(self, plan: Plan, names: Set<Text>) -> Bool {
+  @totals.size == plan.stages.size and every step, total in @totals {
+    stopped = if step + 1 < @totals.size { total.shoppers - @totals[step + 1].shoppers } else { 0 }
+    total.endings() == stopped
+      and total.has_delays(step, plan.overall.within)
+      and total.has_names_in(names)
+      and plan.stages[step].action < names.size
+  }
 }
