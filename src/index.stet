@@ -1,0 +1,39 @@
+// Looks up one shopper's events by binary search, so that nothing has to go over them again for
+// each period.
+
+import ./attempts { Action, Mark }
+
+// A limit in microseconds can fall before the first Moment, or after the last.
+pub type Micros = Int
+
+pub type Index {
+  pub readonly events: [Mark],
+  // The same events, by action and then by time.
+  by_action: List<Mark>,
+}
+
+pub fn Index.new(events: [Mark]) -> Index {
+  Index { events, by_action: events.sorted_by(event => (event.action, event.at)) }
+}
+
+// Returns the last event with this action that came before `limit`.
+pub fn Index.last_before(self, action: Action, limit: Micros) -> Mark? {
+  event = try @by_action.get(@position(action, limit) - 1)
+  if event.action == action { event } else { none }
+}
+
+// Returns the first event with this action that came after `time`.
+pub fn Index.first_after(self, action: Action, time: Moment) -> Mark? {
+  event = try @by_action.get(@position(action, time.micros() + 1))
+  if event.action == action { event } else { none }
+}
+
+// Returns how many events have this time and action.
+pub fn Index.copies(self, mark: Mark) -> Int {
+  @position(mark.action, mark.at.micros() + 1) - @position(mark.action, mark.at.micros())
+}
+
+// Returns how many events sort before one with this action and time.
+fn Index.position(self, action: Action, time: Micros) -> Int {
+  @by_action.partition_point(event => (event.action, event.at.micros()) < (action, time))
+}

@@ -1,0 +1,19 @@
+import random
+
+test "each lookup finds what going over every event would" {
+  var rng = random.new(each(0..200))
+  events = List.filled_by(rng.below(12), _ => {
+    Mark { at: Moment.epoch() + rng.below(5) * 1us, action: rng.below(3) }
+  })
+
+  index = Index.new(events)
+  for action in 0..4 {
+    own = events.filter(event => event.action == action).sorted_by(event => event.at)
+    for micros in -1..7 {
+      at = Moment.epoch() + micros * 1us
+      expect index.last_before(action, micros) == own.filter(event => event.at < at).last()
+      expect index.first_after(action, at) == own.filter(event => event.at > at).first()
+      expect index.copies(Mark { at, action }) == own.count(event => event.at == at)
+    }
+  }
+}
