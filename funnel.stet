@@ -10,18 +10,21 @@ import ./src/attempts { Mark }
 import ./src/definitions { Event, Funnel, is_plan_of }
 import ./src/filing { Recorded, is_filed, merge_moves_events, one_more_is_filed }
 import ./src/history { History }
+import ./src/index { Index }
 import ./src/joins {
   Join, are_joined, follows_joins, has_roots, joins_are_for_good, merge_follows_join,
   stranger_is_alone,
 }
 import ./src/ledger { Ledger }
 import ./src/numbering { is_number_of, keeps_numbers, number }
+import ./src/periods { Period }
 import ./src/proofs/translation { furthest_agrees, is_timeline_of, mark_of, marks_of }
 import ./src/refusals { Refusal }
 import ./src/reports {
   StepReport, accounts_for_everyone, has_delays_within, has_every_name, step_reports,
 }
 import ./src/rules { are_furthest_times, has_reached, is_valid }
+import ./src/sweeps { Sweep }
 
 pub type Store {
   // A name's position is its number.
@@ -204,6 +207,20 @@ export fn Store.attempt(edit self, name: Str, session: Str) -> List<Moment> fail
   shopper = @shopper_of(position)
   proof kept_attempt_is_furthest(self, name, position)
   @ledger.tallies[name].attempts[shopper].map(mark => mark.at)
+}
+
+// Returns what `attempt` does, from only the attempts that begin in the period.
+export fn Store.period_attempt(edit self, name: Str, session: Str, period: Period) -> List<Moment>
+    fails Refusal {
+  period.check()
+  @catch_up()
+  if not @ledger.has_funnel(name) { fail Refusal { reason: :unknown_funnel } }
+  position = @sessions.position(session) else return []
+  shopper = @shopper_of(position)
+  plan = @ledger.tallies[name].plan
+  index = Index.new(period.events_in_reach(@ledger.timeline(shopper), plan.overall.within))
+  var sweep = Sweep.new(plan, index)
+  sweep.furthest_in(period).map(mark => mark.at)
 }
 
 // Checks a batch, and returns the positions of the events that haven't been delivered before.

@@ -241,18 +241,34 @@ pub fn tied_fouls(plan: Plan, attempt: [Mark], events: [Mark]) -> List<Mark> {
 
   claim result.is_empty() != has_tied_foul(plan, events, attempt)
 
+  tied_bans(plan, attempt).filter(foul => {
+    events.count(event => event == foul) > attempt.count(mark => mark == foul)
+  })
+}
+
+// Returns what would be a tied foul, if the shopper did it other than as a step.
+pub fn tied_bans(plan: Plan, attempt: [Mark]) -> List<Mark> {
+  require attempt.size > 0
+  proved require is_in_order(attempt)
+
   next = plan.stages.get(attempt.size) else return []
   at = attempt[attempt.size - 1].at
   first = attempt.partition_point(mark => mark.at < at)
   if first == 0 { return [] }
 
   actions = next.limits.unless.filter(action => {
-    foul = Mark { at, action }
     plan.stages[first..attempt.size].all(stage => stage.limits.unless.has(action))
-      and events.count(event => event == foul) > attempt.count(mark => mark == foul)
   })
 
   actions.map(action => Mark { at, action })
+}
+
+// Returns the last time that's within both the funnel's limit and the next step's.
+pub fn deadline_of(plan: Plan, attempt: [Mark]) -> Moment {
+  require 0 < attempt.size < plan.stages.size
+
+  next = plan.stages[attempt.size].limits
+  min(attempt[0].at + plan.overall.within, attempt[attempt.size - 1].at + next.within)
 }
 
 // Returns the first stage of the longest run that ends before `size`, and for each of whose stages

@@ -1,7 +1,8 @@
 // Says how an unfinished attempt ended.
 
 import ./attempts {
-  Action, Mark, Plan, attempt_is_in_order, is_attempt, is_in_order, is_tied_foul, tied_fouls,
+  Action, Mark, Plan, attempt_is_in_order, deadline_of, is_attempt, is_in_order, is_tied_foul,
+  tied_fouls,
 }
 
 pub type Cause = timed_out | disqualified
@@ -68,7 +69,7 @@ pub fn exit_of(
   first = attempt[0]
   last = attempt[attempt.size - 1]
   next = plan.stages[attempt.size].limits
-  deadline = min(first.at + plan.overall.within, last.at + next.within)
+  deadline = deadline_of(plan, attempt)
 
   started = events[events.partition_point(event => event.at <= first.at)..]
   in_time = started[..started.partition_point(event => event.at <= deadline)]

@@ -1,7 +1,7 @@
 // Looks up one shopper's events by binary search, so that nothing has to go over them again for
 // each period.
 
-import ./attempts { Action, Mark }
+import ./attempts { Action, Mark, Plan, tied_bans }
 
 // A limit in microseconds can fall before the first Moment, or after the last.
 pub type Micros = Int
@@ -31,6 +31,19 @@ pub fn Index.first_after(self, action: Action, time: Moment) -> Mark? {
 // Returns how many events have this time and action.
 pub fn Index.copies(self, mark: Mark) -> Int {
   @position(mark.action, mark.at.micros() + 1) - @position(mark.action, mark.at.micros())
+}
+
+// Returns the first time that each disqualifying action rules out an attempt's next step, however
+// late that is.
+pub fn Index.first_fouls(self, plan: Plan, attempt: [Mark]) -> List<Mark> {
+  require 0 < attempt.size < plan.stages.size
+
+  first = attempt[0]
+  last = attempt[attempt.size - 1]
+  next = plan.stages[attempt.size].limits
+  tied_bans(plan, attempt).filter(foul => @copies(foul) > attempt.count(mark => mark == foul))
+    + plan.overall.unless.filter_map(action => @first_after(action, first.at))
+    + next.unless.filter_map(action => @first_after(action, last.at))
 }
 
 // Returns how many events sort before one with this action and time.

@@ -9,6 +9,7 @@ pub type Reason =
   | limits_on_first_step
   | step_disqualifies
   | id_reused
+  | out_of_order
 
 // `position` says which step or event is at fault, if one is, counting from 0.
 pub data Refusal { reason: Reason, position: Int? = none }

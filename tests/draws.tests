@@ -44,3 +44,15 @@ pub fn tied_visit(edit rng: Rng, funnel: Funnel) -> List<Event> {
 
   events
 }
+
+// Most are on a whole minute, as events are, and the rest are a microsecond after one.
+pub fn random_boundaries(edit rng: Rng, minutes: Int) -> List<Moment> {
+  var boundaries = List<Moment>(), minute = rng.below(3) - 1
+  longest = 1 + rng.below(minutes)
+  while boundaries.size < 2 or (minute <= minutes and rng.below(8) > 0) {
+    boundaries.push(Moment.epoch() + minute * 1m + Int(rng.below(4) == 0) * 1us)
+    minute += 1 + rng.below(longest)
+  }
+
+  boundaries
+}

@@ -4,8 +4,9 @@
 import random { Rng }
 import /funnel { Store }
 import /src/definitions { Event, Funnel }
+import /src/periods { Period }
 import /src/refusals { Refusal }
-import ./draws { actions, pick, random_funnel, tied_visit }
+import ./draws { actions, pick, random_boundaries, random_funnel, tied_visit }
 import ./model { Model, counted_attempt }
 
 const sessions: List<Text> = ["s0", "s1", "s2", "s3"]
@@ -55,6 +56,26 @@ fn expect_agreement(edit store: Store, model: Model, funnels: Map<Text, Funnel>)
   }
 }
 
+fn expect_period_agreement(
+  edit store: Store,
+  model: Model,
+  funnels: Map<Text, Funnel>,
+  boundaries: [Moment],
+) {
+  periods = List.filled_by(boundaries.size - 1, i => {
+    Period { start: boundaries[i], end: boundaries[i + 1] }
+  })
+
+  for name, funnel in funnels {
+    for period in periods {
+      for session in sessions {
+        expect store.period_attempt(name, session, period)
+          == counted_attempt(funnel, model.timeline(session), period)
+      }
+    }
+  }
+}
+
 test "the store agrees with the model, whatever order things arrive in" {
   var rng = random.new(each(0..1000))
   var store = Store.new(), model = Model {}, funnels = Map<Text, Funnel>()
@@ -89,6 +110,7 @@ test "the store agrees with the model, whatever order things arrive in" {
     if rng.below(4) == 0 { expect_agreement(edit store, model, funnels) }
   }
 
+  expect_period_agreement(edit store, model, funnels, random_boundaries(edit rng, minutes: 16))
   expect_agreement(edit store, model, funnels)
 }
 
@@ -99,5 +121,7 @@ test "the store agrees with the model when disqualifying actions tie with steps"
   var store = Store.new()
   store.add_funnel("f", funnel)
   _ = store.record(events)
-  expect_agreement(edit store, Model { events }, Map.of_pairs([("f", funnel)]))
+  funnels: Map<Text, Funnel> = Map.of_pairs([("f", funnel)])
+  expect_agreement(edit store, Model { events }, funnels)
+  expect_period_agreement(edit store, Model { events }, funnels, random_boundaries(edit rng, 3))
 }

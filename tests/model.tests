@@ -2,6 +2,7 @@
 
 import /src/definitions { Event, Funnel }
 import /src/exits { Cause }
+import /src/periods { Period }
 import /src/reports { Delays, ExitCount, StepReport }
 
 pub data Model { events: List<Event> = [], joins: List<(Text, Text)> = [] }
@@ -103,13 +104,17 @@ fn ranked(endings: [(Cause, Text)]) -> List<ExitCount> {
   exits.sorted_by(exit => (-exit.shoppers, exit.action[..], exit.cause == :disqualified))
 }
 
-// Returns the times of the attempt that a shopper is counted by.
-pub fn counted_attempt(funnel: Funnel, events: [Event]) -> List<Moment> {
+// Returns the times of the attempt that a shopper is counted by, in a period or in all time.
+pub fn counted_attempt(funnel: Funnel, events: [Event], period: Period? = none) -> List<Moment> {
   var furthest: List<List<Event>> = [[]]
   for _ in funnel.steps {
-    longer = furthest.flat_map(attempt => {
+    var longer = furthest.flat_map(attempt => {
       events.filter(event => can_follow(funnel, events, attempt, event)).map(e => attempt + [e])
     })
+
+    if period is some(only) {
+      longer.retain(attempt => only.start <= attempt[0].at < only.end)
+    }
 
     if longer.is_empty() { break }
     furthest = longer
