@@ -218,7 +218,8 @@ export fn Store.period_attempt(edit self, name: Str, session: Str, period: Perio
   position = @sessions.position(session) else return []
   shopper = @shopper_of(position)
   plan = @ledger.tallies[name].plan
-  index = Index.new(period.events_in_reach(@ledger.timeline(shopper), plan.overall.within))
+  events = period.events_in_reach(@ledger.timeline(shopper), plan.overall.within)
+  index = Index.new(events, @actions)
   var sweep = Sweep.new(plan, index)
   sweep.furthest_in(period).map(mark => mark.at)
 }

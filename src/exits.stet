@@ -4,6 +4,7 @@ import ./attempts {
   Action, Mark, Plan, attempt_is_in_order, deadline_of, is_attempt, is_in_order, is_tied_foul,
   tied_fouls,
 }
+import ./index { Index }
 
 pub type Cause = timed_out | disqualified
 
@@ -90,8 +91,7 @@ pub fn exit_of(
     not disqualifies(plan, events, attempt, event) or fouls.has(event)
   }
 
-  if fouls.min_by(foul => (foul.at, names.key_at(foul.action)[..])) is some(foul) {
-    prove every other in fouls { foul.at <= other.at }
+  if earliest(fouls, names) is some(foul) {
     return Exit { cause: :disqualified, action: foul.action }
   }
 
@@ -100,4 +100,42 @@ pub fn exit_of(
   after = in_time[in_time.partition_point(event => event.at <= last.at)..]
   final = after.min_by(event => (deadline - event.at, names.key_at(event.action)[..])) else last
   Exit { cause: :timed_out, action: final.action }
+}
+
+// Returns what `exit_of` would, without going over the attempt's events. Those may be shared by the
+// attempts of many periods.
+pub fn indexed_exit_of(
+  plan: Plan,
+  attempt: [Mark],
+  index: Index,
+  names: Set<Text>,
+  now: Moment,
+) -> Exit? {
+  require 0 < attempt.size < plan.stages.size
+
+  deadline = deadline_of(plan, attempt)
+  if earliest(index.first_fouls(plan, attempt), names) is some(foul) and foul.at <= deadline {
+    return Exit { cause: :disqualified, action: foul.action }
+  }
+
+  if now <= deadline { return none }
+
+  last = attempt[attempt.size - 1]
+  final = if index.last_up_to(deadline) is some(event) and event.at > last.at {
+    event
+  } else {
+    last
+  }
+
+  Exit { cause: :timed_out, action: final.action }
+}
+
+fn earliest(fouls: [Mark], names: Set<Text>) -> Mark? {
+  proved require every foul in fouls { foul.action < names.size }
+  claim (result is none) == fouls.is_empty()
+  claim if result is some(first) {
+    fouls.has(first) and every foul in fouls { first.at <= foul.at }
+  }
+
+  fouls.min_by(foul => (foul.at, names.key_at(foul.action)[..]))
 }

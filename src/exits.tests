@@ -11,7 +11,10 @@ fn ending(events: [(Int, Str)], now: Int = 1000) -> Text {
   var names = Set<Text>()
   plan = Funnel { steps, within: 1h, unless: ["cancel"] }.plan(edit names)
   marks = events.map(((n, action)) => Mark { at: minute(n), action: number(edit names, action) })
-  exit = exit_of(plan, furthest_attempt(plan, marks), marks, names, minute(now)) else return "open"
+  attempt = furthest_attempt(plan, marks)
+  found = exit_of(plan, attempt, marks, names, minute(now))
+  expect indexed_exit_of(plan, attempt, Index.new(marks, names), names, minute(now)) == found
+  exit = found else return "open"
   "{exit.cause.name} {names.key_at(exit.action)}"
 }
 

@@ -10,10 +10,16 @@ pub type Index {
   pub readonly events: [Mark],
   // The same events, by action and then by time.
   by_action: List<Mark>,
+  // The same again, newest first and then by name.
+  by_time: List<Mark>,
 }
 
-pub fn Index.new(events: [Mark]) -> Index {
-  Index { events, by_action: events.sorted_by(event => (event.action, event.at)) }
+pub fn Index.new(events: [Mark], names: Set<Text>) -> Index {
+  Index {
+    events,
+    by_action: events.sorted_by(event => (event.action, event.at)),
+    by_time: events.sorted_by(event => (-event.at.micros(), names.key_at(event.action)[..])),
+  }
 }
 
 // Returns the last event with this action that came before `limit`.
@@ -26,6 +32,11 @@ pub fn Index.last_before(self, action: Action, limit: Micros) -> Mark? {
 pub fn Index.first_after(self, action: Action, time: Moment) -> Mark? {
   event = try @by_action.get(@position(action, time.micros() + 1))
   if event.action == action { event } else { none }
+}
+
+// Returns the last event up to `time`. Of several at once, it's the one whose name sorts first.
+pub fn Index.last_up_to(self, time: Moment) -> Mark? {
+  @by_time.get(@by_time.partition_point(event => event.at > time))
 }
 
 // Returns how many events have this time and action.

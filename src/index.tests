@@ -6,7 +6,7 @@ test "each lookup finds what going over every event would" {
     Mark { at: Moment.epoch() + rng.below(5) * 1us, action: rng.below(3) }
   })
 
-  index = Index.new(events)
+  index = Index.new(events, Set.of<Text>(["c", "b", "a"]))
   for action in 0..4 {
     own = events.filter(event => event.action == action).sorted_by(event => event.at)
     for micros in -1..7 {
@@ -14,6 +14,8 @@ test "each lookup finds what going over every event would" {
       expect index.last_before(action, micros) == own.filter(event => event.at < at).last()
       expect index.first_after(action, at) == own.filter(event => event.at > at).first()
       expect index.copies(Mark { at, action }) == own.count(event => event.at == at)
+      expect index.last_up_to(at)
+        == events.filter(event => event.at <= at).max_by(event => (event.at, event.action))
     }
   }
 }
