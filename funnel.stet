@@ -17,7 +17,7 @@ import ./src/joins {
 }
 import ./src/ledger { Ledger }
 import ./src/numbering { is_number_of, keeps_numbers, number }
-import ./src/periods { Period }
+import ./src/periods { Period, check_boundaries, whole_span }
 import ./src/proofs/translation { furthest_agrees, is_timeline_of, mark_of, marks_of }
 import ./src/refusals { Refusal }
 import ./src/reports {
@@ -25,6 +25,7 @@ import ./src/reports {
 }
 import ./src/rules { are_furthest_times, has_reached, is_valid }
 import ./src/sweeps { Sweep }
+import ./src/trends { PeriodReport, Trend, period_reports }
 
 pub type Store {
   // A name's position is its number.
@@ -209,6 +210,22 @@ export fn Store.attempt(edit self, name: Str, session: Str) -> List<Moment> fail
   @ledger.tallies[name].attempts[shopper].map(mark => mark.at)
 }
 
+// Returns what `report` does, from only the attempts that begin in the period.
+export fn Store.period_report(edit self, name: Str, period: Period, now: Moment) -> PeriodReport
+    fails Refusal {
+  period.check()
+  var reports = @reports_between(name, [period.start, period.end], now)
+  reports.swap_remove(0)
+}
+
+// Returns a report for each boundary and the next, and one from the first boundary to the last.
+export fn Store.trend(edit self, name: Str, boundaries: [Moment], now: Moment) -> Trend
+    fails Refusal {
+  check_boundaries(boundaries)
+  periods = @reports_between(name, boundaries, now)
+  Trend { periods, whole: @period_report(name, whole_span(boundaries), now) }
+}
+
 // Returns what `attempt` does, from only the attempts that begin in the period.
 export fn Store.period_attempt(edit self, name: Str, session: Str, period: Period) -> List<Moment>
     fails Refusal {
@@ -222,6 +239,17 @@ export fn Store.period_attempt(edit self, name: Str, session: Str, period: Perio
   index = Index.new(events, @actions)
   var sweep = Sweep.new(plan, index)
   sweep.furthest_in(period).map(mark => mark.at)
+}
+
+fn Store.reports_between(
+  edit self,
+  name: Str,
+  boundaries: [Moment],
+  now: Moment,
+) -> List<PeriodReport> fails Refusal {
+  @catch_up()
+  tally = @ledger.tally(name) else fail Refusal { reason: :unknown_funnel }
+  period_reports(tally.plan, @ledger.timelines, @actions, boundaries, now)
 }
 
 // Checks a batch, and returns the positions of the events that haven't been delivered before.

@@ -182,3 +182,37 @@ test "a report lists the commonest exit first, and leaves out those who still ha
   expect report[1].since_previous is none and report[1].exits == []
   expect store.report("other", minute(0)) fails Refusal { reason: :unknown_funnel, .. }
 }
+
+test "periods at the ends of time's range don't overflow" {
+  var store = Store.new()
+  forever = Duration.from_seconds(Int.max_value())
+  store.add_funnel("slow", Funnel { steps: steps(["view", "add", "pay"]), within: forever })
+  first = Event { ..event("a", "view", 0), at: Moment.epoch() - forever }
+  last = Event { ..event("a", "add", 0), at: Moment.epoch() + forever }
+  _ = store.record([first, last])
+
+  trend = store.trend("slow", [first.at, first.at + 1us, last.at], last.at)
+  expect trend.periods.map(report => report.steps[1].in_progress) == [1, 0]
+  expect trend.periods.all(report => not report.is_complete)
+  expect trend.whole.steps == store.report("slow", last.at)
+}
+
+test "each boundary has to be after the one before it" {
+  var store = shop()
+  now = minute(0)
+  expect store.trend("checkout", [now], now) fails Refusal {
+    reason: :too_few_boundaries,
+    position: none,
+  }
+
+  end = minute(each(4, 5))
+  expect store.trend("checkout", [minute(0), minute(5), end], now) fails Refusal {
+    reason: :out_of_order,
+    position: some(2),
+  }
+
+  expect store.period_report("checkout", Period { start: minute(5), end }, now) fails Refusal {
+    reason: :out_of_order,
+    position: none,
+  }
+}

@@ -9,7 +9,8 @@ pub type Reason =
   | limits_on_first_step
   | step_disqualifies
   | id_reused
+  | too_few_boundaries
   | out_of_order
 
-// `position` says which step or event is at fault, if one is, counting from 0.
+// `position` says which step, event or boundary is at fault, if one is, counting from 0.
 pub data Refusal { reason: Reason, position: Int? = none }

@@ -66,7 +66,16 @@ fn expect_period_agreement(
     Period { start: boundaries[i], end: boundaries[i + 1] }
   })
 
+  span = Period { start: boundaries[0], end: boundaries[periods.size] }
   for name, funnel in funnels {
+    for minutes in [6, 30] {
+      now = Moment.epoch() + minutes * 1m
+      trend = store.trend(name, boundaries, now)
+      expect trend.periods == periods.map(period => model.period_report(funnel, period, now))
+      expect trend.periods == periods.map(period => store.period_report(name, period, now))
+      expect trend.whole == model.period_report(funnel, span, now)
+    }
+
     for period in periods {
       for session in sessions {
         expect store.period_attempt(name, session, period)
@@ -124,4 +133,27 @@ test "the store agrees with the model when disqualifying actions tie with steps"
   funnels: Map<Text, Funnel> = Map.of_pairs([("f", funnel)])
   expect_agreement(edit store, Model { events }, funnels)
   expect_period_agreement(edit store, Model { events }, funnels, random_boundaries(edit rng, 3))
+}
+
+// The other histories seldom give one shopper enough for periods to compete for the same events.
+test "the store agrees with the model when one shopper's attempts overlap many periods" {
+  var rng = random.new(each(0..2000))
+  funnel = random_funnel(edit rng, odds: 3 + rng.below(10))
+  minutes = 4 + rng.below(16)
+  events = List.filled_by(8 + rng.below(14), n => {
+    action = if rng.below(6) == 0 {
+      pick(edit rng, actions)
+    } else {
+      funnel.steps[rng.below(funnel.steps.size)].action
+    }
+
+    Event { id: "{n}", session: "s0", action, at: Moment.epoch() + rng.below(minutes) * 1m }
+  })
+
+  var store = Store.new()
+  store.add_funnel("f", funnel)
+  _ = store.record(events)
+  length = (1 + rng.below(3)) * 1m
+  boundaries = List.filled_by(minutes * 1m / length + 2, i => Moment.epoch() + i * length)
+  expect_period_agreement(edit store, Model { events }, Map.of_pairs([("f", funnel)]), boundaries)
 }

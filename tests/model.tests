@@ -4,6 +4,7 @@ import /src/definitions { Event, Funnel }
 import /src/exits { Cause }
 import /src/periods { Period }
 import /src/reports { Delays, ExitCount, StepReport }
+import /src/trends { PeriodReport }
 
 pub data Model { events: List<Event> = [], joins: List<(Text, Text)> = [] }
 
@@ -32,8 +33,13 @@ pub fn Model.counts(self, funnel: Funnel) -> List<Int> {
   List.filled_by(funnel.steps.size, step => sizes.count(size => size > step))
 }
 
-pub fn Model.report(self, funnel: Funnel, now: Moment) -> List<StepReport> {
-  shoppers = @shoppers().map(events => (counted_attempt(funnel, events), copy events))
+pub fn Model.period_report(self, funnel: Funnel, period: Period, now: Moment) -> PeriodReport {
+  is_complete = now >= period.end + funnel.within
+  PeriodReport { period, is_complete, steps: @report(funnel, now, period) }
+}
+
+pub fn Model.report(self, funnel: Funnel, now: Moment, period: Period? = none) -> List<StepReport> {
+  shoppers = @shoppers().map(events => (counted_attempt(funnel, events, period), copy events))
   List.filled_by(funnel.steps.size, step => {
     reached = shoppers.map(((times, _)) => times).filter(times => times.size > step)
     endings = shoppers
