@@ -1,10 +1,11 @@
 // Checks the store's answers against its other answers. The model has the same rules as the store,
 // so it would share a mistake in them, and these laws don't.
 
-import random
+import random { Rng }
 import /funnel { Store }
 import /src/definitions { Event, Funnel }
-import ./draws { actions, pick, random_funnel, tied_visit }
+import /src/periods { Period }
+import ./draws { actions, pick, random_boundaries, random_funnel, tied_visit }
 
 // Returns each way that a finer clock could have told the events apart.
 fn untied(events: [Event]) -> List<List<Event>> {
@@ -73,5 +74,42 @@ test "a store that was read after every event answers as a new one does" {
     var fresh = store_of(funnel, events)
     expect store.attempt("f", "s0") == fresh.attempt("f", "s0")
     expect store.report("f", at) == fresh.report("f", at)
+  }
+}
+
+// Three shoppers act in the first 30 minutes, far more often than the model could list.
+fn busy_store(edit rng: Rng) -> Store {
+  events = List.filled_by(1 + rng.below(200), n => {
+    at = Moment.epoch() + rng.below(30) * 1m
+    Event { id: "{n}", session: "s{rng.below(3)}", action: pick(edit rng, actions), at }
+  })
+
+  store_of(random_funnel(edit rng, odds: 2 + rng.below(10)), events)
+}
+
+test "a trend's entries are their periods' own reports, and bound the whole span's counts" {
+  var rng = random.new(each(0..1000))
+  var store = busy_store(edit rng)
+  now = Moment.epoch() + rng.below(40) * 1m
+  trend = store.trend("f", random_boundaries(edit rng, minutes: 30), now)
+  for report in trend.periods + [trend.whole] {
+    expect report == store.period_report("f", report.period, now)
+    expect not report.is_complete or report.steps.all(step => step.in_progress == 0)
+  }
+
+  for step, whole in trend.whole.steps {
+    counts = trend.periods.map(report => report.steps[step].shoppers)
+    expect counts.all(count => count <= whole.shoppers) and whole.shoppers <= counts.sum()
+  }
+}
+
+test "a period that holds every event answers as all time does" {
+  var rng = random.new(each(0..1000))
+  var store = busy_store(edit rng)
+  now = Moment.epoch() + rng.below(40) * 1m
+  period = Period { start: Moment.epoch(), end: Moment.epoch() + 29m + 1us }
+  expect store.period_report("f", period, now).steps == store.report("f", now)
+  for session in ["s0", "s1", "s2"] {
+    expect store.period_attempt("f", session, period) == store.attempt("f", session)
   }
 }
