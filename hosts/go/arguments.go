@@ -63,6 +63,14 @@ func (a *arguments) moment(t time.Time) C.funnel_Moment {
 	return C.funnel_Moment(t.UnixMicro())
 }
 
+func (a *arguments) moments(times []time.Time) C.funnel_MomentSlice {
+	return C.funnel_MomentSlice{data: numbered(a, times, a.moment), size: C.size_t(len(times))}
+}
+
+func (a *arguments) period(period Period) C.funnel_Period {
+	return C.funnel_Period{start: a.moment(period.Start), end: a.moment(period.End)}
+}
+
 func (a *arguments) events(events []Event) C.funnel_EventSlice {
 	data := numbered(a, events, func(event Event) C.funnel_Event {
 		return C.funnel_Event{
@@ -92,7 +100,7 @@ func (a *arguments) funnel(funnel Funnel) C.funnel_Funnel {
 
 func duration(d time.Duration) C.funnel_Duration { return C.funnel_Duration(d.Microseconds()) }
 
-// numbered lends a list of events or steps, and adds the index to the error of one that's bad.
+// numbered lends events, steps or boundaries, and adds the index to the error of one that's bad.
 func numbered[From, To any](a *arguments, items []From, each func(From) To) *To {
 	lent := make([]To, len(items))
 	for i := 0; i < len(items) && a.err == nil; i++ {

@@ -20,6 +20,8 @@ var (
 	ErrBadTimeLimit      = errors.New("funnel: a time limit has to be at least a microsecond")
 	ErrLimitsOnFirstStep = errors.New("funnel: the first step can't have Within or Unless")
 	ErrStepDisqualifies  = errors.New("funnel: a step in the middle is also in the funnel's Unless")
+	ErrTooFewBoundaries  = errors.New("funnel: a trend needs at least two boundaries")
+	ErrOutOfOrder        = errors.New("funnel: a boundary or a period's end isn't after the time before it")
 )
 
 // ErrClosed means that the store was closed, or that it was lost because a call ran out of memory
@@ -35,9 +37,11 @@ var reasons = map[C.funnel_Reason]error{
 	C.funnel_Reason_bad_time_limit:       ErrBadTimeLimit,
 	C.funnel_Reason_limits_on_first_step: ErrLimitsOnFirstStep,
 	C.funnel_Reason_step_disqualifies:    ErrStepDisqualifies,
+	C.funnel_Reason_too_few_boundaries:   ErrTooFewBoundaries,
+	C.funnel_Reason_out_of_order:         ErrOutOfOrder,
 }
 
-// An ItemError says which event of a batch, or which step of a funnel, was refused.
+// An ItemError says which event of a batch, step of a funnel or boundary of a trend was refused.
 type ItemError struct {
 	Index int
 	Err   error

@@ -127,13 +127,13 @@ func (s *Store) Attempt(name, session string) (times []time.Time, err error) {
 			return err
 		}
 		list := (*C.funnel_MomentList)(value)
-		times = convert(list.data, list.size, func(at C.funnel_Moment) time.Time {
-			return time.UnixMicro(int64(at)).UTC()
-		})
+		times = convert(list.data, list.size, goTime)
 		return s.stopped(C.funnel_try_drop_MomentList(s.heap, list))
 	})
 	return times, err
 }
+
+func goTime(at C.funnel_Moment) time.Time { return time.UnixMicro(int64(at)).UTC() }
 
 // convert copies a list out of the library's memory.
 func convert[From, To any](data *From, size C.size_t, each func(From) To) []To {

@@ -227,6 +227,9 @@ func TestReadsLeaveNothingBehind(t *testing.T) {
 			must(store.Counts("checkout"))
 			must(store.Attempt("checkout", "a"))
 			must(store.Report("checkout", minute(90)))
+			must(store.PeriodAttempt("checkout", "a", Period{noon, minute(1)}))
+			must(store.PeriodReport("checkout", Period{noon, minute(1)}, minute(90)))
+			must(store.Trend("checkout", []time.Time{monday, noon, minute(1)}, minute(90)))
 		}
 	}
 	read()

@@ -7,3 +7,6 @@
 #undef funnel_TextList
 #undef funnel_StepList
 #undef funnel_EventSlice
+#undef funnel_MomentSlice
+#undef funnel_MomentList
+#undef funnel_StepReportList

@@ -16,6 +16,10 @@ var everyCall = map[string]func(*Store) error{
 	"Counts":       func(s *Store) error { return errorOf(s.Counts("checkout")) },
 	"Attempt":      func(s *Store) error { return errorOf(s.Attempt("checkout", "a")) },
 	"Report":       func(s *Store) error { return errorOf(s.Report("checkout", noon)) },
+
+	"PeriodAttempt": func(s *Store) error { return errorOf(s.PeriodAttempt("checkout", "a", Period{monday, noon})) },
+	"PeriodReport":  func(s *Store) error { return errorOf(s.PeriodReport("checkout", Period{monday, noon}, noon)) },
+	"Trend":         func(s *Store) error { return errorOf(s.Trend("checkout", midnights, noon)) },
 }
 
 // expectToWait starts work in the middle of another call, which it mustn't overtake.
