@@ -105,5 +105,8 @@ func TestLargeFunnel(t *testing.T) {
 			expect(t, store.AddFunnel("long", Funnel{Steps: steps, Within: 24 * time.Hour}), nil)
 		})
 		expect(t, slices.Index(must(store.Counts("long")), 0), length-1)
+		timed(t, "a period's attempt:", func() {
+			expect(t, must(store.PeriodAttempt("long", "a", Period{noon, minute(length)})), must(store.Attempt("long", "a")))
+		})
 	}
 }
