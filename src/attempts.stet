@@ -53,14 +53,26 @@ pub spec fn crosses(plan: Plan, attempt: [Mark], mark: Mark) -> Bool {
 
 // It has the same time as the attempt's last step, and disqualifies whichever came first.
 pub spec fn is_tied_foul(plan: Plan, events: [Mark], attempt: [Mark], mark: Mark) -> Bool {
+  is_tied_ban(plan, attempt, mark) and is_spare(events, attempt, mark)
+}
+
+pub spec fn is_tied_ban(plan: Plan, attempt: [Mark], mark: Mark) -> Bool {
   0 < attempt.size < plan.stages.size
     and attempt[0].at < mark.at
     and mark.at == attempt[attempt.size - 1].at
-    and is_spare(events, attempt, mark)
     and plan.stages[attempt.size].limits.unless.has(mark.action)
     and every step in 0..attempt.size {
       attempt[step].at != mark.at or plan.stages[step].limits.unless.has(mark.action)
     }
+}
+
+// After this event, the attempt can't take its next step.
+pub spec fn is_foul(plan: Plan, events: [Mark], attempt: [Mark], event: Mark) -> Bool {
+  if not 0 < attempt.size < plan.stages.size { return false }
+  next = plan.stages[attempt.size].limits
+  (event.at > attempt[0].at and plan.overall.unless.has(event.action))
+    or (event.at > attempt[attempt.size - 1].at and next.unless.has(event.action))
+    or is_tied_foul(plan, events, attempt, event)
 }
 
 pub spec fn keeps_to(limits: Limits, events: [Mark], from: Moment, to: Moment) -> Bool {
@@ -250,6 +262,7 @@ pub fn tied_fouls(plan: Plan, attempt: [Mark], events: [Mark]) -> List<Mark> {
 pub fn tied_bans(plan: Plan, attempt: [Mark]) -> List<Mark> {
   require attempt.size > 0
   proved require is_in_order(attempt)
+  claim every mark: Mark { result.has(mark) == is_tied_ban(plan, attempt, mark) }
 
   next = plan.stages.get(attempt.size) else return []
   at = attempt[attempt.size - 1].at

@@ -1,7 +1,7 @@
 // Says how an unfinished attempt ended.
 
 import ./attempts {
-  Action, Mark, Plan, attempt_is_in_order, deadline_of, is_attempt, is_in_order, is_tied_foul,
+  Action, Mark, Plan, attempt_is_in_order, deadline_of, is_attempt, is_in_order, is_foul,
   tied_fouls,
 }
 import ./index { Index }
@@ -19,11 +19,40 @@ spec fn is_in_time(plan: Plan, attempt: [Mark], at: Moment) -> Bool {
 }
 
 spec fn disqualifies(plan: Plan, events: [Mark], attempt: [Mark], event: Mark) -> Bool {
-  if not is_in_time(plan, attempt, event.at) { return false }
-  next = plan.stages[attempt.size].limits
-  (event.at > attempt[0].at and plan.overall.unless.has(event.action))
-    or (event.at > attempt[attempt.size - 1].at and next.unless.has(event.action))
-    or is_tied_foul(plan, events, attempt, event)
+  is_in_time(plan, attempt, event.at) and is_foul(plan, events, attempt, event)
+}
+
+// An unfinished attempt has no exit while it's in time and nothing has disqualified it.
+pub spec fn is_ending(
+  plan: Plan,
+  events: [Mark],
+  attempt: [Mark],
+  now: Moment,
+  ending: Exit?,
+) -> Bool {
+  is_disqualified = events.any(event => disqualifies(plan, events, attempt, event))
+  exit = ending else return is_in_time(plan, attempt, now) and not is_disqualified
+  if is_disqualified {
+    exit.cause == :disqualified and any blamed in events {
+      blamed.action == exit.action and is_first_foul(plan, events, attempt, blamed)
+    }
+  } else {
+    exit.cause == :timed_out and not is_in_time(plan, attempt, now) and any blamed in events {
+      blamed.action == exit.action and is_last_in_time(plan, events, attempt, blamed)
+    }
+  }
+}
+
+spec fn is_first_foul(plan: Plan, events: [Mark], attempt: [Mark], blamed: Mark) -> Bool {
+  disqualifies(plan, events, attempt, blamed) and every event in events {
+    event.at >= blamed.at or not disqualifies(plan, events, attempt, event)
+  }
+}
+
+spec fn is_last_in_time(plan: Plan, events: [Mark], attempt: [Mark], blamed: Mark) -> Bool {
+  is_in_time(plan, attempt, blamed.at) and every event in events {
+    event.at <= blamed.at or not is_in_time(plan, attempt, event.at)
+  }
 }
 
 // Returns none if the shopper can still take the next step at `now`.
@@ -40,32 +69,7 @@ pub fn exit_of(
   require 0 < attempt.size < plan.stages.size
   proved require is_in_order(events), is_attempt(plan, events, attempt)
   proved require every event in events { event.action < names.size }
-
-  spec is_disqualified = events.any(event => disqualifies(plan, events, attempt, event))
-  claim (result is none) == (is_in_time(plan, attempt, now) and not is_disqualified)
-  claim if result is some(exit) { (exit.cause == :disqualified) == is_disqualified }
-
-  // The first action that disqualified them is blamed.
-  claim if result is some(exit) and is_disqualified {
-    any blamed in events {
-      blamed.action == exit.action
-        and disqualifies(plan, events, attempt, blamed)
-        and every event in events {
-          event.at >= blamed.at or not disqualifies(plan, events, attempt, event)
-        }
-    }
-  }
-
-  // Otherwise it's the last thing that they did in time.
-  claim if result is some(exit) and not is_disqualified {
-    any blamed in events {
-      blamed.action == exit.action
-        and is_in_time(plan, attempt, blamed.at)
-        and every event in events {
-          event.at <= blamed.at or not is_in_time(plan, attempt, event.at)
-        }
-    }
-  }
+  claim is_ending(plan, events, attempt, now, result)
 
   first = attempt[0]
   last = attempt[attempt.size - 1]
@@ -112,7 +116,11 @@ pub fn indexed_exit_of(
   now: Moment,
 ) -> Exit? {
   require 0 < attempt.size < plan.stages.size
+  proved require is_attempt(plan, index.events, attempt)
+  proved require every event in index.events { event.action < names.size }
+  claim is_ending(plan, index.events, attempt, now, result)
 
+  proof attempt_is_in_order(attempt)
   deadline = deadline_of(plan, attempt)
   if earliest(index.first_fouls(plan, attempt), names) is some(foul) and foul.at <= deadline {
     return Exit { cause: :disqualified, action: foul.action }

@@ -13,7 +13,10 @@ test "each lookup finds what going over every event would" {
       at = Moment.epoch() + micros * 1us
       expect index.last_before(action, micros) == own.filter(event => event.at < at).last()
       expect index.first_after(action, at) == own.filter(event => event.at > at).first()
-      expect index.copies(Mark { at, action }) == own.count(event => event.at == at)
+      mark = Mark { at, action }
+      copies = events.filter(event => event == mark)
+      expect not index.has_spare(copies, mark)
+      expect copies.is_empty() or index.has_spare(copies[1..], mark)
       expect index.last_up_to(at)
         == events.filter(event => event.at <= at).max_by(event => (event.at, event.action))
     }

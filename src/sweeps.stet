@@ -86,7 +86,7 @@ fn setback(plan: Plan, index: Index, attempt: [Mark], next: Mark) -> Setback? {
   // If this instant has too few events for all of its steps, the first of them can't be in it.
   if next.at == last.at {
     first = attempt.partition_point(mark => mark.at < next.at)
-    if attempt.count(mark => mark == next) < index.copies(next) { return none }
+    if index.has_spare(attempt, next) { return none }
     return Setback { step: first, ceiling: next.at.micros() }
   }
 
