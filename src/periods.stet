@@ -1,10 +1,24 @@
 // Spans of time to report on. An attempt belongs to the period that holds its first step.
 
-import ./attempts { Mark }
+import ./attempts { Mark, Plan, is_attempt, is_preferred }
 import ./refusals { Refusal }
 
 // It runs from `start` up to, but not including, `end`.
 pub data Period { start: Moment, end: Moment }
+
+pub spec fn Period.holds(self, at: Moment) -> Bool { @start <= at < @end }
+
+// The empty attempt stands for having made none, so every period has it.
+pub spec fn is_attempt_in(plan: Plan, events: [Mark], period: Period, attempt: [Mark]) -> Bool {
+  is_attempt(plan, events, attempt) and (attempt.size == 0 or period.holds(attempt[0].at))
+}
+
+// No attempt that begins in the period gets further than this one, or is preferred to it.
+pub spec fn is_furthest_in(plan: Plan, events: [Mark], period: Period, attempt: [Mark]) -> Bool {
+  is_attempt_in(plan, events, period, attempt) and every rival: List<Mark> {
+    not is_attempt_in(plan, events, period, rival) or is_preferred(plan, attempt, rival)
+  }
+}
 
 pub fn Period.check(self) fails Refusal {
   claim succeeds == (@start < @end)

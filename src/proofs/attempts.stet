@@ -17,7 +17,7 @@ spec fn ends_before(plan: Plan, events: [Mark], attempt: [Mark], size: Int, hori
     and attempt[size - 1].at.micros() < horizon
 }
 
-spec fn is_as_late(kept: [Mark], rival: [Mark]) -> Bool {
+pub spec fn is_as_late(kept: [Mark], rival: [Mark]) -> Bool {
   kept.size == rival.size and every step in 0..rival.size { rival[step].at <= kept[step].at }
 }
 
@@ -97,7 +97,7 @@ pub proof fn attempt_is_in_order(attempt: [Mark]) {
   if attempt.size > 0 { attempt_is_in_order(attempt[..attempt.size - 1]) }
 }
 
-proof fn prefix_is_attempt(plan: Plan, events: [Mark], attempt: [Mark], size: Int) {
+pub proof fn prefix_is_attempt(plan: Plan, events: [Mark], attempt: [Mark], size: Int) {
   require is_attempt(plan, events, attempt), 0 <= size <= attempt.size
   claim is_attempt(plan, events, attempt[..size])
 
@@ -192,7 +192,7 @@ proof fn latest_can_follow(
 
 // A tied foul that ends the latest attempt also ends any that's no later, so none is lost by
 // keeping only the latest.
-proof fn tied_foul_stops_rivals(
+pub proof fn tied_foul_stops_rivals(
   plan: Plan,
   events: [Mark],
   rival: [Mark],
@@ -210,7 +210,7 @@ proof fn tied_foul_stops_rivals(
   if is_tied_foul(plan, events, kept, mark) { has_as_many(kept, rival, mark) }
 }
 
-proof fn has_as_many(kept: [Mark], rival: [Mark], mark: Mark) {
+pub proof fn has_as_many(kept: [Mark], rival: [Mark], mark: Mark) {
   require every i in 0..rival.size { rival[i] != mark or (i < kept.size and kept[i] == mark) }
   decreases rival.size
   claim rival.count_of(mark) <= kept.count_of(mark)
@@ -263,7 +263,7 @@ proof fn run_extends(
   }
 }
 
-proof fn nothing_crosses_run(
+pub proof fn nothing_crosses_run(
   plan: Plan,
   events: [Mark],
   kept: [Mark],

@@ -3,7 +3,7 @@
 part of revisions
 
 // Whether an attempt is valid only depends on what happened while it lasted.
-proof fn attempt_is_local(plan: Plan, a: [Mark], b: [Mark], attempt: [Mark]) {
+pub proof fn attempt_is_local(plan: Plan, a: [Mark], b: [Mark], attempt: [Mark]) {
   require every mark: Mark {
     attempt.size == 0
       or not attempt[0].at <= mark.at <= attempt[attempt.size - 1].at
@@ -85,7 +85,7 @@ proof fn no_older_attempt_is_later(
   recent_events_are_enough(plan, events, start, since)
 }
 
-spec fn first_later_step(attempt: [Mark], rival: [Mark], from: Int) -> Int {
+pub spec fn first_later_step(attempt: [Mark], rival: [Mark], from: Int) -> Int {
   require attempt.size == rival.size, 0 <= from <= rival.size
   decreases rival.size - from
   claim from <= result <= rival.size and every i in from..result { rival[i].at <= attempt[i].at }
