@@ -10,7 +10,6 @@ import ./src/attempts { Mark }
 import ./src/definitions { Event, Funnel, is_plan_of }
 import ./src/filing { Recorded, is_filed, merge_moves_events, one_more_is_filed }
 import ./src/history { History }
-import ./src/index { Index }
 import ./src/joins {
   Join, are_joined, follows_joins, has_roots, joins_are_for_good, merge_follows_join,
   stranger_is_alone,
@@ -24,8 +23,7 @@ import ./src/reports {
   StepReport, accounts_for_everyone, has_delays_within, has_every_name, step_reports,
 }
 import ./src/rules { are_furthest_times, has_reached, is_valid }
-import ./src/sweeps { Sweep }
-import ./src/trends { PeriodReport, Trend, period_reports }
+import ./src/trends { PeriodReport, Trend, attempt_in, period_reports }
 
 pub type Store {
   // A name's position is its number.
@@ -234,11 +232,8 @@ export fn Store.period_attempt(edit self, name: Str, session: Str, period: Perio
   if not @ledger.has_funnel(name) { fail Refusal { reason: :unknown_funnel } }
   position = @sessions.position(session) else return []
   shopper = @shopper_of(position)
-  plan = @ledger.tallies[name].plan
-  events = period.events_in_reach(@ledger.timeline(shopper), plan.overall.within)
-  index = Index.new(events, @actions)
-  var sweep = Sweep.new(plan, index)
-  sweep.furthest_in(period).map(mark => mark.at)
+  attempt = attempt_in(@ledger.tallies[name].plan, @ledger.timeline(shopper), @actions, period)
+  attempt.map(mark => mark.at)
 }
 
 fn Store.reports_between(

@@ -117,7 +117,7 @@ pub fn step_reports(
       none
     }
 
-    summary.add(attempt, ending)
+    summary.add(attempt, ending, proof_only(tally.plan), proof_only(names))
   }
 
   summary.reports(tally.plan, names)
@@ -128,16 +128,45 @@ pub fn Summary.new(plan: Plan) -> Summary {
 }
 
 // An unfinished attempt with no `ending` is in progress.
-pub fn Summary.add(edit self, attempt: [Mark], ending: Exit?) {
-  proved require attempt.size <= @totals.size
+pub fn Summary.add(
+  edit self,
+  attempt: [Mark],
+  ending: Exit?,
+  plan: ProofOnly<Plan>,
+  names: ProofOnly<Set<Text>>,
+) {
+  proved require @is_of(plan, names), can_be_added(plan, names, attempt, ending)
+  claim @is_of(plan, names)
+  claim every step in 0..plan.stages.size {
+    @shoppers_at(step) == (old self).shoppers_at(step) + Int(attempt.size > step)
+  }
 
-  for step in 0..attempt.size { @totals[step].shoppers += 1 }
-  for step in 1..attempt.size {
-    @totals[step].since_previous.push((attempt[step].at - attempt[step - 1].at).micros())
-    @totals[step].since_start.push((attempt[step].at - attempt[0].at).micros())
+  claim if (old self).is_settled()
+      and (ending is not none or not 0 < attempt.size < plan.stages.size) {
+    @is_settled()
+  }
+
+  for step in 0..attempt.size {
+    invariant @totals.size == plan.stages.size and every i, total in @totals {
+      total.shoppers == old @totals[i].shoppers + Int(i < step)
+        and total.in_progress == old @totals[i].in_progress
+        and identical(total.exits, old @totals[i].exits)
+        and total.has_delays(i, plan.overall.within)
+    }
+
+    @totals[step].add_step(attempt, step)
   }
 
   if 0 < attempt.size < @totals.size { @totals[attempt.size - 1].add_ending(ending) }
+}
+
+fn Totals.add_step(edit self, attempt: [Mark], step: Size) {
+  proved require step < attempt.size
+
+  @shoppers += 1
+  if step == 0 { return }
+  @since_previous.push((attempt[step].at - attempt[step - 1].at).micros())
+  @since_start.push((attempt[step].at - attempt[0].at).micros())
 }
 
 pub fn Summary.reports(take self, plan: Plan, names: Set<Text>) -> List<StepReport> {
@@ -149,8 +178,19 @@ pub fn Summary.reports(take self, plan: Plan, names: Set<Text>) -> List<StepRepo
       and is_number_of(plan.stages[step].action, report.action, names)
   }
 
+  claim if (old self).is_settled() {
+    every report in result { report.in_progress == 0 }
+  }
+
+  spec totals = @totals
   var reports = List<StepReport>()
   for step, total in take @totals {
+    invariant reports.size == step and every i, report in reports {
+      report.is_from(totals[i]) and is_number_of(plan.stages[i].action, report.action, names)
+    }
+
+    invariant has_delays_within(reports, plan.overall.within)
+
     reports.push(total.report(names.key_at(plan.stages[step].action), names))
   }
 
@@ -159,6 +199,7 @@ pub fn Summary.reports(take self, plan: Plan, names: Set<Text>) -> List<StepRepo
 
 fn Totals.report(take self, action: Str, names: Set<Text>) -> StepReport {
   proved require @has_names_in(names)
+  claim result.action == action and result.is_from(old self)
 
   StepReport {
     action,

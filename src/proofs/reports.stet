@@ -32,3 +32,22 @@ pub spec fn Summary.is_of(self, plan: Plan, names: Set<Text>) -> Bool {
       and plan.stages[step].action < names.size
   }
 }
+
+pub spec fn Summary.is_settled(self) -> Bool {
+  every total in @totals { total.in_progress == 0 }
+}
+
+pub spec fn can_be_added(plan: Plan, names: Set<Text>, attempt: [Mark], ending: Exit?) -> Bool {
+  attempt.size <= plan.stages.size
+    and not (ending is some(exit) and exit.action >= names.size)
+    and every step in 1..attempt.size {
+      attempt[0].at <= attempt[step - 1].at <= attempt[step].at
+        and attempt[step].at - attempt[0].at <= plan.overall.within
+    }
+}
+
+spec fn StepReport.is_from(self, total: Totals) -> Bool {
+  @shoppers == total.shoppers
+    and @in_progress == total.in_progress
+    and @accounts_for(total.endings())
+}
