@@ -1,12 +1,12 @@
 // Keeps conversion funnels current through late events and joined sessions.
 
-part src/proofs/store
+part src/proofs/periods, src/proofs/store
 
 // A panic would cost the caller its whole store, so each index has to be proved.
 must only panic explicitly
 
 import graph { UnionFind }
-import ./src/attempts { Mark }
+import ./src/attempts { Mark, Plan }
 import ./src/definitions { Event, Funnel, is_plan_of }
 import ./src/filing { Recorded, is_filed, merge_moves_events, one_more_is_filed }
 import ./src/history { History }
@@ -16,13 +16,19 @@ import ./src/joins {
 }
 import ./src/ledger { Ledger }
 import ./src/numbering { is_number_of, keeps_numbers, number }
-import ./src/periods { Period, check_boundaries, whole_span }
-import ./src/proofs/translation { furthest_agrees, is_timeline_of, mark_of, marks_of }
+import ./src/periods {
+  Period, are_boundaries, check_boundaries, is_furthest_in, period_at, reaches, whole_span,
+}
+import ./src/proofs/translation {
+  furthest_agrees, furthest_in_agrees, is_timeline_of, mark_of, marks_of, reaching_agrees,
+}
 import ./src/refusals { Refusal }
 import ./src/reports {
   StepReport, accounts_for_everyone, has_delays_within, has_every_name, step_reports,
 }
-import ./src/rules { are_furthest_times, has_reached, is_valid }
+import ./src/rules {
+  are_furthest_times, are_furthest_times_in, has_reached, has_reached_in, is_valid, is_valid_in,
+}
 import ./src/trends { PeriodReport, Trend, attempt_in, period_reports }
 
 pub type Store {
@@ -208,9 +214,34 @@ export fn Store.attempt(edit self, name: Str, session: Str) -> List<Moment> fail
   @ledger.tallies[name].attempts[shopper].map(mark => mark.at)
 }
 
+// Each step counts the shoppers with any valid attempt that begins in the period and includes it.
+spec fn has_exact_counts(report: PeriodReport, history: History, funnel: Funnel) -> Bool {
+  report.steps.size == funnel.steps.size and every step, counted in report.steps {
+    counted.action == funnel.steps[step].action
+      and counted.shoppers == history.count_in(funnel, report.period, step)
+  }
+}
+
+spec fn is_report_for(
+  report: PeriodReport,
+  history: History,
+  name: Text,
+  period: Period,
+  now: Moment,
+) -> Bool {
+  funnel = history.funnels.get(name) else return false
+  report.period == period
+    and has_exact_counts(report, history, funnel)
+    and report.is_sound(funnel.within, now)
+}
+
 // Returns what `report` does, from only the attempts that begin in the period.
 export fn Store.period_report(edit self, name: Str, period: Period, now: Moment) -> PeriodReport
     fails Refusal {
+  claim succeeds == (@history.funnels.has(name) and period.start < period.end)
+  claim identical(@history, old @history)
+  claim if succeeds { is_report_for(result, @history, name, period, now) }
+
   period.check()
   var reports = @reports_between(name, [period.start, period.end], now)
   reports.swap_remove(0)
@@ -219,6 +250,25 @@ export fn Store.period_report(edit self, name: Str, period: Period, now: Moment)
 // Returns a report for each boundary and the next, and one from the first boundary to the last.
 export fn Store.trend(edit self, name: Str, boundaries: [Moment], now: Moment) -> Trend
     fails Refusal {
+  claim succeeds == (@history.funnels.has(name) and are_boundaries(boundaries))
+  claim identical(@history, old @history)
+  claim if succeeds {
+    result.periods.size == boundaries.size - 1 and every i, report in result.periods {
+      is_report_for(
+        report,
+        @history,
+        name,
+        Period { start: boundaries[i], end: boundaries[i + 1] },
+        now,
+      )
+    }
+  }
+
+  claim if succeeds {
+    span = Period { start: boundaries[0], end: boundaries[boundaries.size - 1] }
+    is_report_for(result.whole, @history, name, span, now)
+  }
+
   check_boundaries(boundaries)
   periods = @reports_between(name, boundaries, now)
   Trend { periods, whole: @period_report(name, whole_span(boundaries), now) }
@@ -227,12 +277,21 @@ export fn Store.trend(edit self, name: Str, boundaries: [Moment], now: Moment) -
 // Returns what `attempt` does, from only the attempts that begin in the period.
 export fn Store.period_attempt(edit self, name: Str, session: Str, period: Period) -> List<Moment>
     fails Refusal {
+  claim succeeds == (@history.funnels.has(name) and period.start < period.end)
+  claim identical(@history, old @history)
+  claim if succeeds {
+    are_furthest_times_in(@history.funnels[name], @history.events_of(session), period, result)
+  }
+
   period.check()
   @catch_up()
   if not @ledger.has_funnel(name) { fail Refusal { reason: :unknown_funnel } }
+  proof stranger_has_no_attempt_in(self, @history.funnels[name], session, period)
   position = @sessions.position(session) else return []
   shopper = @shopper_of(position)
+  proof every_action_has_a_name(self, name)
   attempt = attempt_in(@ledger.tallies[name].plan, @ledger.timeline(shopper), @actions, period)
+  proof period_attempt_is_furthest(self, name, position, period, attempt)
   attempt.map(mark => mark.at)
 }
 
@@ -242,8 +301,18 @@ fn Store.reports_between(
   boundaries: [Moment],
   now: Moment,
 ) -> List<PeriodReport> fails Refusal {
+  proved require are_boundaries(boundaries)
+  claim succeeds == @history.funnels.has(name) and identical(@history, old @history)
+  claim if succeeds {
+    result.size == boundaries.size - 1 and every i, report in result {
+      is_report_for(report, @history, name, period_at(boundaries, i), now)
+    }
+  }
+
   @catch_up()
   tally = @ledger.tally(name) else fail Refusal { reason: :unknown_funnel }
+  proof every_action_has_a_name(self, name)
+  proof reports_are_exact(self, name)
   period_reports(tally.plan, @ledger.timelines, @actions, boundaries, now)
 }
 

@@ -2,7 +2,8 @@
 
 import ./definitions { Event, Funnel }
 import ./joins { Join, are_joined }
-import ./rules { has_reached }
+import ./periods { Period }
+import ./rules { has_reached, has_reached_in }
 
 pub spec data History { funnels: SpecMap<Text, Funnel>, joins: List<Join>, events: List<Event> }
 
@@ -73,6 +74,11 @@ pub spec fn History.shoppers(self) -> List<Text> {
 // How many shoppers have a valid attempt that includes a step.
 pub spec fn History.count(self, funnel: Funnel, step: Int) -> Int {
   @shoppers().count(session => has_reached(funnel, @events_of(session), step))
+}
+
+// How many shoppers have a valid attempt that begins in a period and includes a step.
+pub spec fn History.count_in(self, funnel: Funnel, period: Period, step: Int) -> Int {
+  @shoppers().count(session => has_reached_in(funnel, @events_of(session), period, step))
 }
 
 // They have the same events and joins, in any order and however often each was delivered.

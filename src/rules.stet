@@ -1,6 +1,7 @@
 // What a valid attempt is, in the caller's own events and funnels. Only proofs use this.
 
 import ./definitions { Event, Funnel }
+import ./periods { Period }
 
 // An attempt takes the first steps in order and within their limits, each with a different one of
 // the shopper's `own` events.
@@ -71,5 +72,37 @@ pub spec fn is_chosen_over(funnel: Funnel, times: [Moment], rival: [Event]) -> B
       times[last] < rival[last].at
     } else {
       every step, event in rival { event.at <= times[step] }
+    }
+}
+
+// An attempt belongs to the period that holds its first step. All of the shopper's events still
+// decide whether it's valid, whenever they came.
+pub spec fn is_valid_in(funnel: Funnel, own: [Event], period: Period, attempt: [Event]) -> Bool {
+  is_valid(funnel, own, attempt)
+    and (attempt.size == 0 or period.start <= attempt[0].at < period.end)
+}
+
+pub spec fn has_reached_in(funnel: Funnel, own: [Event], period: Period, step: Int) -> Bool {
+  any attempt: List<Event> {
+    is_valid_in(funnel, own, period, attempt) and attempt.size > step
+  }
+}
+
+// The same as `are_furthest_times`, among the attempts that belong to a period.
+pub spec fn are_furthest_times_in(
+  funnel: Funnel,
+  own: [Event],
+  period: Period,
+  times: [Moment],
+) -> Bool {
+  (any attempt: List<Event> {
+    is_valid_in(funnel, own, period, attempt) and attempt.map(event => event.at) == times
+  })
+    and every step in 0..funnel.steps.size {
+      has_reached_in(funnel, own, period, step) == (times.size > step)
+    }
+    and every rival: List<Event> {
+      not (is_valid_in(funnel, own, period, rival) and rival.size == times.size)
+        or is_chosen_over(funnel, times, rival)
     }
 }

@@ -6,9 +6,10 @@ import ../attempts {
 }
 import ../definitions { Event, Funnel, is_plan_of }
 import ../numbering { are_numbers_of }
+import ../periods { Period, is_attempt_in, is_furthest_in, reaches }
 import ../rules {
-  are_furthest_times, has_harmless_place, has_reached, is_chosen_over, is_drawn_from, is_valid,
-  may_follow,
+  are_furthest_times_in, has_reached_in, is_valid_in, are_furthest_times, has_harmless_place,
+  has_reached, is_chosen_over, is_drawn_from, is_valid, may_follow,
 }
 
 pub spec fn mark_of(event: Event, actions: Set<Text>) -> Mark {
@@ -203,4 +204,76 @@ pub proof fn furthest_agrees(
   }
 
   prove every step in 0..kept.size { has_reached(funnel, own, step) }
+}
+
+// The same attempts begin in a period, whether they're made of marks or of events.
+proof fn attempts_in_agree(
+  plan: Plan,
+  funnel: Funnel,
+  actions: Set<Text>,
+  timeline: [Mark],
+  own: [Event],
+  period: Period,
+) {
+  require is_plan_of(plan, funnel, actions), is_timeline_of(timeline, own, actions)
+  claim every attempt: List<Event> {
+    if is_valid_in(funnel, own, period, attempt) {
+      is_attempt_in(plan, timeline, period, marks_of(attempt, actions))
+    }
+  } by {
+    validity_agrees(plan, funnel, actions, timeline, own, attempt)
+  }
+
+  claim every marks: List<Mark> {
+    if is_attempt_in(plan, timeline, period, marks) {
+      found = events_for(marks, own, actions)
+      is_valid_in(funnel, own, period, found) and marks_of(found, actions) == marks
+    }
+  } by {
+    each_mark_gets_an_event(marks, own, actions)
+    validity_agrees(plan, funnel, actions, timeline, own, events_for(marks, own, actions))
+  }
+}
+
+pub proof fn reaching_agrees(
+  plan: Plan,
+  funnel: Funnel,
+  actions: Set<Text>,
+  timeline: [Mark],
+  own: [Event],
+  period: Period,
+  step: Int,
+) {
+  require is_plan_of(plan, funnel, actions), is_timeline_of(timeline, own, actions)
+  claim reaches(plan, timeline, period, step) == has_reached_in(funnel, own, period, step)
+
+  attempts_in_agree(plan, funnel, actions, timeline, own, period)
+}
+
+pub proof fn furthest_in_agrees(
+  plan: Plan,
+  funnel: Funnel,
+  actions: Set<Text>,
+  timeline: [Mark],
+  own: [Event],
+  period: Period,
+  kept: [Mark],
+) {
+  require is_plan_of(plan, funnel, actions), is_timeline_of(timeline, own, actions)
+  require is_furthest_in(plan, timeline, period, kept)
+  claim are_furthest_times_in(funnel, own, period, kept.map(mark => mark.at))
+
+  found = events_for(kept, own, actions)
+  attempts_in_agree(plan, funnel, actions, timeline, own, period)
+  prove is_valid_in(funnel, own, period, found)
+    and found.map(event => event.at) == kept.map(mark => mark.at)
+  prove every rival: List<Event> {
+    if is_valid_in(funnel, own, period, rival) {
+      rival.size < kept.size or is_chosen_over(funnel, kept.map(mark => mark.at), rival)
+    }
+  } by {
+    prove is_attempt_in(plan, timeline, period, marks_of(rival, actions))
+  }
+
+  prove every step in 0..kept.size { has_reached_in(funnel, own, period, step) }
 }
