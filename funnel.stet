@@ -242,8 +242,16 @@ export fn Store.period_report(edit self, name: Str, period: Period, now: Moment)
   claim identical(@history, old @history)
   claim if succeeds { is_report_for(result, @history, name, period, now) }
 
+  // A period that holds every event has the same numbers as `counts`.
+  claim if succeeds and @history.events.all(event => period.holds(event.at)) {
+    every step, report in result.steps {
+      report.shoppers == @history.count(@history.funnels[name], step)
+    }
+  }
+
   period.check()
   var reports = @reports_between(name, [period.start, period.end], now)
+  proof all_time_is_one_period(@history, @history.funnels[name], period)
   reports.swap_remove(0)
 }
 
@@ -269,9 +277,15 @@ export fn Store.trend(edit self, name: Str, boundaries: [Moment], now: Moment) -
     is_report_for(result.whole, @history, name, span, now)
   }
 
+  claim if succeeds {
+    every step in 0..result.whole.steps.size { result.is_consistent_at(step) }
+  }
+
   check_boundaries(boundaries)
   periods = @reports_between(name, boundaries, now)
-  Trend { periods, whole: @period_report(name, whole_span(boundaries), now) }
+  trend = Trend { periods, whole: @period_report(name, whole_span(boundaries), now) }
+  proof trend_is_consistent(trend, @history, @history.funnels[name], boundaries)
+  trend
 }
 
 // Returns what `attempt` does, from only the attempts that begin in the period.

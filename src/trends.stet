@@ -23,10 +23,21 @@ pub spec fn is_searchable(timeline: [Mark], names: Set<Text>) -> Bool {
   is_in_order(timeline) and every event in timeline { event.action < names.size }
 }
 
+pub spec fn PeriodReport.shoppers_at(self, step: Int) -> Int {
+  if 0 <= step < @steps.size { @steps[step].shoppers } else { 0 }
+}
+
+// The whole span counts at least as many as any one period, and at most their sum.
+pub spec fn Trend.is_consistent_at(self, step: Int) -> Bool {
+  (every report in @periods { report.shoppers_at(step) <= @whole.shoppers_at(step) })
+    and @whole.shoppers_at(step) <= @periods.sum(report => report.shoppers_at(step))
+}
+
 // It keeps the promises of any report, and has nobody in progress once it's complete.
 pub spec fn PeriodReport.is_sound(self, within: Duration, now: Moment) -> Bool {
   accounts_for_everyone(@steps)
     and has_delays_within(@steps, within)
+    and (every step in 1..@steps.size { @steps[step].shoppers <= @steps[step - 1].shoppers })
     and @is_complete == (now.micros() >= @period.end.micros() + within.micros())
     and every step in @steps { not @is_complete or step.in_progress == 0 }
 }

@@ -127,3 +127,129 @@ proof fn stranger_has_no_attempt_in(store: Store, funnel: Funnel, session: Text,
     prove is_valid_in(funnel, store.history.events_of(session), period, [])
   }
 }
+
+// Two stores that were told the same things have the same counts in every period.
+pub proof fn periods_ignore_order_of_arrival(
+  a: Store,
+  b: Store,
+  name: Text,
+  period: Period,
+  step: Size,
+) {
+  spec funnel = a.history.funnels[name]
+
+  require a.history.has_same_visits(b.history)
+  require a.history.funnels.has(name), a.history.funnels.get(name) == b.history.funnels.get(name)
+
+  claim a.history.count_in(funnel, period, step) == b.history.count_in(funnel, period, step)
+
+  shoppers = a.history.shoppers()
+  shoppers_are_the_same(a.history, b.history)
+  period_count_is_exact(b, name, shoppers, period, step)
+  period_count_is_exact(b, name, b.history.shoppers(), period, step)
+  prove every session in shoppers {
+    has_reached_in(funnel, a.history.events_of(session), period, step)
+      == has_reached_in(funnel, b.history.events_of(session), period, step)
+  } by {
+    validity_ignores_order(funnel, a.history.events_of(session), b.history.events_of(session))
+  }
+}
+
+proof fn all_time_is_one_period(history: History, funnel: Funnel, period: Period) {
+  claim if history.events.all(event => period.holds(event.at)) {
+    every step in 0..funnel.steps.size {
+      history.count_in(funnel, period, step) == history.count(funnel, step)
+    }
+  }
+
+  if history.events.all(event => period.holds(event.at)) {
+    prove every step in 0..funnel.steps.size {
+      history.count_in(funnel, period, step) == history.count(funnel, step)
+    } by {
+      prove every session in history.shoppers() {
+        has_reached_in(funnel, history.events_of(session), period, step)
+          == has_reached(funnel, history.events_of(session), step)
+      } by {
+        period_has_every_attempt(funnel, history.events_of(session), period, step)
+      }
+    }
+  }
+}
+
+proof fn period_has_every_attempt(funnel: Funnel, own: [Event], period: Period, step: Int) {
+  require every event in own { period.holds(event.at) }
+  claim has_reached_in(funnel, own, period, step) == has_reached(funnel, own, step)
+
+  prove every attempt: List<Event> {
+    is_valid_in(funnel, own, period, attempt) == is_valid(funnel, own, attempt)
+  }
+}
+
+proof fn trend_is_consistent(trend: Trend, history: History, funnel: Funnel, boundaries: [Moment]) {
+  require are_boundaries(boundaries), trend.periods.size == boundaries.size - 1
+  require every i, report in trend.periods {
+    report.period == period_at(boundaries, i) and has_exact_counts(report, history, funnel)
+  }
+
+  require trend.whole.period == whole_span(boundaries),
+    has_exact_counts(trend.whole, history, funnel)
+  claim every step in 0..funnel.steps.size { trend.is_consistent_at(step) } by {
+    prove every report in trend.periods {
+      report.shoppers_at(step) <= trend.whole.shoppers_at(step)
+    } by {
+      longer_period_counts_as_many(history, funnel, report.period, trend.whole.period, step)
+    }
+
+    span_is_at_most_the_sum(trend.periods, history, funnel, trend.whole.period, step)
+  }
+}
+
+proof fn longer_period_counts_as_many(
+  history: History,
+  funnel: Funnel,
+  period: Period,
+  span: Period,
+  step: Int,
+) {
+  require span.start <= period.start, period.end <= span.end
+  claim history.count_in(funnel, period, step) <= history.count_in(funnel, span, step)
+
+  prove every session in history.shoppers() {
+    own = history.events_of(session)
+    not has_reached_in(funnel, own, period, step) or has_reached_in(funnel, own, span, step)
+  }
+}
+
+proof fn span_is_at_most_the_sum(
+  reports: [PeriodReport],
+  history: History,
+  funnel: Funnel,
+  span: Period,
+  step: Int,
+) {
+  require reports.size > 0,
+    reports[0].period.start == span.start,
+    reports[reports.size - 1].period.end == span.end
+  require every i in 1..reports.size { reports[i - 1].period.end == reports[i].period.start }
+  require every report in reports {
+    report.shoppers_at(step) == history.count_in(funnel, report.period, step)
+  }
+
+  decreases reports.size
+  claim history.count_in(funnel, span, step) <= reports.sum(report => report.shoppers_at(step))
+
+  if reports.size > 1 {
+    last = reports[reports.size - 1].period
+    rest = Period { start: span.start, end: last.start }
+    span_is_at_most_the_sum(reports[..reports.size - 1], history, funnel, rest, step)
+    prove every session in history.shoppers() {
+      own = history.events_of(session)
+      not has_reached_in(funnel, own, span, step)
+        or has_reached_in(funnel, own, rest, step)
+        or has_reached_in(funnel, own, last, step)
+    }
+
+    prove history.count_in(funnel, span, step)
+      <= history.count_in(funnel, rest, step) + history.count_in(funnel, last, step)
+  }
+}

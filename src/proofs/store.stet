@@ -11,17 +11,7 @@ pub proof fn order_of_arrival_is_ignored(a: Store, b: Store, name: Text) {
 
   funnel = a.history.funnels[name]
   shoppers = a.history.shoppers()
-  joins_are_for_good(a.history.joins, b.history.joins)
-  joins_are_for_good(b.history.joins, a.history.joins)
-
-  // So each shopper has the same events in both, and can be named by the same session.
-  prove every session in shoppers {
-    every event: Event {
-      a.history.events_of(session).has(event) == b.history.events_of(session).has(event)
-    }
-  }
-
-  prove b.history.names_each_shopper_once(shoppers)
+  shoppers_are_the_same(a.history, b.history)
   counts_are_exact(a, name, shoppers)
   counts_are_exact(b, name, shoppers)
   prove every session in shoppers {
@@ -34,13 +24,33 @@ pub proof fn order_of_arrival_is_ignored(a: Store, b: Store, name: Text) {
   }
 }
 
+// Each shopper has the same events in both, and can be named by the same session.
+proof fn shoppers_are_the_same(a: History, b: History) {
+  require a.has_same_visits(b)
+  claim every session in a.shoppers() {
+    every event: Event {
+      a.events_of(session).has(event) == b.events_of(session).has(event)
+    }
+  }
+
+  claim b.names_each_shopper_once(a.shoppers())
+
+  joins_are_for_good(a.joins, b.joins)
+  joins_are_for_good(b.joins, a.joins)
+}
+
 proof fn order_of_events_is_ignored(funnel: Funnel, a: [Event], b: [Event]) {
   require every event: Event { a.has(event) == b.has(event) }
   claim every step in 0..funnel.steps.size {
     has_reached(funnel, a, step) == has_reached(funnel, b, step)
   }
 
-  prove every attempt: List<Event> { is_valid(funnel, a, attempt) == is_valid(funnel, b, attempt) }
+  validity_ignores_order(funnel, a, b)
+}
+
+proof fn validity_ignores_order(funnel: Funnel, a: [Event], b: [Event]) {
+  require every event: Event { a.has(event) == b.has(event) }
+  claim every attempt: List<Event> { is_valid(funnel, a, attempt) == is_valid(funnel, b, attempt) }
 }
 
 proof fn root_has_the_timeline(store: Store, session: Size) {
