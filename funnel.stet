@@ -27,7 +27,7 @@ import ./src/reports {
   StepReport, accounts_for_everyone, has_delays_within, has_every_name, step_reports,
 }
 import ./src/rules {
-  are_furthest_times, are_furthest_times_in, has_reached, has_reached_in, is_valid, is_valid_in,
+  are_furthest_times, are_furthest_times_in, has_reached, has_reached_in, is_valid,
 }
 import ./src/trends { PeriodReport, Trend, attempt_in, period_reports }
 

@@ -1,7 +1,7 @@
 // Says how an unfinished attempt ended.
 
 import ./attempts {
-  Action, Mark, Plan, attempt_is_in_order, deadline_of, is_attempt, is_in_order, is_foul,
+  Action, Mark, Plan, attempt_is_in_order, deadline_of, is_attempt, is_foul, is_in_order,
   tied_fouls,
 }
 import ./index { Index }
@@ -120,7 +120,6 @@ pub fn indexed_exit_of(
   proved require every event in index.events { event.action < names.size }
   claim is_ending(plan, index.events, attempt, now, result)
 
-  proof attempt_is_in_order(attempt)
   deadline = deadline_of(plan, attempt)
   if earliest(index.first_fouls(plan, attempt), names) is some(foul) and foul.at <= deadline {
     return Exit { cause: :disqualified, action: foul.action }

@@ -84,8 +84,6 @@ pub fn Index.has_spare(self, attempt: [Mark], mark: Mark) -> Bool {
 
   start = @position(mark.action, mark.at.micros())
   end = @position(mark.action, mark.at.micros() + 1)
-  prove start <= end
-  prove every i, event in @by_action { (start <= i < end) == (event == mark) }
   proof run_has_every_copy(@by_action, mark, start, end)
   end - start > attempt.count(step => step == mark)
 }
@@ -120,17 +118,7 @@ fn Index.first_of_each(self, actions: [Action], after: Moment) -> List<Mark> {
   }
 
   var firsts = List<Mark>()
-  for done, action in actions {
-    invariant every found in firsts {
-      @events.has(found) and actions.has(found.action) and found.at > after
-    }
-
-    invariant every event in @events {
-      if actions[..done].has(event.action) and event.at > after {
-        any found in firsts { found.at <= event.at }
-      }
-    }
-
+  for action in actions {
     if @first_after(action, after) is some(found) { firsts.push(found) }
   }
 

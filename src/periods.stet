@@ -61,10 +61,6 @@ pub fn check_boundaries(boundaries: [Moment]) fails Refusal {
 
   if boundaries.size < 2 { fail Refusal { reason: :too_few_boundaries } }
   for position in 1..boundaries.size {
-    invariant every later in 0..position {
-      every earlier in 0..later { boundaries[earlier] < boundaries[later] }
-    }
-
     if boundaries[position] <= boundaries[position - 1] {
       fail Refusal { reason: :out_of_order, position }
     }
@@ -101,10 +97,6 @@ proof fn reach_is_enough(plan: Plan, events: [Mark], timeline: [Mark], period: P
   } by {
     if is_attempt_in(plan, events, period, attempt) {
       attempt_is_local(plan, events, timeline, attempt)
-    }
-
-    if is_attempt_in(plan, timeline, period, attempt) {
-      attempt_is_local(plan, timeline, events, attempt)
     }
   }
 }

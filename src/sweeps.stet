@@ -9,7 +9,7 @@ part proofs/sweeps
 
 import ./attempts {
   Mark, Plan, attempt_is_in_order, crosses, deadline_of, has_as_many, is_as_late, is_attempt,
-  is_foul, is_preferred, is_spare, is_tied_foul, keeps_to, nothing_crosses_run, prefix_is_attempt,
+  is_foul, is_preferred, is_spare, is_tied_foul, keeps_to, prefix_is_attempt,
   tied_foul_stops_rivals, uses_each_event_once,
 }
 import ./index { Index, Micros }
@@ -44,6 +44,8 @@ pub type Sweep {
     )
   }
   claim covers(@plan, @index.events, @sooner, @period.end, finish_of(@soonest))
+
+  // The soonest finish really happened, and no later one is still under the ceilings.
   claim @soonest.size == 0
     or (@soonest.size == @plan.stages.size
       and is_attempt(@plan, @index.events, @soonest)
@@ -76,9 +78,8 @@ pub fn Sweep.furthest_in(edit self, period: Period) -> List<Mark> {
   @period = proof_only(period)
   var furthest = List<Mark>()
   for size in 1..@plan.stages.size + 1 {
-    invariant identical(@plan, old @plan) and identical(@index, old @index) and @period == period
-    invariant size <= @ceilings.size and furthest.size == size - 1
-    invariant is_best_so_far(@plan, @index.events, period, furthest)
+    // Each size's best is preferred to every shorter attempt, so the last that's found is kept.
+    invariant furthest.size == size - 1 and is_best_so_far(@plan, @index.events, period, furthest)
 
     furthest = @best_of_size(size, period) else break
   }
@@ -152,8 +153,10 @@ fn latest_attempt(
   while attempt.size < ceilings.size {
     invariant only_lose_later_starts(plan, index.events, old ceilings, ceilings, period.end)
     invariant attempt.size <= ceilings.size and ceilings[0] <= period.end.micros()
+
+    // The steps so far are valid, and no attempt under the ceilings takes any of them later.
     invariant is_attempt_in(plan, index.events, period, attempt)
-    invariant are_last_under(index.events, attempt, ceilings)
+      and are_last_under(index.events, attempt, ceilings)
 
     proof steps_are_no_later(plan, index.events, attempt, ceilings)
     next = try index.last_before(plan.stages[attempt.size].action, ceilings[attempt.size])
@@ -167,7 +170,6 @@ fn latest_attempt(
     }
   }
 
-  proof steps_are_no_later(plan, index.events, attempt, ceilings)
   attempt
 }
 
@@ -194,10 +196,7 @@ fn setback(plan: Plan, index: Index, attempt: [Mark], next: Mark) -> Setback? {
 
   // If this instant has too few events for all of its steps, the first of them can't be in it.
   if next.at == last.at {
-    if index.has_spare(attempt, next) {
-      proof tied_step_extends(plan, index.events, attempt, next)
-      return none
-    }
+    if index.has_spare(attempt, next) { return none }
 
     first = attempt.partition_point(mark => mark.at < next.at)
     proof crowded_instant_holds_back(plan, index.events, attempt, next, first)
@@ -208,10 +207,6 @@ fn setback(plan: Plan, index: Index, attempt: [Mark], next: Mark) -> Setback? {
   in_time = deadline_of(plan, attempt)
   limit = min(fouls.map(foul => foul.at).min() else in_time, in_time)
   if next.at <= limit {
-    prove every event in index.events {
-      event.at >= next.at or not is_foul(plan, index.events, attempt, event)
-    }
-
     proof later_step_extends(plan, index.events, attempt, next)
     return none
   }

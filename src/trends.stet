@@ -7,10 +7,9 @@ import ./exits { indexed_exit_of }
 import ./index { Index }
 import ./numbering { is_number_of }
 import ./periods {
-  Period, are_boundaries, have_same_attempts, is_attempt_in, is_furthest_in, period_at, reaches,
-  whole_span,
+  Period, are_boundaries, have_same_attempts, is_furthest_in, period_at, reaches, whole_span,
 }
-import ./reports { StepReport, Summary, accounts_for_everyone, can_be_added, has_delays_within }
+import ./reports { StepReport, Summary, accounts_for_everyone, has_delays_within }
 import ./sweeps { Sweep }
 
 // `steps` comes from only the attempts that begin in the period.

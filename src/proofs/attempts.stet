@@ -263,7 +263,7 @@ proof fn run_extends(
   }
 }
 
-pub proof fn nothing_crosses_run(
+proof fn nothing_crosses_run(
   plan: Plan,
   events: [Mark],
   kept: [Mark],

@@ -28,11 +28,9 @@ proof fn period_count_is_exact(
   roots = sessions.map(session => root_of(store, session))
   counted = store.ledger.timelines.map(timeline => if_it_reaches(plan, timeline, period, step))
   prove every session in sessions { store.sessions.has(session) }
-  prove roots.all_distinct(root => root)
   prove every shopper, timeline in counted {
     if timeline.size > 0 { roots.has(shopper) }
   } by {
-    prove store.ledger.timelines[shopper].count_of(timeline[0]) > 0
     shopper_is_named(store, sessions, shopper, timeline[0])
   }
 
@@ -54,8 +52,6 @@ proof fn period_count_is_exact(
   }
 
   only_roots_count(counted, roots, 0)
-  prove counted.count(timeline => timeline.size > 0)
-    == sessions.count(session => size_at(counted, root_of(store, session)) > 0)
 }
 
 // Leaves a timeline empty unless its shopper counts.
@@ -124,7 +120,6 @@ proof fn stranger_has_no_attempt_in(store: Store, funnel: Funnel, session: Text,
   if not store.sessions.has(session) {
     stranger_is_alone(store.history.joins, session)
     prove store.history.events_of(session).size == 0
-    prove is_valid_in(funnel, store.history.events_of(session), period, [])
   }
 }
 
@@ -179,10 +174,6 @@ proof fn all_time_is_one_period(history: History, funnel: Funnel, period: Period
 proof fn period_has_every_attempt(funnel: Funnel, own: [Event], period: Period, step: Int) {
   require every event in own { period.holds(event.at) }
   claim has_reached_in(funnel, own, period, step) == has_reached(funnel, own, step)
-
-  prove every attempt: List<Event> {
-    is_valid_in(funnel, own, period, attempt) == is_valid(funnel, own, attempt)
-  }
 }
 
 proof fn trend_is_consistent(trend: Trend, history: History, funnel: Funnel, boundaries: [Moment]) {
@@ -213,11 +204,6 @@ proof fn longer_period_counts_as_many(
 ) {
   require span.start <= period.start, period.end <= span.end
   claim history.count_in(funnel, period, step) <= history.count_in(funnel, span, step)
-
-  prove every session in history.shoppers() {
-    own = history.events_of(session)
-    not has_reached_in(funnel, own, period, step) or has_reached_in(funnel, own, span, step)
-  }
 }
 
 proof fn span_is_at_most_the_sum(
@@ -242,14 +228,5 @@ proof fn span_is_at_most_the_sum(
     last = reports[reports.size - 1].period
     rest = Period { start: span.start, end: last.start }
     span_is_at_most_the_sum(reports[..reports.size - 1], history, funnel, rest, step)
-    prove every session in history.shoppers() {
-      own = history.events_of(session)
-      not has_reached_in(funnel, own, span, step)
-        or has_reached_in(funnel, own, rest, step)
-        or has_reached_in(funnel, own, last, step)
-    }
-
-    prove history.count_in(funnel, span, step)
-      <= history.count_in(funnel, rest, step) + history.count_in(funnel, last, step)
   }
 }

@@ -103,20 +103,6 @@ proof fn steps_are_no_later(plan: Plan, events: [Mark], attempt: [Mark], ceiling
       (every step, mark in attempt { rival[step].at <= mark.at })
         and every mark in rival { events.has(mark) and rival[0].at <= mark.at }
     }
-  } by {
-    attempt_is_in_order(rival)
-  }
-}
-
-proof fn tied_step_extends(plan: Plan, events: [Mark], attempt: [Mark], next: Mark) {
-  require is_attempt(plan, events, attempt), 0 < attempt.size < plan.stages.size
-  require next.action == plan.stages[attempt.size].action, next.at == attempt[attempt.size - 1].at
-  require is_spare(events, attempt, next)
-  claim is_attempt(plan, events, attempt + [next])
-
-  prove uses_each_event_once(events, attempt + [next])
-  prove every mark: Mark {
-    if crosses(plan, attempt + [next], mark) { crosses(plan, attempt, mark) and mark != next }
   }
 }
 
@@ -132,14 +118,7 @@ proof fn later_step_extends(plan: Plan, events: [Mark], attempt: [Mark], next: M
 
   attempt_is_in_order(attempt)
   prove uses_each_event_once(events, attempt + [next])
-  prove keeps_to(plan.overall, events, attempt[0].at, next.at)
   prove keeps_to(plan.stages[attempt.size].limits, events, attempt[attempt.size - 1].at, next.at)
-  prove every mark: Mark {
-    not (is_spare(events, attempt + [next], mark) and crosses(plan, attempt + [next], mark))
-  } by {
-    prove not is_tied_foul(plan, events, attempt, mark)
-    nothing_crosses_run(plan, events, attempt, [next], next.at, mark)
-  }
 }
 
 spec fn deadline(plan: Plan, attempt: [Mark]) -> Moment {
@@ -165,10 +144,7 @@ proof fn crowded_instant_holds_back(
     if trails(plan, events, attempt, next, rival) { rival[first].at < next.at }
   } by {
     attempt_is_in_order(rival)
-    if rival[first].at >= next.at {
-      prove rival[attempt.size] == next
-      has_as_many(rival, attempt + [next], next)
-    }
+    if rival[first].at >= next.at { has_as_many(rival, attempt + [next], next) }
   }
 }
 
@@ -179,13 +155,6 @@ proof fn limit_holds_back(plan: Plan, events: [Mark], attempt: [Mark], next: Mar
   claim every rival: List<Mark> {
     if trails(plan, events, attempt, next, rival) { rival[attempt.size].at <= limit }
   } by {
-    prove keeps_to(plan.overall, events, rival[0].at, rival[attempt.size].at)
-    prove keeps_to(
-      plan.stages[attempt.size].limits,
-      events,
-      rival[attempt.size - 1].at,
-      rival[attempt.size].at,
-    )
     prove every foul in events {
       if is_tied_foul(plan, events, attempt, foul) { rival[attempt.size].at <= foul.at }
     } by {
@@ -204,7 +173,6 @@ proof fn one_more_ceiling(plan: Plan, events: [Mark], ceilings: [Micros], end: M
     }
   } by {
     prefix_is_attempt(plan, events, rival, ceilings.size)
-    prove is_under(rival[..ceilings.size], ceilings)
   }
 }
 
@@ -217,10 +185,7 @@ proof fn no_longer_attempt(plan: Plan, events: [Mark], period: Period, attempt: 
   prove every rival: List<Mark> {
     if is_attempt_in(plan, events, period, rival) { rival.size <= attempt.size }
   } by {
-    if rival.size > attempt.size {
-      prefix_is_attempt(plan, events, rival, attempt.size + 1)
-      prove is_attempt_in(plan, events, period, rival[..attempt.size + 1])
-    }
+    if rival.size > attempt.size { prefix_is_attempt(plan, events, rival, attempt.size + 1) }
   }
 }
 
@@ -238,11 +203,8 @@ proof fn some_finish_is_as_soon(plan: Plan, events: [Mark], period: Period, soon
       if rival.size == plan.stages.size { not is_attempt_in(plan, events, period, rival) }
     } by {
       if is_attempt_in(plan, events, period, rival) {
-        prove finish_of(rival) > finish_of(soonest)
-        prove not is_attempt_in(plan, events, period, soonest)
         step = first_later_step(soonest, rival, 0)
         earlier_start_can_switch(plan, events, rival, soonest, step)
-        prove is_attempt_in(plan, events, period, rival[..step] + soonest[step..])
       }
     }
   }

@@ -8,8 +8,8 @@ import ../definitions { Event, Funnel, is_plan_of }
 import ../numbering { are_numbers_of }
 import ../periods { Period, is_attempt_in, is_furthest_in, reaches }
 import ../rules {
-  are_furthest_times_in, has_reached_in, is_valid_in, are_furthest_times, has_harmless_place,
-  has_reached, is_chosen_over, is_drawn_from, is_valid, may_follow,
+  are_furthest_times, are_furthest_times_in, has_harmless_place, has_reached, has_reached_in,
+  is_chosen_over, is_drawn_from, is_valid, is_valid_in, may_follow,
 }
 
 pub spec fn mark_of(event: Event, actions: Set<Text>) -> Mark {

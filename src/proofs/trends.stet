@@ -38,33 +38,6 @@ proof fn only_starts_count(plan: Plan, events: [Mark], timeline: [Mark], boundar
         }
       }
     }
-  } by {
-    has_a_start(plan, events, timeline, whole_span(boundaries), period_at(boundaries, i), step)
-  }
-}
-
-proof fn has_a_start(
-  plan: Plan,
-  events: [Mark],
-  timeline: [Mark],
-  span: Period,
-  period: Period,
-  step: Int,
-) {
-  require have_same_attempts(plan, events, timeline, span), step >= 0
-  require span.start <= period.start, period.end <= span.end
-  claim if reaches(plan, timeline, period, step) {
-    any start in events {
-      start.action == plan.stages[0].action and period.holds(start.at)
-    }
-  }
-
-  prove every attempt: List<Mark> {
-    if is_attempt_in(plan, timeline, period, attempt) and attempt.size > 0 {
-      events.has(attempt[0])
-    }
-  } by {
-    prove is_attempt_in(plan, events, span, attempt)
   }
 }
 
@@ -82,12 +55,4 @@ proof fn furthest_decides(
   claim every step in 0..plan.stages.size {
     reaches(plan, timeline, period, step) == (attempt.size > step)
   }
-
-  prove every rival: List<Mark> {
-    is_attempt_in(plan, events, period, rival) == is_attempt_in(plan, timeline, period, rival)
-  } by {
-    prove is_attempt_in(plan, events, span, rival) == is_attempt_in(plan, timeline, span, rival)
-  }
-
-  prove is_attempt_in(plan, timeline, period, attempt)
 }
