@@ -1,5 +1,5 @@
 # Live Conversion Funnel
-A library for Go services that counts how far anonymous shoppers get through ordered steps, such as view, add to basket and pay within an hour. Give it events in any order, and tell it when two sessions turn out to be one shopper. It finds each shopper's furthest valid attempt, and returns current counts, typical delays and common exits. It's written in Stet, and keeps everything in memory.
+A library for Go services that counts how far anonymous shoppers get through ordered steps, such as view, add to basket and pay within an hour. Give it events in any order, and tell it when two sessions turn out to be one shopper. It finds each shopper's furthest valid attempt, and returns current counts, typical delays and common exits, for all time or by period. It's written in Stet, and keeps everything in memory.
 
 ## Build it and run the demo
 You need Stet, Go 1.22 or later, and a C compiler.
@@ -46,7 +46,7 @@ func main() {
 		Within: time.Hour,
 	}))
 
-	now := time.Now()
+	now := time.Date(2027, 1, 7, 12, 0, 0, 0, time.Local) // A service would use time.Now().
 	_, err = store.Record(
 		funnel.Event{ID: "e3", Session: "laptop", Action: "pay", At: now},
 		funnel.Event{ID: "e1", Session: "phone", Action: "view", At: now.Add(-9 * time.Minute)},
@@ -58,6 +58,16 @@ func main() {
 	steps, err := store.Report("checkout", now)
 	check(err)
 	fmt.Println(steps[2].Shoppers, "paid, typically after", steps[2].SinceStart.Median) // 1 paid, typically after 9m0s
+
+	// A daily trend of yesterday and today, between local midnights.
+	today := time.Date(now.Year(), now.Month(), now.Day(), 0, 0, 0, 0, time.Local)
+	trend, err := store.Trend("checkout", []time.Time{today.AddDate(0, 0, -1), today, today.AddDate(0, 0, 1)}, now)
+	check(err)
+	for _, day := range trend.Periods {
+		fmt.Printf("%v: %d paid, complete: %v\n", day.Start.Local().Weekday(), day.Steps[2].Shoppers, day.Complete)
+	}
+	// Wednesday: 0 paid, complete: true
+	// Thursday: 1 paid, complete: false
 }
 ```
 
@@ -69,6 +79,9 @@ func main() {
 | `Counts` | How many shoppers reached each step. It only does work for shoppers who changed since the last read. |
 | `Report` | Each step's count, median and 90th-percentile delays, shoppers in progress and exits. It visits every shopper. |
 | `Attempt` | When one session's shopper took each step. |
+| `PeriodReport` | What `Report` gives, from only the attempts that began in a period, and whether the period is complete. |
+| `Trend` | A period's report for each boundary and the next, including empty ones, and one for the whole span. All come from one state of the store. Boundaries needn't be evenly spaced. |
+| `PeriodAttempt` | The attempt that a period's report uses for one session's shopper. |
 
 Goroutines may share a store, and their calls take turns. `go doc -all` in hosts/go has the details and the errors.
 
@@ -80,6 +93,12 @@ Goroutines may share a store, and their calls take turns. `go doc -all` in hosts
 - **An exit** is the action that disqualified a shopper, or else the last thing that they did before their time ran out. Until then, they're in progress.
 - **Counts can fall,** since a late event may disqualify an attempt, and a join makes two shoppers one.
 
+## How periods are counted
+- **A period** runs from its start up to, but not including, its end. An attempt belongs to the period that holds its first step. Its later steps, disqualifying actions and exit count even if they come after the end.
+- **Each shopper's attempt** is chosen by the rules above, from those that belong to the period. What they achieved in other periods makes no difference.
+- **Periods needn't add up to the whole span.** A shopper may count in several. So may one payment: a shopper who views at 23:50 and 00:05, and then adds and pays by 00:20, has paid on both days. For a total, use the trend's `Whole`, and not a sum.
+- **A period is complete** once `now` is at or after its end plus the funnel's `Within`. Until then its figures may still be rising. Late events and joins still revise a complete period.
+
 ## What's proved, and what's tested
 **These are proved** for any sequence of calls, in terms of the events, joins and funnels that the store was given. src/rules.stet and src/history.stet have the exact definitions.
 - Each of `Counts` is exactly the number of shoppers who have a valid attempt that includes the step. A valid attempt is in order, keeps to every time limit and crosses no disqualifying action. So an abandoned attempt never hides a later one.
@@ -90,7 +109,11 @@ Goroutines may share a store, and their calls take turns. `go doc -all` in hosts
 - `Attempt` gives the times of a valid attempt by the session's shopper, with exactly the steps that they're counted for. It's their first finish, or else the latest of their furthest attempts.
 - `Report` has the funnel's steps, with the same numbers as `Counts`. At each step before the last, the numbers who went on, are in progress and are in each exit add up to the step's count. The last step has nobody in progress and no exits. No exit is empty or listed twice, and the commonest comes first.
 - A step has delays exactly when it isn't the first and somebody reached it. None is negative or over the funnel's `Within`.
-- A call is refused exactly when it has an empty name or ID, a reused ID, a funnel with a mistake or a name that's taken, or an unknown funnel. (`Attempt` takes an empty session as an unknown one.) A refused call changes no answer, and `Record` returns how many events were new.
+- A period's report counts, at each step, exactly the shoppers with a valid attempt that begins in the period and includes the step, in whatever order events and joins arrived. No step's count exceeds the one before it, and its numbers add up and its exits and delays are sound, as said above of `Report`. That covers `PeriodReport`, and a trend's entries and whole span, which have the periods that were asked for.
+- So a trend's entry has the same counts as that period's own report. At each step, the whole span's count is at least any one period's, and at most their sum. A period that holds every event has the same numbers as `Counts`.
+- A period is called complete exactly when `now` is at or after its end plus the funnel's `Within`, and then nobody is in progress in it.
+- `PeriodAttempt` gives what `Attempt` would, among the attempts that begin in the period.
+- A call is refused exactly when it has an empty name or ID, a reused ID, a funnel with a mistake or a name that's taken, an unknown funnel, fewer than two boundaries, or a boundary or an end that isn't after the one before it. (`Attempt` and `PeriodAttempt` take an empty session as an unknown one.) A refused call changes no answer, and `Record` returns how many events were new.
 - No index in the library's own Stet code is out of range.
 
 **The proofs stop** at the exports of funnel.stet, and cover the calls that return. They take the claims of Stet's own libraries as given, including some that those libraries assume without proof.
@@ -98,10 +121,11 @@ Goroutines may share a store, and their calls take turns. `go doc -all` in hosts
 **These are only tested:**
 - The values of the median and the 90th percentile, which of several simultaneous actions an exit names, and the order of exits that tie. So it's also only tested that these don't depend on the order of arrival. For them, 1,000 random histories are compared with a model that lists every attempt, and the percentiles are also tried on longer lists.
 - That each unfinished shopper is added to the right one of a report's numbers, by the same model. For one attempt, it's proved whether it's in progress, timed out or disqualified, and that its exit names the first disqualifying action or else the last action in time.
+- The same goes for periods. So beyond their counts, it's only tested that a trend's entry equals that period's own report, and that a period which holds every event gives `Report`'s answer.
 - That the rule for events with the same time gives just what their best order would, and that a shopper is in progress exactly if their next step would count.
-- That a shopper's long past doesn't slow a read.
+- That a shopper's long past doesn't slow a read of all time, and that a trend takes only a few times as long as one report of its span.
 - Which reason and index a refusal gives.
-- The Go package. Its tests cover times and limits to the microsecond, bad UTF-8 in each argument, and goroutines that share a store or close it during other calls, under the race detector. The example above is run in a service that vendors the package. That `Close` gives the memory back was only measured by hand.
+- The Go package. Its tests cover times and limits to the microsecond, bad UTF-8 in each argument, and goroutines that share a store or close it during other calls or record during a trend, under the race detector. The example above is run in a service that vendors the package. That `Close` gives the memory back was only measured by hand.
 
 **These are checked at run time:** that a counter doesn't overflow, that the store has fewer than about four billion events, sessions or actions, and that there's memory for it. If such a check fails, the store is lost, and that call and later ones return `ErrClosed`. The store has no memory limit of its own, so the system may kill the whole process first.
 
@@ -110,11 +134,13 @@ On one core, with a million shoppers, three million shuffled events and one funn
 
 A read brings every funnel up to date, by searching each changed shopper's events from one `Within` before their earliest change. So a long past takes no time, but a robot with many events inside that time slows each read after it acts, by about 30 ns an event for each funnel. A read searches a shopper's whole past if a change took steps away from them, or joined them to a shopper with fewer events whom the store met first.
 
+A period's report visits every shopper, and sorts their events from its start to one `Within` after its end. A trend does that twice, once for all of its periods and once for the whole span, so its cost grows with the events plus the periods. That holds even if `Within` spans many periods. With 200,000 shoppers and 1.5 million events over a year, the year's report took about 60 ms, and a trend of 365 days 140 ms. The store keeps nothing for periods between calls.
+
 ## Where things are
 | Path | What it has |
 |-|-|
 | funnel.stet | The store, and what Go can call |
-| src/ | The search for attempts, the running counts, exits and reports, and the terms that the claims use |
+| src/ | The search for attempts, the running counts, exits, reports and trends, and the terms that the claims use |
 | src/proofs/ | The longer proofs |
 | tests/ | The model, the random histories and the laws |
 | hosts/go/ | The Go package, its tests and the demo |

@@ -20,4 +20,6 @@ cd "$service"
 go mod init service
 go mod edit -require funnel@v0.0.0 -replace "funnel=$package"
 go mod vendor
-test "$(go run .)" = "1 paid, typically after 9m0s"
+test "$(go run .)" = "1 paid, typically after 9m0s
+Wednesday: 0 paid, complete: true
+Thursday: 1 paid, complete: false"

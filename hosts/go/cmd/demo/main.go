@@ -1,4 +1,5 @@
 // Demo follows five shoppers, and shows a late event and a join revising their funnel.
+// Then it adds their earlier visits, and shows a daily trend.
 package main
 
 import (
@@ -63,7 +64,50 @@ func run(out io.Writer) error {
 	if err := store.Join("phone", "laptop"); err != nil {
 		return err
 	}
-	return show(out, store, "After a late event and a join")
+	if err := show(out, store, "After a late event and a join"); err != nil {
+		return err
+	}
+
+	// Red paid on Monday. Blue viewed on both sides of the next midnight, and then paid.
+	const day = 24 * 60
+	_, err = store.Record(
+		event("14", "red", "view", -3*day), event("15", "red", "add", -3*day+5), event("16", "red", "pay", -3*day+20),
+		event("17", "blue", "view", -3*day+710), event("18", "blue", "view", -3*day+725),
+		event("19", "blue", "add", -3*day+730), event("20", "blue", "pay", -3*day+740),
+	)
+	if err != nil {
+		return err
+	}
+	return showTrend(out, store)
+}
+
+func showTrend(out io.Writer, store *funnel.Store) error {
+	var midnights []time.Time
+	for day := 4; day <= 8; day++ {
+		midnights = append(midnights, time.Date(2027, 1, day, 0, 0, 0, 0, time.UTC))
+	}
+	trend, err := store.Trend("checkout", midnights, noon.Add(2*time.Hour))
+	if err != nil {
+		return err
+	}
+
+	row := func(label string, report funnel.PeriodReport) {
+		fmt.Fprintf(out, "  %-9s", label)
+		for _, step := range report.Steps {
+			fmt.Fprintf(out, "  %s %d", step.Action, step.Shoppers)
+		}
+		if !report.Complete {
+			fmt.Fprint(out, "  (not yet complete)")
+		}
+		fmt.Fprintln(out)
+	}
+	fmt.Fprintln(out, "By day, with earlier visits")
+	for _, report := range trend.Periods {
+		row(report.Start.Weekday().String(), report)
+	}
+	row("All four", trend.Whole)
+	fmt.Fprintln(out, "A shopper, or even one payment, may count on several days, so they needn't add up.")
+	return nil
 }
 
 func show(out io.Writer, store *funnel.Store, title string) error {

@@ -19,4 +19,11 @@ func Example() {
 	//               1 disqualified by "empty basket"
 	//               1 ran out of time after "see shipping"
 	//   pay  ##    2, typically 9m0s later
+	// By day, with earlier visits
+	//   Monday     view 2  add 2  pay 2
+	//   Tuesday    view 1  add 1  pay 1
+	//   Wednesday  view 0  add 0  pay 0
+	//   Thursday   view 5  add 4  pay 2  (not yet complete)
+	//   All four   view 5  add 4  pay 4  (not yet complete)
+	// A shopper, or even one payment, may count on several days, so they needn't add up.
 }
