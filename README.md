@@ -134,7 +134,7 @@ On one core, with a million shoppers, three million shuffled events and one funn
 
 A read brings every funnel up to date, by searching each changed shopper's events from one `Within` before their earliest change. So a long past takes no time, but a robot with many events inside that time slows each read after it acts, by about 30 ns an event for each funnel. A read searches a shopper's whole past if a change took steps away from them, or joined them to a shopper with fewer events whom the store met first.
 
-A period's report visits every shopper, and sorts their events from its start to one `Within` after its end. A trend does that twice, once for all of its periods and once for the whole span, so its cost grows with the events plus the periods. That holds even if `Within` spans many periods. With 200,000 shoppers and 1.5 million events over a year, the year's report took about 60 ms, and a trend of 365 days 140 ms. The store keeps nothing for periods between calls.
+A period's report visits every shopper, and sorts their events from its start to one `Within` after its end. A trend does that twice, once for all of its periods and once for the whole span, so its cost grows with the events plus the periods. That holds even if `Within` spans many periods. With 200,000 shoppers and 1.5 million events over a year, the year's report took about 60 ms, and a trend of 365 days 140 ms. A trend of three steps needs about 500 bytes a period while it runs, which the store then keeps for reuse.
 
 ## Where things are
 | Path | What it has |
