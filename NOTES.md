@@ -1,6 +1,6 @@
 # Notes
 ## Open questions
-None.
+- Should a funnel be refused if a background action is also one of its steps, or in one of its `Unless` lists? The ticket for background actions doesn't say, and for now it is, with `ErrBackgroundInUse`. Passing over such an action would count shoppers after a disqualifying action (rule 5), or leave out those who took the step (rule 10). Heeding it could list it as an exit (rule 14), and wouldn't be passing over it (rule 15).
 
 ## What must always hold
 1. A shopper counts at most once per step, however often they try and however many sessions they have.
@@ -16,12 +16,15 @@ None.
 11. Each entry of a trend equals that period's own report. At each step, the whole span's count is at least any one period's, and at most their sum. A period that holds every event gives the all-time report.
 12. Nobody is in progress in a complete period.
 13. A trend's cost grows with the events plus the periods, and not with their product, even if the funnel's `Within` spans many periods.
+14. No report lists one of its funnel's background actions as an exit.
+15. A funnel answers as if the events with its background actions hadn't happened, and other funnels still see them. Having no background actions costs a funnel no time.
 
 ## Other rules
 - Names and IDs are non-empty UTF-8, and are compared byte for byte. An ID is unique across all sessions.
 - Times and limits are cut to whole microseconds, so a shorter limit than that is refused. Go's zero time is refused as unset, and so is a time over about 18,000 years from 1970.
 - A funnel needs at least one step and a positive `Within`. Its first step can have no limits of its own, and no step in its middle can be in the funnel's `Unless`.
 - A funnel's name can't be used again until it's removed.
+- The order of a funnel's background actions and any repeats make no difference, and no event need have them. An empty name or bad UTF-8 among them is refused with no index. `ErrBackgroundInUse` has the index of the step that names the action, or none if the funnel's own `Unless` does.
 - Joining a session to itself, or repeating a join, does nothing.
 - A report's `now` only decides who's still in progress, and whether a period is complete. Events that are dated after it count too, however far ahead, since checking clocks is the service's job.
 - No visit is forgotten until the store is closed, and the service has to replay its events and joins after a restart. With one funnel, that's about 200 to 250 bytes an event, and each further funnel adds at least 24 bytes a session.
