@@ -13,13 +13,24 @@ pub data Event { id: Text, session: Text, action: Text, at: Moment }
 pub data Step { action: Text, within: Duration? = none, unless: List<Text> = [] }
 
 // The shopper has to take each step at most `within` after the first, and do nothing that's in
-// `unless` between the two.
-pub data Funnel { steps: List<Step>, within: Duration, unless: List<Text> = [] }
+// `unless` between the two. Events whose action is in `background` are passed over.
+pub data Funnel {
+  steps: List<Step>,
+  within: Duration,
+  unless: List<Text> = [],
+  background: List<Text> = [],
+}
+
+// The action is a step, or disqualifies.
+spec fn Funnel.depends_on(self, action: Text) -> Bool {
+  @unless.has(action) or any step in @steps { step.action == action or step.unless.has(action) }
+}
 
 pub spec fn Funnel.is_well_formed(self) -> Bool {
   @steps.size > 0
     and @within > 0s
     and not @unless.has("")
+    and (every action in @background { action != "" and not @depends_on(action) })
     and @steps[0].within is none
     and @steps[0].unless.size == 0
     and (every i in 1..@steps.size - 1 { not @unless.has(@steps[i].action) })
@@ -34,7 +45,8 @@ pub fn Funnel.check(self) fails Refusal {
 
   if @steps.is_empty() { fail Refusal { reason: :no_steps } }
   if @within <= 0s { fail Refusal { reason: :bad_time_limit } }
-  if @unless.has("") { fail Refusal { reason: :empty_name } }
+  if @unless.has("") or @background.has("") { fail Refusal { reason: :empty_name } }
+  if @background.any(action => @unless.has(action)) { fail Refusal { reason: :background_in_use } }
 
   for position, step in @steps {
     if step.action.is_empty() or step.unless.has("") {
@@ -52,6 +64,11 @@ pub fn Funnel.check(self) fails Refusal {
     // Taking such a step would disqualify the shopper from the next one.
     if 0 < position < @steps.size - 1 and @unless.has(step.action) {
       fail Refusal { reason: :step_disqualifies, position }
+    }
+
+    // Passing over the action would let nobody take this step, or let a disqualified shopper.
+    if @background.any(action => action == step.action or step.unless.has(action)) {
+      fail Refusal { reason: :background_in_use, position }
     }
   }
 }

@@ -9,6 +9,8 @@ fn with_step(position: Int, take step: Step) -> Funnel {
   funnel
 }
 
+fn ignoring(action: Str) -> Funnel { Funnel { ..checkout(), background: ["scroll", action] } }
+
 test "a funnel needs steps, names and a time limit" {
   checkout().check()
   expect Funnel { ..checkout(), steps: [] }.check() fails Refusal { reason: :no_steps, .. }
@@ -33,6 +35,25 @@ test "only a step in the middle can't also disqualify" {
   Funnel { ..checkout(), unless: ["view", "pay"] }.check()
   impossible = Funnel { ..checkout(), unless: ["add"] }
   expect impossible.check() fails Refusal { reason: :step_disqualifies, position: some(1) }
+}
+
+test "background actions may repeat, but need names" {
+  ignoring(each("scroll", "View")).check()
+  expect ignoring("").check() fails Refusal { reason: :empty_name, position: none }
+}
+
+test "a background action can't be a step" {
+  expect ignoring("view").check() fails Refusal { reason: :background_in_use, position: some(0) }
+  expect ignoring("add").check() fails Refusal { reason: :background_in_use, position: some(1) }
+  expect ignoring("pay").check() fails Refusal { reason: :background_in_use, position: some(2) }
+}
+
+test "a background action can't disqualify" {
+  var funnel = Funnel { ..checkout(), unless: ["cancel", "leave"], background: ["scroll", "leave"] }
+  expect funnel.check() fails Refusal { reason: :background_in_use, position: none }
+
+  funnel.steps[2].unless = replace(edit funnel.unless, [])
+  expect funnel.check() fails Refusal { reason: :background_in_use, position: some(2) }
 }
 
 test "a plan reuses the numbers of known actions" {

@@ -11,6 +11,7 @@ pub type Reason =
   | id_reused
   | too_few_boundaries
   | out_of_order
+  | background_in_use
 
 // `position` says which step, event or boundary is at fault, if one is, counting from 0.
 pub data Refusal { reason: Reason, position: Int? = none }
