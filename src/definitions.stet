@@ -79,6 +79,7 @@ pub spec fn is_plan_of(plan: Plan, funnel: Funnel, actions: Set<Text>) -> Bool {
   plan.stages.size == funnel.steps.size
     and plan.overall.within == funnel.within
     and are_numbers_of(plan.overall.unless, funnel.unless, actions)
+    and are_numbers_of(plan.background, funnel.background, actions)
     and every i, step in funnel.steps { is_stage_of(plan.stages[i], step, funnel.within, actions) }
 }
 
@@ -102,5 +103,6 @@ pub fn Funnel.plan(self, edit actions: Set<Text>) -> Plan {
     stages.push(Stage { action: number(edit actions, step.action), limits })
   }
 
-  Plan { stages, overall: Limits { within: @within, unless: numbers(edit actions, @unless) } }
+  overall = Limits { within: @within, unless: numbers(edit actions, @unless) }
+  Plan { stages, overall, background: numbers(edit actions, @background) }
 }

@@ -9,6 +9,7 @@ import ./index { Index }
 pub type Cause = timed_out | disqualified
 
 // `action` is the one that disqualified the shopper, or else their last before time ran out.
+// Background actions don't count.
 pub data Exit { cause: Cause, action: Action }
 
 // A step at this time would be within both the funnel's limit and the next step's.
@@ -51,7 +52,9 @@ spec fn is_first_foul(plan: Plan, events: [Mark], attempt: [Mark], blamed: Mark)
 
 spec fn is_last_in_time(plan: Plan, events: [Mark], attempt: [Mark], blamed: Mark) -> Bool {
   is_in_time(plan, attempt, blamed.at) and every event in events {
-    event.at <= blamed.at or not is_in_time(plan, attempt, event.at)
+    event.at <= blamed.at
+      or not is_in_time(plan, attempt, event.at)
+      or plan.background.has(event.action)
   }
 }
 
@@ -102,7 +105,7 @@ pub fn exit_of(
   if now <= deadline { return none }
 
   after = in_time[in_time.partition_point(event => event.at <= last.at)..]
-  final = after.min_by(event => (deadline - event.at, names.key_at(event.action)[..])) else last
+  final = latest(after, plan.background, names) else last
   Exit { cause: :timed_out, action: final.action }
 }
 
@@ -116,7 +119,7 @@ pub fn indexed_exit_of(
   now: Moment,
 ) -> Exit? {
   require 0 < attempt.size < plan.stages.size
-  proved require is_attempt(plan, index.events, attempt)
+  proved require is_attempt(plan, index.events, attempt), index.background == plan.background
   proved require every event in index.events { event.action < names.size }
   claim is_ending(plan, index.events, attempt, now, result)
 
@@ -145,4 +148,21 @@ fn earliest(fouls: [Mark], names: Set<Text>) -> Mark? {
   }
 
   fouls.min_by(foul => (foul.at, names.key_at(foul.action)[..]))
+}
+
+// Returns the last event that isn't in the background.
+fn latest(events: [Mark], background: [Action], names: Set<Text>) -> Mark? {
+  proved require is_in_order(events), every event in events { event.action < names.size }
+
+  var found: Mark? = none
+  for event in reverse events {
+    if found is some(best) {
+      if event.at < best.at { break }
+      if names.key_at(event.action) >= names.key_at(best.action) { continue }
+    }
+
+    if not background.has(event.action) { found = event }
+  }
+
+  found
 }

@@ -9,11 +9,13 @@ fn ending(events: [(Int, Str)], now: Int = 1000) -> Text {
   pay = Step { action: "pay", within: 30m, unless: ["remove"] }
   steps: List<Step> = [Step { action: "view" }, Step { action: "add" }, pay]
   var names = Set<Text>()
-  plan = Funnel { steps, within: 1h, unless: ["cancel"] }.plan(edit names)
+  funnel = Funnel { steps, within: 1h, unless: ["cancel"], background: ["leave", "beat"] }
+  plan = funnel.plan(edit names)
   marks = events.map(((n, action)) => Mark { at: minute(n), action: number(edit names, action) })
   attempt = furthest_attempt(plan, marks)
+  index = Index.new(marks, plan.background, names)
   found = exit_of(plan, attempt, marks, names, minute(now))
-  expect indexed_exit_of(plan, attempt, Index.new(marks, names), names, minute(now)) == found
+  expect indexed_exit_of(plan, attempt, index, names, minute(now)) == found
   exit = found else return "open"
   "{exit.cause.name} {names.key_at(exit.action)}"
 }
@@ -45,4 +47,16 @@ test "a tie goes to the name that sorts first" {
   expect ending([(0, "view"), (1, "search"), (1, "help")]) == "timed_out help"
   expect ending([(0, "view"), (1, "help"), (1, "search")]) == "timed_out help"
   expect ending([(0, "view"), (1, "add"), (2, "remove"), (2, "cancel")]) == "disqualified cancel"
+}
+
+test "a shopper who runs out of time exits by their last action that isn't in the background" {
+  expect ending([(0, "view"), (1, "search"), (2, "beat"), (60, "leave")]) == "timed_out search"
+  expect ending([(0, "view"), (1, "search"), (2, "add"), (3, "leave")]) == "timed_out add"
+  expect ending([(0, "view"), (1, "leave")], now: 60) == "open"
+}
+
+test "a background action takes no part in a tie" {
+  expect ending([(0, "view"), (1, "beat"), (1, "search"), (1, "help")]) == "timed_out help"
+  expect ending([(0, "view"), (1, "help"), (1, "search"), (1, "beat")]) == "timed_out help"
+  expect ending([(0, "view"), (0, "help"), (1, "beat")]) == "timed_out view"
 }

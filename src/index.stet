@@ -10,10 +10,12 @@ pub type Index {
   pub readonly events: [Mark],
   // The same events, by action and then by time.
   by_action: List<Mark>,
-  // The same again, newest first and then by name.
+  // Those that aren't in the background, newest first and then by name.
   by_time: List<Mark>,
+  pub readonly background: ProofOnly<List<Action>>,
 }
-  claim is_permutation(@by_action, @events) and is_permutation(@by_time, @events)
+  claim is_permutation(@by_action, @events)
+  claim is_permutation(@by_time, @events.filter(event => not @background.has(event.action)))
   claim every j, later in @by_action {
     every earlier in @by_action[..j] {
       not sorts_before(later, earlier.action, earlier.at.micros())
@@ -27,14 +29,18 @@ spec fn sorts_before(event: Mark, action: Action, time: Micros) -> Bool {
   event.action < action or (event.action == action and event.at.micros() < time)
 }
 
-pub fn Index.new(events: [Mark], names: Set<Text>) -> Index {
+pub fn Index.new(events: [Mark], background: [Action], names: Set<Text>) -> Index {
   proved require every event in events { event.action < names.size }
-  claim identical(result.events, events)
+  claim identical(result.events, events) and result.background == background
 
+  var by_time = copy events
+  by_time.retain(event => not background.has(event.action))
+  by_time.sort_by(event => (-event.at.micros(), names.key_at(event.action)[..]))
   Index {
     events,
     by_action: events.sorted_by(event => (event.action, event.at)),
-    by_time: events.sorted_by(event => (-event.at.micros(), names.key_at(event.action)[..])),
+    by_time,
+    background: proof_only(background),
   }
 }
 
@@ -68,11 +74,17 @@ pub fn Index.first_after(self, action: Action, time: Moment) -> Mark? {
   if event.action == action { event } else { none }
 }
 
-// Returns the last event up to `time`. Of several at once, it's the one whose name sorts first.
+// Returns the last event up to `time` that isn't in the background. Of several at once, it's the
+// one whose name sorts first.
 pub fn Index.last_up_to(self, time: Moment) -> Mark? {
-  claim if result is some(found) { @events.has(found) and found.at <= time }
+  claim if result is some(found) {
+    @events.has(found) and found.at <= time and not @background.has(found.action)
+  }
+
   claim every event in @events {
-    if event.at <= time { result is some(found) and event.at <= found.at }
+    if event.at <= time and not @background.has(event.action) {
+      result is some(found) and event.at <= found.at
+    }
   }
 
   @by_time.get(@by_time.partition_point(event => event.at > time))

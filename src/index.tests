@@ -6,7 +6,9 @@ test "each lookup finds what going over every event would" {
     Mark { at: Moment.epoch() + rng.below(5) * 1us, action: rng.below(3) }
   })
 
-  index = Index.new(events, Set.of<Text>(["c", "b", "a"]))
+  background: List<Action> = each([], [1], [2, 0])
+  foreground = events.filter(event => not background.has(event.action))
+  index = Index.new(events, background, Set.of<Text>(["c", "b", "a"]))
   for action in 0..4 {
     own = events.filter(event => event.action == action).sorted_by(event => event.at)
     for micros in -1..7 {
@@ -18,7 +20,7 @@ test "each lookup finds what going over every event would" {
       expect not index.has_spare(copies, mark)
       expect copies.is_empty() or index.has_spare(copies[1..], mark)
       expect index.last_up_to(at)
-        == events.filter(event => event.at <= at).max_by(event => (event.at, event.action))
+        == foreground.filter(event => event.at <= at).max_by(event => (event.at, event.action))
     }
   }
 }

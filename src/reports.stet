@@ -13,6 +13,7 @@ import ./tallies { Tally }
 pub data Delays { median: Duration, p90: Duration }
 
 // `action` is the one that disqualified the shoppers, or else their last before time ran out.
+// Background actions don't count.
 pub data ExitCount { cause: Cause, action: Text, shoppers: Int }
 
 // Each shopper who reached a step either reached the next, is in progress or is in one exit.

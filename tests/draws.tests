@@ -26,7 +26,11 @@ pub fn random_funnel(edit rng: Rng, odds: Int = 6) -> Funnel {
   // The store refuses a funnel that a step in its middle disqualifies.
   var unless = random_unless(edit rng, odds)
   for step in 1..steps.size - 1 { unless.retain(action => action != steps[step].action) }
-  Funnel { steps, within: (1 + rng.below(8)) * 1m, unless }
+
+  // It also refuses a background action that the funnel uses.
+  used = unless + steps.flat_map(step => step.unless + [step.action])
+  background = actions.filter(action => not used.has(action) and rng.below(2) == 0)
+  Funnel { steps, within: (1 + rng.below(8)) * 1m, unless, background }
 }
 
 // One shopper takes the funnel's first steps, and does other things at the same times.

@@ -78,12 +78,15 @@ test "a store that was read after every event answers as a new one does" {
 }
 
 // Three shoppers act in the first 30 minutes, far more often than the model could list.
-fn busy_store(edit rng: Rng) -> Store {
-  events = List.filled_by(1 + rng.below(200), n => {
+fn busy_events(edit rng: Rng, names: [Text]) -> List<Event> {
+  List.filled_by(1 + rng.below(200), n => {
     at = Moment.epoch() + rng.below(30) * 1m
-    Event { id: "{n}", session: "s{rng.below(3)}", action: pick(edit rng, actions), at }
+    Event { id: "{n}", session: "s{rng.below(3)}", action: pick(edit rng, names), at }
   })
+}
 
+fn busy_store(edit rng: Rng) -> Store {
+  events = busy_events(edit rng, actions)
   store_of(random_funnel(edit rng, odds: 2 + rng.below(10)), events)
 }
 
@@ -112,4 +115,28 @@ test "a period that holds every event answers as all time does" {
   for session in ["s0", "s1", "s2"] {
     expect store.period_attempt("f", session, period) == store.attempt("f", session)
   }
+}
+
+fn expect_same_answers(edit rng: Rng, edit store: Store, name: Str, take other: Store) {
+  now = Moment.epoch() + rng.below(40) * 1m
+  boundaries = random_boundaries(edit rng, minutes: 30)
+  expect store.counts(name) == other.counts("f")
+  expect store.report(name, now) == other.report("f", now)
+  expect store.trend(name, boundaries, now) == other.trend("f", boundaries, now)
+  expect store.attempt(name, "s0") == other.attempt("f", "s0")
+}
+
+test "a funnel answers as if its background actions hadn't happened, and another still sees them" {
+  var rng = random.new(each(0..1000))
+  plain = Funnel { ..random_funnel(edit rng), background: [] }
+
+  // These sort before, among and after the other actions.
+  background: List<Text> = ["z", "A", "bb", "z"]
+  events = busy_events(edit rng, actions + background)
+  var store = store_of(Funnel { ..plain, background }, events)
+  store.add_funnel("plain", plain)
+
+  others = events.filter(event => actions.has(event.action))
+  expect_same_answers(edit rng, edit store, "f", store_of(plain, others))
+  expect_same_answers(edit rng, edit store, "plain", store_of(plain, events))
 }

@@ -28,6 +28,11 @@ pub fn Model.shoppers(self) -> List<List<Event>> {
   shoppers
 }
 
+// A funnel passes over its background actions, as if they hadn't happened.
+fn seen_by(funnel: Funnel, events: [Event]) -> List<Event> {
+  events.filter(event => not funnel.background.has(event.action))
+}
+
 pub fn Model.counts(self, funnel: Funnel) -> List<Int> {
   sizes = @shoppers().map(events => counted_attempt(funnel, events).size)
   List.filled_by(funnel.steps.size, step => sizes.count(size => size > step))
@@ -39,7 +44,8 @@ pub fn Model.period_report(self, funnel: Funnel, period: Period, now: Moment) ->
 }
 
 pub fn Model.report(self, funnel: Funnel, now: Moment, period: Period? = none) -> List<StepReport> {
-  shoppers = @shoppers().map(events => (counted_attempt(funnel, events, period), copy events))
+  shoppers =
+    @shoppers().map(events => (counted_attempt(funnel, events, period), seen_by(funnel, events)))
   List.filled_by(funnel.steps.size, step => {
     reached = shoppers.map(((times, _)) => times).filter(times => times.size > step)
     endings = shoppers
@@ -111,7 +117,8 @@ fn ranked(endings: [(Cause, Text)]) -> List<ExitCount> {
 }
 
 // Returns the times of the attempt that a shopper is counted by, in a period or in all time.
-pub fn counted_attempt(funnel: Funnel, events: [Event], period: Period? = none) -> List<Moment> {
+pub fn counted_attempt(funnel: Funnel, timeline: [Event], period: Period? = none) -> List<Moment> {
+  events = seen_by(funnel, timeline)
   var furthest: List<List<Event>> = [[]]
   for _ in funnel.steps {
     var longer = furthest.flat_map(attempt => {
