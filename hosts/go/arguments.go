@@ -92,9 +92,10 @@ func (a *arguments) funnel(funnel Funnel) C.funnel_Funnel {
 		}
 	})
 	return C.funnel_Funnel{
-		steps:  C.funnel_StepList{data: steps, size: C.size_t(len(funnel.Steps))},
-		within: duration(funnel.Within),
-		unless: a.texts(funnel.Unless),
+		steps:      C.funnel_StepList{data: steps, size: C.size_t(len(funnel.Steps))},
+		within:     duration(funnel.Within),
+		unless:     a.texts(funnel.Unless),
+		background: a.texts(funnel.Background),
 	}
 }
 

@@ -20,6 +20,7 @@ var (
 	ErrBadTimeLimit      = errors.New("funnel: a time limit has to be at least a microsecond")
 	ErrLimitsOnFirstStep = errors.New("funnel: the first step can't have Within or Unless")
 	ErrStepDisqualifies  = errors.New("funnel: a step in the middle is also in the funnel's Unless")
+	ErrBackgroundInUse   = errors.New("funnel: a background action is also a step, or in an Unless")
 	ErrTooFewBoundaries  = errors.New("funnel: a trend needs at least two boundaries")
 	ErrOutOfOrder        = errors.New("funnel: a boundary or a period's end isn't after the time before it")
 )
@@ -37,6 +38,7 @@ var reasons = map[C.funnel_Reason]error{
 	C.funnel_Reason_bad_time_limit:       ErrBadTimeLimit,
 	C.funnel_Reason_limits_on_first_step: ErrLimitsOnFirstStep,
 	C.funnel_Reason_step_disqualifies:    ErrStepDisqualifies,
+	C.funnel_Reason_background_in_use:    ErrBackgroundInUse,
 	C.funnel_Reason_too_few_boundaries:   ErrTooFewBoundaries,
 	C.funnel_Reason_out_of_order:         ErrOutOfOrder,
 }

@@ -27,6 +27,9 @@ type Funnel struct {
 	Within time.Duration
 	// Unless lists the actions that end an attempt, whichever step it has reached.
 	Unless []string
+	// Background lists actions, such as "heartbeat", that this funnel passes over as if they hadn't
+	// happened, so that none is ever an exit. It's optional. None may be a step or in an Unless.
+	Background []string
 }
 
 // A Step is one action of a funnel. The first step can have neither Within nor Unless.

@@ -26,8 +26,7 @@ func did(session, action string, when time.Time) Event {
 func basketShop(t *testing.T, events ...Event) *Store {
 	store := must(New())
 	t.Cleanup(store.Close)
-	steps := []Step{{Action: "view"}, {Action: "add"}, {Action: "pay", Unless: []string{"empty"}}}
-	expect(t, store.AddFunnel("checkout", Funnel{Steps: steps, Within: time.Hour}), nil)
+	expect(t, store.AddFunnel("checkout", basketFunnel()), nil)
 	must(store.Record(events...))
 	return store
 }

@@ -32,6 +32,7 @@ type Delays struct {
 // An Exit counts the shoppers whose attempts ended in the same way.
 type Exit struct {
 	// Action is the one that disqualified them, or else their last before time ran out.
+	// The funnel's Background actions don't count.
 	Action       string
 	Disqualified bool
 	Shoppers     int
