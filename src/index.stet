@@ -34,7 +34,7 @@ pub fn Index.new(events: [Mark], background: [Action], names: Set<Text>) -> Inde
   claim identical(result.events, events) and result.background == background
 
   var by_time = copy events
-  by_time.retain(event => not background.has(event.action))
+  if not background.is_empty() { by_time.retain(event => not background.has(event.action)) }
   by_time.sort_by(event => (-event.at.micros(), names.key_at(event.action)[..]))
   Index {
     events,

@@ -115,3 +115,22 @@ func TestLargeTrendOfLongAttempts(t *testing.T) {
 		})
 	}
 }
+
+// Every period's attempt ends after the same heartbeats, so going back over them for each exit would
+// cost the events times the periods.
+func TestLargeTrendWithBackgroundActions(t *testing.T) {
+	store, funnel := shop(t), basketFunnel("page leave", "heartbeat")
+	funnel.Within = 365 * day
+	expect(t, store.AddFunnel("slow", funnel), nil)
+	events := []Event{did("robot", "help", year.End)}
+	for n, when := range split(*size)[:*size] {
+		events = append(events,
+			Event{fmt.Sprint(n), "robot", "view", when},
+			Event{fmt.Sprint("beat", n), "robot", "heartbeat", year.End.Add(time.Duration(n) * time.Microsecond)},
+		)
+	}
+	must(store.Record(events...))
+	for _, period := range cheapTrend(t, store, "slow", *size/400).Periods {
+		expectSteps(t, period.Steps, []int{1, 0, 0}, exitsAt{"view": {{"help", false, 1}}})
+	}
+}
