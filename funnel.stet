@@ -24,7 +24,8 @@ import ./src/proofs/translation {
 }
 import ./src/refusals { Refusal }
 import ./src/reports {
-  StepReport, accounts_for_everyone, has_delays_within, has_every_name, step_reports,
+  StepReport, accounts_for_everyone, has_delays_within, has_every_name, lists_no_exit_in,
+  step_reports,
 }
 import ./src/rules {
   are_furthest_times, are_furthest_times_in, has_reached, has_reached_in, is_valid,
@@ -46,7 +47,7 @@ pub type Store {
   // What's counted under each name is the funnel that the caller gave.
   claim every name: Text { @ledger.tallies.has(name) == @history.funnels.has(name) }
   claim every name, tally in @ledger.tallies {
-    is_plan_of(tally.plan, @history.funnels[name], @actions)
+    is_plan_of(tally.plan, @history.funnels[name], @actions) and tally.plan.keeps_background_apart()
   }
 
   // Sessions are one shopper if the caller joined them, and not otherwise.
@@ -189,6 +190,7 @@ export fn Store.report(edit self, name: Str, now: Moment) -> List<StepReport> fa
 
   claim if succeeds { accounts_for_everyone(result) }
   claim if succeeds { has_delays_within(result, @history.funnels[name].within) }
+  claim if succeeds { lists_no_exit_in(result, @history.funnels[name].background) }
 
   @catch_up()
   tally = @ledger.tally(name) else fail Refusal { reason: :unknown_funnel }
@@ -233,6 +235,7 @@ spec fn is_report_for(
   report.period == period
     and has_exact_counts(report, history, funnel)
     and report.is_sound(funnel.within, now)
+    and lists_no_exit_in(report.steps, funnel.background)
 }
 
 // Returns what `report` does, from only the attempts that begin in the period.

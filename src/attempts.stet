@@ -15,9 +15,17 @@ pub data Limits { within: Duration, unless: List<Action> } where within >= 0s
 pub data Stage { action: Action, limits: Limits }
 
 // A funnel with its actions numbered. `overall` applies from the first step to each later one.
-// No `background` action is a step or disqualifies, so only exits have to pass over them.
 pub data Plan { stages: List<Stage>, overall: Limits, background: List<Action> = [] }
   where stages.size > 0
+
+// No background action is a step or disqualifies, so only exits have to pass over them.
+pub spec fn Plan.keeps_background_apart(self) -> Bool {
+  every action in @background {
+    not @overall.unless.has(action) and every stage in @stages {
+      stage.action != action and not stage.limits.unless.has(action)
+    }
+  }
+}
 
 // A valid attempt takes the funnel's first steps in order, within all of their limits.
 pub spec fn is_attempt(plan: Plan, events: [Mark], attempt: [Mark]) -> Bool {

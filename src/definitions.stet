@@ -93,6 +93,7 @@ pub spec fn is_stage_of(stage: Stage, step: Step, overall: Duration, actions: Se
 pub fn Funnel.plan(self, edit actions: Set<Text>) -> Plan {
   proved require @is_well_formed()
   claim is_plan_of(result, self, actions) and keeps_numbers(old actions, actions)
+  claim result.keeps_background_apart()
 
   var stages = List<Stage>()
   for position, step in @steps {

@@ -44,6 +44,10 @@ pub spec fn is_ending(
   }
 }
 
+pub spec fn is_in_background(plan: Plan, ending: Exit?) -> Bool {
+  ending is some(exit) and plan.background.has(exit.action)
+}
+
 spec fn is_first_foul(plan: Plan, events: [Mark], attempt: [Mark], blamed: Mark) -> Bool {
   disqualifies(plan, events, attempt, blamed) and every event in events {
     event.at >= blamed.at or not disqualifies(plan, events, attempt, event)
@@ -73,6 +77,7 @@ pub fn exit_of(
   proved require is_in_order(events), is_attempt(plan, events, attempt)
   proved require every event in events { event.action < names.size }
   claim is_ending(plan, events, attempt, now, result)
+  claim if plan.keeps_background_apart() { not is_in_background(plan, result) }
 
   first = attempt[0]
   last = attempt[attempt.size - 1]
@@ -122,6 +127,7 @@ pub fn indexed_exit_of(
   proved require is_attempt(plan, index.events, attempt), index.background == plan.background
   proved require every event in index.events { event.action < names.size }
   claim is_ending(plan, index.events, attempt, now, result)
+  claim if plan.keeps_background_apart() { not is_in_background(plan, result) }
 
   deadline = deadline_of(plan, attempt)
   if earliest(index.first_fouls(plan, attempt), names) is some(foul) and foul.at <= deadline {
@@ -150,19 +156,16 @@ fn earliest(fouls: [Mark], names: Set<Text>) -> Mark? {
   fouls.min_by(foul => (foul.at, names.key_at(foul.action)[..]))
 }
 
-// Returns the last event that isn't in the background.
+// Returns the last event that isn't in the background. Of several at once, it's the one whose name
+// sorts first.
 fn latest(events: [Mark], background: [Action], names: Set<Text>) -> Mark? {
   proved require is_in_order(events), every event in events { event.action < names.size }
-
-  var found: Mark? = none
-  for event in reverse events {
-    if found is some(best) {
-      if event.at < best.at { break }
-      if names.key_at(event.action) >= names.key_at(best.action) { continue }
-    }
-
-    if not background.has(event.action) { found = event }
+  claim if result is some(last) { events.has(last) and not background.has(last.action) }
+  claim every event in events {
+    background.has(event.action) or (result is some(last) and event.at <= last.at)
   }
 
-  found
+  end = try events.find_last_where(event => not background.has(event.action))
+  instant = events[events.partition_point(event => event.at < events[end].at)..=end]
+  instant.min_by(event => (background.has(event.action), names.key_at(event.action)[..]))
 }

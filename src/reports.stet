@@ -3,8 +3,8 @@
 part proofs/reports
 
 import sorted
-import ./attempts { Mark, Plan, is_attempt }
-import ./exits { Cause, Exit, exit_of }
+import ./attempts { Action, Mark, Plan, is_attempt }
+import ./exits { Cause, Exit, exit_of, is_in_background }
 import ./ledger { Ledger, is_current }
 import ./numbering { is_number_of }
 import ./tallies { Tally }
@@ -67,6 +67,20 @@ pub spec fn is_ranking(exits: [ExitCount]) -> Bool {
     and every i in 1..exits.size { exits[i].shoppers <= exits[i - 1].shoppers }
 }
 
+// No step has one of these actions as an exit.
+pub spec fn lists_no_exit_in(reports: [StepReport], actions: [Text]) -> Bool {
+  every report in reports {
+    every exit in report.exits { not actions.has(exit.action) }
+  }
+}
+
+// The same, of one step and the actions' numbers.
+pub spec fn StepReport.has_no_exit_in(self, actions: [Action], names: Set<Text>) -> Bool {
+  every exit in @exits {
+    every action in actions { not is_number_of(action, exit.action, names) }
+  }
+}
+
 // Each later step that somebody reached has delays, and none is negative or over the funnel's
 // limit. Go relies on that to fit them in its own durations.
 pub spec fn has_delays_within(reports: [StepReport], limit: Duration) -> Bool {
@@ -96,12 +110,13 @@ pub fn step_reports(
   now: Moment,
 ) -> List<StepReport> {
   proved require ledger.changed.is_empty(), is_current(tally, ledger.timelines, ledger.changed)
-  proved require has_every_name(tally, ledger, names)
+  proved require has_every_name(tally, ledger, names), tally.plan.keeps_background_apart()
   claim result.size == tally.counts.size and accounts_for_everyone(result)
   claim has_delays_within(result, tally.plan.overall.within)
   claim every step, report in result {
     report.shoppers == tally.counts[step]
       and is_number_of(tally.plan.stages[step].action, report.action, names)
+      and report.has_no_exit_in(tally.plan.background, names)
   }
 
   var summary = Summary.new(tally.plan)
@@ -177,6 +192,7 @@ pub fn Summary.reports(take self, plan: Plan, names: Set<Text>) -> List<StepRepo
   claim every step, report in result {
     report.shoppers == (old self).shoppers_at(step)
       and is_number_of(plan.stages[step].action, report.action, names)
+      and report.has_no_exit_in(plan.background, names)
   }
 
   claim if (old self).is_settled() {
@@ -191,6 +207,7 @@ pub fn Summary.reports(take self, plan: Plan, names: Set<Text>) -> List<StepRepo
     }
 
     invariant has_delays_within(reports, plan.overall.within)
+    invariant every report in reports { report.has_no_exit_in(plan.background, names) }
 
     reports.push(total.report(names.key_at(plan.stages[step].action), names))
   }
@@ -244,6 +261,9 @@ fn percentile(edit delays: [Micros], percent: Int) -> Micros {
 fn commonest_first(exits: Map<Exit, Int>, names: Set<Text>) -> List<ExitCount> {
   proved require every exit, shoppers in exits { exit.action < names.size and shoppers > 0 }
   claim is_ranking(result) and result.sum(exit => exit.shoppers) == exits.values().sum()
+  claim every count in result {
+    any exit, _ in exits { is_number_of(exit.action, count.action, names) }
+  }
 
   var counts = exits.map((exit, shoppers) => {
     ExitCount { cause: exit.cause, action: names.key_at(exit.action), shoppers }

@@ -46,6 +46,16 @@ pub spec fn may_follow(
     and every event in own { not (from < event.at < to and unless.has(event.action)) }
 }
 
+// A shopper has the same valid attempts, and so counts for the same steps, as if their background
+// events hadn't happened.
+pub proof fn background_changes_no_attempt(funnel: Funnel, own: [Event], attempt: [Event]) {
+  spec others = own.filter(event => not funnel.background.has(event.action))
+
+  require funnel.is_well_formed()
+
+  claim is_valid(funnel, own, attempt) == is_valid(funnel, others, attempt)
+}
+
 // Some valid attempt, whenever it began, includes this step, counting from 0.
 pub spec fn has_reached(funnel: Funnel, own: [Event], step: Int) -> Bool {
   any attempt: List<Event> { is_valid(funnel, own, attempt) and attempt.size > step }

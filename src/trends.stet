@@ -65,10 +65,12 @@ pub fn period_reports(
   proved require are_boundaries(boundaries),
     every stage in plan.stages { stage.action < names.size }
   proved require every timeline in timelines { is_searchable(timeline, names) }
+  proved require plan.keeps_background_apart()
   claim result.size == boundaries.size - 1 and every i, report in result {
     report.period == period_at(boundaries, i)
       and report.is_sound(plan.overall.within, now)
       and report.has_counts_of(plan, timelines, names)
+      and every step in report.steps { step.has_no_exit_in(plan.background, names) }
   }
 
   var summaries = List.filled(boundaries.size - 1, Summary.new(plan))
@@ -90,6 +92,7 @@ pub fn period_reports(
       report.period == period_at(boundaries, done)
         and report.is_sound(plan.overall.within, now)
         and report.has_counts_of(plan, timelines, names)
+        and every step in report.steps { step.has_no_exit_in(plan.background, names) }
     }
 
     period = period_at(boundaries, i)
@@ -121,7 +124,7 @@ fn add_shopper(
   now: Moment,
 ) {
   proved require are_boundaries(boundaries), are_summaries(summaries, plan, names, boundaries, now)
-  proved require is_searchable(timeline, names)
+  proved require is_searchable(timeline, names), plan.keeps_background_apart()
   claim are_summaries(summaries, plan, names, boundaries, now)
   claim every i, summary in summaries {
     has_added(old summaries[i], summary, plan, timeline, period_at(boundaries, i))
@@ -160,7 +163,7 @@ fn add_attempt(
 ) {
   proved require summary.is_of(plan, names), is_attempt(plan, index.events, attempt)
   proved require every event in index.events { event.action < names.size }
-  proved require index.background == plan.background
+  proved require index.background == plan.background, plan.keeps_background_apart()
   claim summary.is_of(plan, names)
   claim every step in 0..plan.stages.size {
     summary.shoppers_at(step) == (old summary).shoppers_at(step) + Int(attempt.size > step)

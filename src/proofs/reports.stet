@@ -6,6 +6,10 @@ spec fn Totals.has_names_in(self, names: Set<Text>) -> Bool {
   every exit, _ in @exits { exit.action < names.size }
 }
 
+spec fn Totals.has_no_exit_in(self, actions: [Action]) -> Bool {
+  every exit, _ in @exits { not actions.has(exit.action) }
+}
+
 // How many shoppers are in progress or in an exit.
 spec fn Totals.endings(self) -> Int { @in_progress + @exits.values().sum() }
 
@@ -29,6 +33,7 @@ pub spec fn Summary.is_of(self, plan: Plan, names: Set<Text>) -> Bool {
     total.endings() == stopped
       and total.has_delays(step, plan.overall.within)
       and total.has_names_in(names)
+      and total.has_no_exit_in(plan.background)
       and plan.stages[step].action < names.size
   }
 }
@@ -40,6 +45,7 @@ pub spec fn Summary.is_settled(self) -> Bool {
 pub spec fn can_be_added(plan: Plan, names: Set<Text>, attempt: [Mark], ending: Exit?) -> Bool {
   attempt.size <= plan.stages.size
     and not (ending is some(exit) and exit.action >= names.size)
+    and not is_in_background(plan, ending)
     and every step in 1..attempt.size {
       attempt[0].at <= attempt[step - 1].at <= attempt[step].at
         and attempt[step].at - attempt[0].at <= plan.overall.within
