@@ -43,7 +43,8 @@ func main() {
 			{Action: "add"},
 			{Action: "pay", Within: 30 * time.Minute, Unless: []string{"empty basket"}},
 		},
-		Within: time.Hour,
+		Within:     time.Hour,
+		Background: []string{"page leave", "heartbeat"}, // Optional. These are never exits.
 	}))
 
 	now := time.Date(2027, 1, 7, 12, 0, 0, 0, time.Local) // A service would use time.Now().
@@ -51,6 +52,9 @@ func main() {
 		funnel.Event{ID: "e3", Session: "laptop", Action: "pay", At: now},
 		funnel.Event{ID: "e1", Session: "phone", Action: "view", At: now.Add(-9 * time.Minute)},
 		funnel.Event{ID: "e2", Session: "phone", Action: "add", At: now.Add(-5 * time.Minute)},
+		funnel.Event{ID: "e4", Session: "tablet", Action: "view", At: now.Add(-90 * time.Minute)},
+		funnel.Event{ID: "e5", Session: "tablet", Action: "size guide", At: now.Add(-88 * time.Minute)},
+		funnel.Event{ID: "e6", Session: "tablet", Action: "page leave", At: now.Add(-87 * time.Minute)},
 	)
 	check(err)
 	check(store.Join("phone", "laptop"))
@@ -58,6 +62,9 @@ func main() {
 	steps, err := store.Report("checkout", now)
 	check(err)
 	fmt.Println(steps[2].Shoppers, "paid, typically after", steps[2].SinceStart.Median) // 1 paid, typically after 9m0s
+	for _, exit := range steps[0].Exits {
+		fmt.Println(exit.Shoppers, "gave up after", exit.Action) // 1 gave up after size guide
+	}
 
 	// A daily trend of yesterday and today, between local midnights.
 	today := time.Date(now.Year(), now.Month(), now.Day(), 0, 0, 0, 0, time.Local)
@@ -91,6 +98,7 @@ Goroutines may share a store, and their calls take turns. `go doc -all` in hosts
 - **Events with the same time** are taken in whichever order gets the shopper furthest. So a disqualifying action at the same time as a step only counts if it would both before and after that step.
 - **Delays and exits come from one attempt for each shopper:** their first finish, or else the latest of their furthest attempts. If they repeated an earlier step, its latest valid time is used.
 - **An exit** is the action that disqualified a shopper, or else the last thing that they did before their time ran out. Until then, they're in progress.
+- **Background actions,** such as "heartbeat", say nothing about why a shopper gave up. List them in a funnel's `Background`, and it passes over their events as if they hadn't happened, for all time and in periods. The events are still recorded, and other funnels see them. To change the list, remove the funnel and add it again. A funnel is refused with `ErrBackgroundInUse` if a background action is also one of its steps, or in one of its `Unless` lists.
 - **Counts can fall,** since a late event may disqualify an attempt, and a join makes two shoppers one.
 
 ## How periods are counted
@@ -113,6 +121,7 @@ Goroutines may share a store, and their calls take turns. `go doc -all` in hosts
 - So a trend's entry has the same counts as that period's own report. At each step, the whole span's count is at least any one period's, and at most their sum. A period that holds every event has the same numbers as `Counts`.
 - A period is called complete exactly when `now` is at or after its end plus the funnel's `Within`, and then nobody is in progress in it.
 - `PeriodAttempt` gives what `Attempt` would, among the attempts that begin in the period.
+- No report, for all time, a period or a trend, lists one of its funnel's background actions as an exit. A shopper has the same valid attempts as if their background events hadn't happened.
 - A call is refused exactly when it has an empty name or ID, a reused ID, a funnel with a mistake or a name that's taken, an unknown funnel, fewer than two boundaries, or a boundary or an end that isn't after the one before it. (`Attempt` and `PeriodAttempt` take an empty session as an unknown one.) A refused call changes no answer, and `Record` returns how many events were new.
 - No index in the library's own Stet code is out of range.
 
@@ -120,8 +129,9 @@ Goroutines may share a store, and their calls take turns. `go doc -all` in hosts
 
 **These are only tested:**
 - The values of the median and the 90th percentile, which of several simultaneous actions an exit names, and the order of exits that tie. So it's also only tested that these don't depend on the order of arrival. For them, 1,000 random histories are compared with a model that lists every attempt, and the percentiles are also tried on longer lists.
-- That each unfinished shopper is added to the right one of a report's numbers, by the same model. For one attempt, it's proved whether it's in progress, timed out or disqualified, and that its exit names the first disqualifying action or else the last action in time.
+- That each unfinished shopper is added to the right one of a report's numbers, by the same model. For one attempt, it's proved whether it's in progress, timed out or disqualified, and that its exit names the first disqualifying action or else the last action in time that isn't a background action.
 - The same goes for periods. So beyond their counts, it's only tested that a trend's entry equals that period's own report, and that a period which holds every event gives `Report`'s answer.
+- That a funnel's whole report or trend equals what it would be had its background events never been recorded, and that another funnel's exits still have them.
 - That the rule for events with the same time gives just what their best order would, and that a shopper is in progress exactly if their next step would count.
 - That a shopper's long past doesn't slow a read of all time, and that a trend takes only a few times as long as one report of its span.
 - Which reason and index a refusal gives.

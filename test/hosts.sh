@@ -21,5 +21,6 @@ go mod init service
 go mod edit -require funnel@v0.0.0 -replace "funnel=$package"
 go mod vendor
 test "$(go run .)" = "1 paid, typically after 9m0s
+1 gave up after size guide
 Wednesday: 0 paid, complete: true
 Thursday: 1 paid, complete: false"
