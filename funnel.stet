@@ -403,8 +403,6 @@ fn Store.add_event(edit self, event: Event) {
   @events[event.id] = recorded
   @ledger.add_event(shopper, mark)
   prove is_filed(@events.values(), @joined, @ledger.timelines) by {
-    prove identical(@events.values(), before.events.values() + [recorded])
-
     // The new event's mark went to its own shopper, and to nobody else.
     one_more_is_filed(before.events.values(), @joined, before.ledger.timelines, recorded)
   }

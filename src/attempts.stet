@@ -143,6 +143,7 @@ pub fn furthest_attempt(plan: Plan, events: [Mark]) -> List<Mark> {
     // An attempt of the furthest size has really been found.
     invariant 0 <= furthest < latest.size and latest[furthest].size == furthest
 
+    // The search stops at a finish, so no other is sooner.
     invariant is_first_finish(plan, events, latest[plan.stages.size])
 
     now = events[start].at

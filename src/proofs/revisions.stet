@@ -74,6 +74,8 @@ proof fn no_older_attempt_is_later(
       if step < rival.size {
         switched = recent[..step] + rival[step..]
         later_start_can_switch(plan, events, recent, rival, step)
+
+        // The switched attempt needs only the recent events, so it was one of the choices.
         prove is_attempt(plan, events[start..], switched)
 
         // These can't both be true, so there's no such step.

@@ -118,7 +118,6 @@ proof fn later_step_extends(plan: Plan, events: [Mark], attempt: [Mark], next: M
 
   attempt_is_in_order(attempt)
   prove uses_each_event_once(events, attempt + [next])
-  prove keeps_to(plan.stages[attempt.size].limits, events, attempt[attempt.size - 1].at, next.at)
 }
 
 spec fn deadline(plan: Plan, attempt: [Mark]) -> Moment {
