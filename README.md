@@ -146,6 +146,8 @@ A read brings every funnel up to date, by searching each changed shopper's event
 
 A period's report visits every shopper, and sorts their events from its start to one `Within` after its end. A trend does that twice, once for all of its periods and once for the whole span, so its cost grows with the events plus the periods. That holds even if `Within` spans many periods. With 200,000 shoppers and 1.5 million events over a year, the year's report took about 60 ms, and a trend of 365 days 140 ms. A trend of three steps needs about 500 bytes a period while it runs, which the store then keeps for reuse.
 
+A few background actions add no time that could be measured, but the list is searched from its start. With a million shoppers, a report took 50 ms with none or two, 70 ms with 100 and 250 ms with 1,000.
+
 ## Where things are
 | Path | What it has |
 |-|-|
