@@ -86,7 +86,6 @@ pub fn exit_of(
 
   started = events[events.partition_point(event => event.at <= first.at)..]
   in_time = started[..started.partition_point(event => event.at <= deadline)]
-  proof attempt_is_in_order(attempt)
   prove every mark: Mark {
     not first.at < mark.at <= deadline or in_time.count_of(mark) == events.count_of(mark)
   }
@@ -110,6 +109,10 @@ pub fn exit_of(
   if now <= deadline { return none }
 
   after = in_time[in_time.partition_point(event => event.at <= last.at)..]
+
+  // Nothing that the shopper did in time, after their last step, was cut off.
+  prove every event in events { not last.at < event.at <= deadline or after.has(event) }
+
   final = latest(after, plan.background, names) else last
   Exit { cause: :timed_out, action: final.action }
 }
