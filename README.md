@@ -109,33 +109,52 @@ Goroutines may share a store, and their calls take turns. `go doc -all` in hosts
 
 ## What's proved, and what's tested
 **These are proved** for any sequence of calls, in terms of the events, joins and funnels that the store was given. src/rules.stet and src/history.stet have the exact definitions.
-- Each of `Counts` is exactly the number of shoppers who have a valid attempt that includes the step. A valid attempt is in order, keeps to every time limit and crosses no disqualifying action. So an abandoned attempt never hides a later one.
+
+Counts and attempts:
+- At each step, `Counts` gives exactly the number of shoppers with a valid attempt that includes it. A valid attempt is in order, keeps to every time limit and crosses no disqualifying action. So an abandoned attempt never hides a later one.
 - Sessions are one shopper exactly when they were joined, directly or through others. A shopper counts at most once per step, however many sessions they have.
 - No step's count exceeds the one before it.
-- Each step of an attempt has an event with a different ID, however often an event was delivered.
-- The counts don't depend on the order in which events, joins and funnels arrived.
-- `Attempt` gives the times of a valid attempt by the session's shopper, with exactly the steps that they're counted for. It's their first finish, or else the latest of their furthest attempts.
-- `Report` has the funnel's steps, with the same numbers as `Counts`. At each step before the last, the numbers who went on, are in progress and are in each exit add up to the step's count. The last step has nobody in progress and no exits. No exit is empty or listed twice, and the commonest comes first.
-- A step has delays exactly when it isn't the first and somebody reached it. None is negative or over the funnel's `Within`.
-- A period's report counts, at each step, exactly the shoppers with a valid attempt that begins in the period and includes the step, in whatever order events and joins arrived. No step's count exceeds the one before it, and its numbers add up and its exits and delays are sound, as said above of `Report`. That covers `PeriodReport`, and a trend's entries and whole span, which have the periods that were asked for.
-- So a trend's entry has the same counts as that period's own report. At each step, the whole span's count is at least any one period's, and at most their sum. A period that holds every event has the same numbers as `Counts`.
+- One event never satisfies two steps of an attempt, however often it was delivered.
+- The counts don't depend on the order in which events, joins and funnels arrived, for all time or in a period.
+- `Attempt` gives the times of a valid attempt by the session's shopper, with exactly the steps that they're counted for. It's their first finish, or else the latest of their furthest attempts. `PeriodAttempt` does the same among the attempts that begin in the period.
+- A shopper has the same valid attempts as if their background events hadn't happened.
+
+Every report, whether it's for all time, for a period or in a trend:
+- It has the funnel's steps, and no step's count exceeds the one before it. `Report` has the same counts as `Counts`.
+- At each step before the last, the shoppers who went on, are in progress and are in each exit add up to the step's count. The last step has nobody in progress and no exits.
+- No exit is a background action, has no shoppers or is listed twice. The commonest comes first.
+- Each step after the first has delays exactly when somebody reached it. None is negative or over the funnel's `Within`.
+
+Periods and trends:
+- A period's report counts, at each step, exactly the shoppers with a valid attempt that begins in the period and includes the step. A period that holds every event has the same counts as `Counts`.
+- A trend has the periods that were asked for, and each has the same counts as its own report. So does the whole span, whose count at each step is at least any one period's, and at most their sum.
 - A period is called complete exactly when `now` is at or after its end plus the funnel's `Within`, and then nobody is in progress in it.
-- `PeriodAttempt` gives what `Attempt` would, among the attempts that begin in the period.
-- No report, for all time, a period or a trend, lists one of its funnel's background actions as an exit. A shopper has the same valid attempts as if their background events hadn't happened.
-- A call is refused exactly when it has an empty name or ID, a reused ID, a funnel with a mistake or a name that's taken, an unknown funnel, fewer than two boundaries, or a boundary or an end that isn't after the one before it. (`Attempt` and `PeriodAttempt` take an empty session as an unknown one.) A refused call changes no answer, and `Record` returns how many events were new.
+
+Calls:
+- Once a call has passed the Go package's checks, which are described below, it's refused exactly when it has one of these:
+  - An empty name or ID. But `Attempt` and `PeriodAttempt` take an empty session as an unknown one.
+  - An event whose ID belongs to a different event.
+  - A new funnel whose name is taken, or that breaks a rule for funnels in NOTES.md.
+  - An unknown funnel.
+  - Fewer than two boundaries, or a boundary or an end that isn't after the one before it.
+- A refused call changes no event, join or funnel, and `Record` returns how many events were new.
 - No index in the library's own Stet code is out of range.
 
-**The proofs stop** at the exports of funnel.stet, and cover the calls that return. They take the claims of Stet's own libraries as given, including some that those libraries assume without proof.
+**The proofs stop** at the exports of funnel.stet, so they leave out the Go package. That package cuts times and limits to microseconds, and makes calls take turns. It also refuses bad UTF-8, a time that's unset or out of range, and any call on a closed store. The proofs don't show that a call always returns. They take the claims of Stet's own libraries as given, including some that those libraries assume without proof.
 
 **These are only tested:**
-- The values of the median and the 90th percentile, which of several simultaneous actions an exit names, and the order of exits that tie. So it's also only tested that these don't depend on the order of arrival. For them, 1,000 random histories are compared with a model that lists every attempt, and the percentiles are also tried on longer lists.
-- That each unfinished shopper is added to the right one of a report's numbers, by the same model. For one attempt, it's proved whether it's in progress, timed out or disqualified, and that its exit names the first disqualifying action or else the last action in time that isn't a background action.
-- The same goes for periods. So beyond their counts, it's only tested that a trend's entry equals that period's own report, and that a period which holds every event gives `Report`'s answer.
-- That a funnel's whole report or trend equals what it would be had its background events never been recorded, and that another funnel's exits still have them.
+- **Which exits a report lists, how many shoppers are in each, and how many are in progress.** Their total is proved, and so is the rule for how one attempt ends. Adding each shopper to the right figure isn't, and nor is giving that rule all of their events in a period.
+- **The values of the median and the 90th percentile,** which of several simultaneous actions an exit names, and the order of exits that tie. For these and the figures above, 1,000 random histories are compared with a model that lists every attempt. The percentiles are also tried on longer lists.
+- **That two reports agree on more than their counts:**
+  - when the same events and joins arrived in another order
+  - for a trend's entry and that period's own report
+  - for `Report` and a period that holds every event
+  - with a funnel's background events, and had they never been recorded
+- That one funnel's background actions can still be another's exits.
 - That the rule for events with the same time gives just what their best order would, and that a shopper is in progress exactly if their next step would count.
-- That a shopper's long past doesn't slow a read of all time, and that a trend takes only a few times as long as one report of its span.
+- That a shopper's long past doesn't slow a read of all time, except in the cases under Speed, and that a trend takes only a few times as long as one `PeriodReport` of its span.
 - Which reason and index a refusal gives.
-- The Go package. Its tests cover times and limits to the microsecond, bad UTF-8 in each argument, and goroutines that share a store or close it during other calls or record during a trend, under the race detector. The example above is run in a service that vendors the package. That `Close` gives the memory back was only measured by hand.
+- The Go package. Its tests cover times and limits to the microsecond, bad UTF-8 in each argument, and goroutines that share a store or close it during other calls or record during a trend, under the race detector. The example above is run in a service that vendors the package. That `Close` frees the memory was only measured by hand, and the process may keep much of it for reuse.
 
 **These are checked at run time:** that a counter doesn't overflow, that the store has fewer than about four billion events, sessions or actions, and that there's memory for it. If such a check fails, the store is lost, and that call and later ones return `ErrClosed`. The store has no memory limit of its own, so the system may kill the whole process first.
 
