@@ -19,3 +19,24 @@ These are gaps that README.md or NOTES.md names, and that could hurt a user.
 5. **Should a funnel be refused if it also uses a background action?** This is the open question in NOTES.md. With "empty" in both pay's `Unless` and `Background`, it's refused at index 2, as described.
 
 The owner has already settled two others, which behave as agreed. An "empty" at the same time as the add doesn't stop the payment from counting. A view that's dated decades ahead replaces a shopper's exit in `Report` with "in progress".
+
+## 2027-01-08, a second review, of 7739658
+**No bug was found in the library.** README.md's example has a small fault, which is question 1 below.
+
+### What was tried
+These are things that the first review doesn't list. All went through the Go package, on a release build, from a caller that isn't committed.
+- Funnels of 6 to 20 steps that repeat their actions, up to four in a store, added and removed among late events and joins. In 1,920 histories without ties, every report, trend and sampled `PeriodAttempt` agreed with a new model, including exits and percentiles.
+- 32 stores being written at once, calls from threads that then exit, and 3,000 process starts in which three goroutines raced to make the first stores. Some histories also ran under AddressSanitizer, `cgocheck2`, the CPU profiler and a 128 KiB stack limit.
+- A search for slow shapes, over 1,200 random funnels, each with a robot's 40,000 repeating and often tied events. The slowest `Counts` took 12 ms, and the slowest trend of 400 periods 160 ms. A period that held every event always equaled `Report`.
+- Funnels of up to 100 steps, 100 funnels in a store, half a million IDs in patterns that trouble weak hashes, and batches of 1 to 500,000. No call took much over a second. A trend that grew by one period 6,000 times left the process at 17 MiB.
+- README.md's example built static, as a PIE, with `-trimpath`, unoptimized and with hardening flags, and from a folder with spaces and an accent. It was also run for days when the clocks change.
+
+### For the owner to decide
+1. **Should README.md's daily trend allow for a day with no midnight?** Set the example's `now` to noon on Sunday 2027-09-05, and run it with `TZ=America/Santiago`. It should print "Saturday: 0 paid" and "Sunday: 1 paid". It prints "Friday: 0 paid" and "Saturday: 1 paid", and its periods run from 23:00 to 23:00. Havana (2027-03-14) and the Azores (2027-03-28) do the same, and Beirut's periods run from 01:00 (2027-03-28). New York and London are right. The library answers rightly for the boundaries that it's given, but a service that copies the example would mislabel its chart on that day.
+
+The rest are gaps that README.md or NOTES.md names, and that could hurt a user.
+
+2. **Should drawing a chart hold up collection?** Calls take turns. With a million shoppers and three million events, a trend of 365 periods took 0.65 s. While one goroutine asked for it over and over, another got just 15 `Record` calls through in about 8 s, against a million when alone. With four asking, a `Record` waited 3.2 s. The instructions don't tell a service to batch its events or to cache its charts.
+3. **Should a mistaken join be for good?** 1,000 sessions count 1000, 100, 100. After each is joined to a placeholder such as "undefined", they count 1, 1, 1, with no warning. The only way back is a new store and a full replay.
+4. **Should one changed event refuse its whole batch?** An event at 10:00:00.0000006 is delivered again as 10:00:00.000001, as a database that rounds to microseconds would replay it. That's `ErrIDReused`, and a good new event beside it isn't recorded. A service that just retries the batch would never get past it.
+5. **Should a delay run from the last view?** A shopper views every 10 minutes from 10:00 to 10:40, adds at 10:41 and pays at 10:45. Pay's `SinceStart` is 5 minutes, as README.md says, though a chart's reader may well expect 45.
