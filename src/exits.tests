@@ -58,5 +58,17 @@ test "a shopper who runs out of time exits by their last action that isn't in th
 test "a background action takes no part in a tie" {
   expect ending([(0, "view"), (1, "beat"), (1, "search"), (1, "help")]) == "timed_out help"
   expect ending([(0, "view"), (1, "help"), (1, "search"), (1, "beat")]) == "timed_out help"
-  expect ending([(0, "view"), (0, "help"), (1, "beat")]) == "timed_out view"
+  expect ending([(0, "view"), (0, "help"), (1, "beat")]) == "timed_out help"
+}
+
+test "an action at the time of the last step is the exit, if nothing came later" {
+  expect ending([(0, "view"), (1, "add"), (1, "sold out")]) == "timed_out sold out"
+  expect ending([(0, "view"), (1, "sold out"), (1, "add"), (1, "error")]) == "timed_out error"
+  expect ending([(0, "view"), (60, "add"), (60, "error"), (61, "help")]) == "timed_out error"
+  expect ending([(0, "view"), (1, "add"), (1, "error"), (2, "view")]) == "timed_out view"
+  expect ending([(0, "view"), (0, "error"), (1, "add")]) == "timed_out add"
+}
+
+test "an action that the funnel names doesn't replace a step with the same time" {
+  expect ending([(0, "view"), (0, each("pay", "remove", "cancel", "beat"))]) == "timed_out view"
 }
