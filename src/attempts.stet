@@ -18,6 +18,17 @@ pub data Stage { action: Action, limits: Limits }
 pub data Plan { stages: List<Stage>, overall: Limits, background: List<Action> = [] }
   where stages.size > 0
 
+// The action is a step, or disqualifies.
+pub fn Plan.depends_on(self, action: Action) -> Bool {
+  @stages.any(stage => stage.action == action)
+    or @overall.unless.has(action)
+    or @stages.any(stage => stage.limits.unless.has(action))
+}
+
+pub fn Plan.mentions(self, action: Action) -> Bool {
+  @depends_on(action) or @background.has(action)
+}
+
 // No background action is a step or disqualifies, so only exits have to pass over them.
 pub spec fn Plan.keeps_background_apart(self) -> Bool {
   every action in @background {

@@ -39,7 +39,9 @@ pub spec fn is_ending(
     }
   } else {
     exit.cause == :timed_out and not is_in_time(plan, attempt, now) and any blamed in events {
-      blamed.action == exit.action and is_last_in_time(plan, events, attempt, blamed)
+      blamed.action == exit.action
+        and is_last_in_time(plan, events, attempt, blamed)
+        and settles_tie(plan, events, attempt, blamed)
     }
   }
 }
@@ -60,6 +62,18 @@ spec fn is_last_in_time(plan: Plan, events: [Mark], attempt: [Mark], blamed: Mar
       or not is_in_time(plan, attempt, event.at)
       or plan.background.has(event.action)
   }
+}
+
+// An exit with the last step's time is an action that the funnel doesn't mention. It's only the
+// step itself if there's no such action.
+spec fn settles_tie(plan: Plan, events: [Mark], attempt: [Mark], blamed: Mark) -> Bool {
+  last = attempt.last() else return false
+  blamed.at > last.at
+    or if events.any(event => event.at == last.at and not plan.mentions(event.action)) {
+      blamed.at == last.at and not plan.mentions(blamed.action)
+    } else {
+      blamed == last
+    }
 }
 
 // Returns none if the shopper can still take the next step at `now`.

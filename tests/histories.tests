@@ -135,6 +135,37 @@ test "the store agrees with the model when disqualifying actions tie with steps"
   expect_period_agreement(edit store, Model { events }, funnels, random_boundaries(edit rng, 3))
 }
 
+test "the store agrees with the model when actions of every kind tie with steps" {
+  var rng = random.new(each(0..1000))
+  var funnel = random_funnel(edit rng)
+  funnel.background.extend(["B", "bc"])
+
+  // These sort before, among and after the funnel's own actions.
+  others: List<Text> = ["A", "C", "bb", "z"]
+  var events = tied_visit(edit rng, funnel)
+  for _ in 0..rng.below(8) {
+    events.push(Event {
+      id: "{events.size}",
+      session: pick(edit rng, sessions[..2]),
+      action: pick(edit rng, others + funnel.background),
+      at: events[rng.below(events.size)].at + [0us, 0us, 0us, 1us, -1us][rng.below(5)],
+    })
+  }
+
+  // Some steps are left out, and actions are numbered in the order that they arrive.
+  rng.shuffle(edit events)
+  events.retain(_ => rng.below(5) > 0)
+  var store = Store.new()
+  _ = store.record(events)
+  store.add_funnel("f", funnel)
+  store.join("s0", "s1")
+
+  model = Model { events, joins: [("s0", "s1")] }
+  funnels: Map<Text, Funnel> = Map.of_pairs([("f", funnel)])
+  expect_agreement(edit store, model, funnels)
+  expect_period_agreement(edit store, model, funnels, random_boundaries(edit rng, 3))
+}
+
 // The other histories seldom give one shopper enough for periods to compete for the same events.
 test "the store agrees with the model when one shopper's attempts overlap many periods" {
   var rng = random.new(each(0..2000))

@@ -73,7 +73,11 @@ fn delays(attempts: [List<Moment>], from: Int, to: Int) -> Delays? {
 fn ending(funnel: Funnel, times: [Moment], events: [Event], now: Moment) -> (Cause, Text)? {
   next = funnel.steps[times.size]
   previous = times[times.size - 1]
-  var latest = previous, last_action = copy funnel.steps[times.size - 1].action
+  named =
+    funnel.unless + funnel.background + funnel.steps.flat_map(step => step.unless + [step.action])
+  tied = events.filter(event => event.at == previous and not named.has(event.action))
+  var latest = previous
+  var last_action = tied.map(event => event.action).min() else funnel.steps[times.size - 1].action
   for event in events.sorted_by(event => (event.at, event.action[..])) {
     if not is_in_time(funnel, times, event.at) { break }
     ends_any_step = event.at > times[0] and funnel.unless.has(event.action)
