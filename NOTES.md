@@ -15,7 +15,7 @@
 10. A period counts exactly the shoppers with a valid attempt that begins in it and includes the step. Rules 1 to 7 hold for each period, among the attempts that begin in it.
 11. Each entry of a trend equals that period's own report. At each step, the whole span's count is at least any one period's, and at most their sum. A period that holds every event gives the all-time report.
 12. Nobody is in progress in a complete period.
-13. A trend's cost grows with the events plus the periods, and not with their product, even if the funnel's `Within` spans many periods.
+13. A trend's cost grows with the events plus the periods, and not with their product, even if the funnel's `Within` spans many periods, and however many events share a time.
 14. No report lists one of its funnel's background actions as an exit.
 15. A funnel answers as if the events with its background actions hadn't happened, and other funnels still see them. Having no background actions costs a funnel no time.
 
@@ -31,6 +31,6 @@
 - Boundaries are cut to microseconds before they're compared, and come back cut and in UTC.
 - Of several faults in a call about periods, bad UTF-8 or a bad time is reported first, then too few boundaries or the first that's out of order, and then an unknown funnel. Only a trend's boundary has an index.
 - A shopper whose furthest attempt has ended stays in that step's exits while a new attempt is less far along.
-- Of simultaneous events that could be a shopper's exit, the action that sorts first is used. If nothing came strictly after their last step, a timed-out shopper's exit is that step's action.
+- Of simultaneous events that could be a shopper's exit, the action that sorts first is used.
 - Exits are listed by count, then by action, with timed out before disqualified.
 - Of an even number of delays, the median is the lower of the middle two.

@@ -98,6 +98,7 @@ Goroutines may share a store, and their calls take turns. `go doc -all` in hosts
 - **Events with the same time** are taken in whichever order gets the shopper furthest. So a disqualifying action at the same time as a step only counts if it would both before and after that step.
 - **Delays and exits come from one attempt for each shopper:** their first finish, or else the latest of their furthest attempts. If they repeated an earlier step, its latest valid time is used.
 - **An exit** is the action that disqualified a shopper, or else the last thing that they did before their time ran out. Until then, they're in progress.
+- **An action at the same time as the last step** can be the exit, such as an "out of stock" in the same second as the add. This only applies to a timed-out shopper who did nothing, apart from background actions, strictly after their last step and within their time. Their exit is an action with exactly that step's time that the funnel names nowhere: not as a step, a disqualifying action or a background action. Of several, it's the one that sorts first, and with none it's the step's own. The times can't settle which came first, so the action may really have come just before the step.
 - **Background actions,** such as "heartbeat", say nothing about why a shopper gave up. List them in a funnel's `Background`, and it passes over their events as if they hadn't happened, for all time and in periods. The events are still recorded, and other funnels see them. To change the list, remove the funnel and add it again. A funnel is refused with `ErrBackgroundInUse` if a background action is also one of its steps, or in one of its `Unless` lists.
 - **Counts can fall,** since a late event may disqualify an attempt, and a join makes two shoppers one.
 
@@ -143,7 +144,7 @@ Calls:
 **The proofs stop** at the exports of funnel.stet, so they leave out the Go package. That package cuts times and limits to microseconds, and makes calls take turns. It also refuses bad UTF-8, a time that's unset or out of range, and any call on a closed store. The proofs don't show that a call always returns. They take the claims of Stet's own libraries as given, including some that those libraries assume without proof.
 
 **These are only tested:**
-- **Which exits a report lists, how many shoppers are in each, and how many are in progress.** Their total is proved, and so is the rule for how one attempt ends. Adding each shopper to the right figure isn't, and nor is giving that rule all of their events in a period.
+- **Which exits a report lists, how many shoppers are in each, and how many are in progress.** Their total is proved, and so is the rule for how one attempt ends, including when an action at the same time replaces the last step. Adding each shopper to the right figure isn't, and nor is giving that rule all of their events in a period.
 - **The values of the median and the 90th percentile,** which of several simultaneous actions an exit names, and the order of exits that tie. For these and the figures above, 1,000 random histories are compared with a model that lists every attempt. The percentiles are also tried on longer lists.
 - **That two reports agree on more than their counts:**
   - when the same events and joins arrived in another order

@@ -127,7 +127,7 @@ pub fn exit_of(
   // Nothing that the shopper did in time, after their last step, was cut off.
   prove every event in events { not last.at < event.at <= deadline or after.has(event) }
 
-  final = latest(after, plan.background, names) else last
+  final = latest(after, plan.background, names) else tied_with(last, plan, events, names) else last
   Exit { cause: :timed_out, action: final.action }
 }
 
@@ -141,10 +141,11 @@ pub fn indexed_exit_of(
   now: Moment,
 ) -> Exit? {
   require 0 < attempt.size < plan.stages.size
-  proved require is_attempt(plan, index.events, attempt), index.background == plan.background
+  proved require is_attempt(plan, index.events, attempt), index.plan == plan
   proved require every event in index.events { event.action < names.size }
+  proved require plan.keeps_background_apart()
   claim is_ending(plan, index.events, attempt, now, result)
-  claim if plan.keeps_background_apart() { not is_in_background(plan, result) }
+  claim not is_in_background(plan, result)
 
   deadline = deadline_of(plan, attempt)
   if earliest(index.first_fouls(plan, attempt), names) is some(foul) and foul.at <= deadline {
@@ -157,20 +158,20 @@ pub fn indexed_exit_of(
   final = if index.last_up_to(deadline) is some(event) and event.at > last.at {
     event
   } else {
-    last
+    index.tied_with(last) else last
   }
 
   Exit { cause: :timed_out, action: final.action }
 }
 
-fn earliest(fouls: [Mark], names: Set<Text>) -> Mark? {
-  proved require every foul in fouls { foul.action < names.size }
-  claim (result is none) == fouls.is_empty()
+fn earliest(events: [Mark], names: Set<Text>) -> Mark? {
+  proved require every event in events { event.action < names.size }
+  claim (result is none) == events.is_empty()
   claim if result is some(first) {
-    fouls.has(first) and every foul in fouls { first.at <= foul.at }
+    events.has(first) and every event in events { first.at <= event.at }
   }
 
-  fouls.min_by(foul => (foul.at, names.key_at(foul.action)[..]))
+  events.min_by(event => (event.at, names.key_at(event.action)[..]))
 }
 
 // Returns the last event that isn't in the background. Of several at once, it's the one whose name
@@ -185,4 +186,24 @@ fn latest(events: [Mark], background: [Action], names: Set<Text>) -> Mark? {
   end = try events.find_last_where(event => not background.has(event.action))
   instant = events[events.partition_point(event => event.at < events[end].at)..=end]
   instant.min_by(event => (background.has(event.action), names.key_at(event.action)[..]))
+}
+
+// Returns an event with the step's time whose action the funnel doesn't mention. Of several, it's
+// the one whose name sorts first.
+fn tied_with(step: Mark, plan: Plan, events: [Mark], names: Set<Text>) -> Mark? {
+  proved require is_in_order(events), every event in events { event.action < names.size }
+  proved require events.has(step), plan.depends_on(step.action)
+  claim (result is not none)
+    == events.any(event => event.at == step.at and not plan.mentions(event.action))
+  claim if result is some(found) {
+    events.has(found) and found.at == step.at and not plan.mentions(found.action)
+  }
+
+  onward = events[events.partition_point(event => event.at < step.at)..]
+
+  // Most steps have their instant to themselves.
+  if onward.get(1)?.at != step.at { return none }
+
+  instant = onward[..onward.partition_point(event => event.at <= step.at)]
+  earliest(instant.filter(event => not plan.mentions(event.action)), names)
 }

@@ -13,7 +13,7 @@ fn ending(events: [(Int, Str)], now: Int = 1000) -> Text {
   plan = funnel.plan(edit names)
   marks = events.map(((n, action)) => Mark { at: minute(n), action: number(edit names, action) })
   attempt = furthest_attempt(plan, marks)
-  index = Index.new(marks, plan.background, names)
+  index = Index.new(marks, plan, names)
   found = exit_of(plan, attempt, marks, names, minute(now))
   expect indexed_exit_of(plan, attempt, index, names, minute(now)) == found
   exit = found else return "open"

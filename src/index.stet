@@ -12,36 +12,80 @@ pub type Index {
   by_action: List<Mark>,
   // Those that aren't in the background, newest first and then by name.
   by_time: List<Mark>,
-  pub readonly background: ProofOnly<List<Action>>,
+  // From each instant that has several of those, the first that the funnel doesn't depend on.
+  ties: List<Mark>,
+  pub readonly plan: ProofOnly<Plan>,
 }
   claim is_permutation(@by_action, @events)
-  claim is_permutation(@by_time, @events.filter(event => not @background.has(event.action)))
+  claim is_permutation(@by_time, @events.filter(event => not @plan.background.has(event.action)))
   claim every j, later in @by_action {
     every earlier in @by_action[..j] {
       not sorts_before(later, earlier.action, earlier.at.micros())
     }
   }
-  claim every j, later in @by_time {
-    every earlier in @by_time[..j] { earlier.at >= later.at }
+  claim is_newest_first(@by_time) and is_newest_first(@ties) and are_ties(@plan, @by_time, @ties)
+
+spec fn is_newest_first(events: [Mark]) -> Bool {
+  every j, later in events {
+    every earlier in events[..j] { earlier.at >= later.at }
   }
+}
+
+// The funnel depends on none of them, and there's one for each time when such an event has company.
+spec fn are_ties(plan: Plan, events: [Mark], ties: [Mark]) -> Bool {
+  (every tie in ties { events.has(tie) and not plan.depends_on(tie.action) })
+    and every event in events {
+      plan.depends_on(event.action)
+        or (every other in events { other.at != event.at or other == event })
+        or any tie in ties { tie.at == event.at }
+    }
+}
 
 spec fn sorts_before(event: Mark, action: Action, time: Micros) -> Bool {
   event.action < action or (event.action == action and event.at.micros() < time)
 }
 
-pub fn Index.new(events: [Mark], background: [Action], names: Set<Text>) -> Index {
+pub fn Index.new(events: [Mark], plan: Plan, names: Set<Text>) -> Index {
   proved require every event in events { event.action < names.size }
-  claim identical(result.events, events) and result.background == background
+  claim identical(result.events, events) and result.plan == plan
 
   var by_time = copy events
-  if not background.is_empty() { by_time.retain(event => not background.has(event.action)) }
+  if not plan.background.is_empty() {
+    by_time.retain(event => not plan.background.has(event.action))
+  }
+
   by_time.sort_by(event => (-event.at.micros(), names.key_at(event.action)[..]))
+  ties = ties_among(by_time, plan)
   Index {
     events,
     by_action: events.sorted_by(event => (event.action, event.at)),
     by_time,
-    background: proof_only(background),
+    ties,
+    plan: proof_only(plan),
   }
+}
+
+fn ties_among(events: [Mark], plan: Plan) -> List<Mark> {
+  proved require is_newest_first(events)
+  claim is_newest_first(result) and are_ties(plan, events, result)
+
+  var ties = List<Mark>()
+  for i, event in events {
+    invariant is_newest_first(ties)
+    invariant every tie in ties { events[..i].has(tie) and not plan.depends_on(tie.action) }
+    invariant every done in events[..i] {
+      plan.depends_on(done.action)
+        or (every other in events { other.at != done.at or other == done })
+        or any tie in ties { tie.at == done.at }
+    }
+
+    has_company = events.get(i - 1)?.at == event.at or events.get(i + 1)?.at == event.at
+    if has_company and ties.last()?.at != event.at and not plan.depends_on(event.action) {
+      ties.push(event)
+    }
+  }
+
+  ties
 }
 
 // Returns the last event with this action that came before `limit`.
@@ -78,16 +122,30 @@ pub fn Index.first_after(self, action: Action, time: Moment) -> Mark? {
 // one whose name sorts first.
 pub fn Index.last_up_to(self, time: Moment) -> Mark? {
   claim if result is some(found) {
-    @events.has(found) and found.at <= time and not @background.has(found.action)
+    @events.has(found) and found.at <= time and not @plan.background.has(found.action)
   }
 
   claim every event in @events {
-    if event.at <= time and not @background.has(event.action) {
+    if event.at <= time and not @plan.background.has(event.action) {
       result is some(found) and event.at <= found.at
     }
   }
 
   @by_time.get(@by_time.partition_point(event => event.at > time))
+}
+
+// Returns an event with the step's time whose action the funnel doesn't mention. Of several, it's
+// the one whose name sorts first.
+pub fn Index.tied_with(self, step: Mark) -> Mark? {
+  proved require @events.has(step), @plan.depends_on(step.action), @plan.keeps_background_apart()
+  claim (result is not none)
+    == @events.any(event => event.at == step.at and not @plan.mentions(event.action))
+  claim if result is some(found) {
+    @events.has(found) and found.at == step.at and not @plan.mentions(found.action)
+  }
+
+  event = try @ties.get(@ties.partition_point(tie => tie.at > step.at))
+  if event.at == step.at { event } else { none }
 }
 
 // Returns whether some event with this time and action isn't one of the attempt's steps.

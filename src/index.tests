@@ -1,4 +1,5 @@
 import random
+import ./attempts { Limits, Stage }
 
 test "each lookup finds what going over every event would" {
   var rng = random.new(each(0..200))
@@ -8,7 +9,10 @@ test "each lookup finds what going over every event would" {
 
   background: List<Action> = each([], [1], [2, 0])
   foreground = events.filter(event => not background.has(event.action))
-  index = Index.new(events, background, Set.of<Text>(["c", "b", "a"]))
+  hour = Limits { within: 1h, unless: [] }
+  step = rng.below(4)
+  plan = Plan { stages: [Stage { action: step, limits: hour }], overall: hour, background }
+  index = Index.new(events, plan, Set.of<Text>(["c", "b", "a"]))
   for action in 0..4 {
     own = events.filter(event => event.action == action).sorted_by(event => event.at)
     for micros in -1..7 {
@@ -22,5 +26,10 @@ test "each lookup finds what going over every event would" {
       expect index.last_up_to(at)
         == foreground.filter(event => event.at <= at).max_by(event => (event.at, event.action))
     }
+  }
+
+  for mark in foreground.filter(event => event.action == step) {
+    others = foreground.filter(event => event.at == mark.at and event != mark)
+    expect index.tied_with(mark) == others.max_by(event => event.action)
   }
 }

@@ -18,7 +18,7 @@ fn minutes(events: [(Int, Int)]) -> List<List<Int>> {
 
   plan = Plan { stages, overall: hour }
   marks = events.map(((n, action)) => Mark { at: minute(n), action })
-  index = Index.new(marks, [], Set.of<Text>(["view", "add", "pay"]))
+  index = Index.new(marks, plan, Set.of<Text>(["view", "add", "pay"]))
   var sweep = Sweep.new(plan, index), attempts = List<List<Int>>()
   for start in [20, 10, 0] {
     attempt = sweep.furthest_in(Period { start: minute(start), end: minute(start + 10) })

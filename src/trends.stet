@@ -108,7 +108,7 @@ pub fn attempt_in(plan: Plan, timeline: [Mark], names: Set<Text>, period: Period
   proved require period.start < period.end, is_searchable(timeline, names)
   claim is_furthest_in(plan, timeline, period, result)
 
-  index = Index.new(period.events_in_reach(plan, timeline), plan.background, names)
+  index = Index.new(period.events_in_reach(plan, timeline), plan, names)
   var sweep = Sweep.new(plan, index)
   sweep.furthest_in(period)
 }
@@ -134,7 +134,7 @@ fn add_shopper(
   proof only_starts_count(plan, events, timeline, boundaries)
   if events.is_empty() { return }
 
-  index = Index.new(events, plan.background, names)
+  index = Index.new(events, plan, names)
   var sweep = Sweep.new(plan, index), i = summaries.size
   while index.last_before(plan.stages[0].action, boundaries[i].micros()) is some(start) {
     invariant 0 <= i <= summaries.size and boundaries[i] <= sweep.period.start
@@ -163,7 +163,7 @@ fn add_attempt(
 ) {
   proved require summary.is_of(plan, names), is_attempt(plan, index.events, attempt)
   proved require every event in index.events { event.action < names.size }
-  proved require index.background == plan.background, plan.keeps_background_apart()
+  proved require index.plan == plan, plan.keeps_background_apart()
   claim summary.is_of(plan, names)
   claim every step in 0..plan.stages.size {
     summary.shoppers_at(step) == (old summary).shoppers_at(step) + Int(attempt.size > step)

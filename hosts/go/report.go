@@ -32,7 +32,9 @@ type Delays struct {
 // An Exit counts the shoppers whose attempts ended in the same way.
 type Exit struct {
 	// Action is the one that disqualified them, or else their last before time ran out.
-	// The funnel's Background actions don't count.
+	// The funnel's Background actions don't count. If nothing came after their last step, an action
+	// with that step's time counts as the last, unless the funnel names it. It may really have come
+	// just before the step.
 	Action       string
 	Disqualified bool
 	Shoppers     int

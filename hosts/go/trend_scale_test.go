@@ -134,3 +134,27 @@ func TestLargeTrendWithBackgroundActions(t *testing.T) {
 		expectSteps(t, period.Steps, []int{1, 0, 0}, exitsAt{"view": {{"help", false, 1}}})
 	}
 }
+
+// Every period's attempt has the same last step, so going over that instant's events for each exit
+// would cost the events times the periods. Those that can't be the exit sort first.
+func TestLargeTrendWithACrowdedLastStep(t *testing.T) {
+	for exit, crowd := range map[string][]string{
+		"add":  {"add", "empty", "heartbeat"},
+		"help": {"add", "empty", "heartbeat", "search", "help"},
+	} {
+		store, funnel := shop(t), basketFunnel("heartbeat")
+		funnel.Within = 365 * day
+		expect(t, store.AddFunnel("slow", funnel), nil)
+		var events []Event
+		for n, when := range split(*size)[:*size] {
+			events = append(events,
+				Event{fmt.Sprint(n), "robot", "view", when},
+				Event{fmt.Sprint("last", n), "robot", crowd[n%len(crowd)], year.End},
+			)
+		}
+		must(store.Record(events...))
+		for _, period := range cheapTrend(t, store, "slow", *size/100).Periods {
+			expectSteps(t, period.Steps, []int{1, 1, 0}, timedOut("add", exit))
+		}
+	}
+}
