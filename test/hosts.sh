@@ -24,3 +24,9 @@ test "$(go run .)" = "1 paid, typically after 9m0s
 1 gave up after size guide
 Wednesday: 0 paid, complete: true
 Thursday: 1 paid, complete: false"
+
+# Run it again at other times, in the zones that come with Go.
+sed -e 's/now := .*/now := clock/' -e 's/store\.Trend(/spyOnTrend(store, /' main.go > example.go
+rm main.go
+cp "$package/../../test/example/days_test.go" .
+ZONEINFO="$(go env GOROOT)/lib/time/zoneinfo.zip" go test -count=1 .
