@@ -3,6 +3,7 @@
 package main
 
 import (
+	"archive/zip"
 	"fmt"
 	"io"
 	"os"
@@ -69,6 +70,50 @@ func TestDaysWhenTheClocksChange(t *testing.T) {
 		}
 		if !strings.HasSuffix(printed, chart(day.yesterday, day.today)) || !slices.Equal(inUTC, day.inUTC) {
 			t.Errorf("%s, %s: got the boundaries %v, and\n%s", day.zone, day.date, inUTC, printed)
+		}
+	}
+}
+
+// dateChanges returns each time within a few days of noon that its zone reached a new date, and the
+// position of noon's own. No zone has done so off the quarter hour in the years that are tested.
+func dateChanges(noon time.Time) (changes []time.Time, today int) {
+	start := noon.Add(-72 * time.Hour)
+	reached := start.Format(time.DateOnly)
+	for when := start; when.Sub(noon) < 48*time.Hour; when = when.Add(15 * time.Minute) {
+		if date := when.Format(time.DateOnly); date > reached {
+			if when.Before(noon) {
+				today = len(changes)
+			}
+			changes, reached = append(changes, when), date
+		}
+	}
+	return changes, today
+}
+
+// These years have skipped and repeated midnights on both sides of UTC, clocks that went back to
+// the day before (St Johns, 2010), a skipped date (Apia, 2011) and a leap day.
+func TestEachDayIsOneLocalDateInEveryZone(t *testing.T) {
+	zones := must(zip.OpenReader(os.Getenv("ZONEINFO")))
+	defer zones.Close()
+	for _, file := range zones.File {
+		zone := must(time.LoadLocation(file.Name))
+		for _, year := range []int{2010, 2011, 2027, 2028} {
+			for day := 1; day <= 366; day++ {
+				noon := time.Date(year, 1, day, 12, 0, 0, 0, zone)
+				_, before := noon.Add(-48 * time.Hour).Zone()
+				_, after := noon.Add(24 * time.Hour).Zone()
+				if before == after && day < 366 {
+					continue
+				}
+
+				changes, today := dateChanges(noon)
+				want := changes[today-1 : today+2]
+				printed, got := runAt(noon)
+				if !slices.EqualFunc(got, want, time.Time.Equal) ||
+					!strings.HasSuffix(printed, chart(want[0].Weekday(), noon.Weekday())) {
+					t.Errorf("%v, %v: got %v, want %v, and it printed\n%s", zone, noon, got, want, printed)
+				}
+			}
 		}
 	}
 }
