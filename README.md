@@ -32,6 +32,19 @@ func check(err error) {
 	}
 }
 
+// startOfDay returns the first instant of the local date that's some days after t's. The clocks may
+// skip or repeat midnight, and then time.Date and AddDate can be an hour out.
+func startOfDay(t time.Time, days int) time.Time {
+	date := time.Date(t.Year(), t.Month(), t.Day()+days, 0, 0, 0, 0, time.UTC)
+
+	// Begin before that date has in any zone, and go on until the local clock reaches it.
+	for start := date.Add(-24 * time.Hour).In(t.Location()); ; start = start.Add(time.Minute) {
+		if _, offset := start.Zone(); start.Unix()+int64(offset) >= date.Unix() {
+			return start
+		}
+	}
+}
+
 func main() {
 	store, err := funnel.New()
 	check(err)
@@ -66,9 +79,10 @@ func main() {
 		fmt.Println(exit.Shoppers, "gave up after", exit.Action) // 1 gave up after size guide
 	}
 
-	// A daily trend of yesterday and today, between local midnights.
-	today := time.Date(now.Year(), now.Month(), now.Day(), 0, 0, 0, 0, time.Local)
-	trend, err := store.Trend("checkout", []time.Time{today.AddDate(0, 0, -1), today, today.AddDate(0, 0, 1)}, now)
+	// A daily trend of yesterday and today, by local dates.
+	today, tomorrow := startOfDay(now, 0), startOfDay(now, 1)
+	yesterday := startOfDay(today.Add(-time.Second), 0)
+	trend, err := store.Trend("checkout", []time.Time{yesterday, today, tomorrow}, now)
 	check(err)
 	for _, day := range trend.Periods {
 		fmt.Printf("%v: %d paid, complete: %v\n", day.Start.Local().Weekday(), day.Steps[2].Shoppers, day.Complete)
@@ -155,7 +169,7 @@ Calls:
 - That the rule for events with the same time gives just what their best order would, and that a shopper is in progress exactly if their next step would count.
 - That a shopper's long past doesn't slow a read of all time, except in the cases under Speed, and that a trend takes only a few times as long as one `PeriodReport` of its span.
 - Which reason and index a refusal gives.
-- The Go package. Its tests cover times and limits to the microsecond, bad UTF-8 in each argument, and goroutines that share a store or close it during other calls or record during a trend, under the race detector. The example above is run in a service that vendors the package. That `Close` frees the memory was only measured by hand, and the process may keep much of it for reuse.
+- The Go package. Its tests cover times and limits to the microsecond, bad UTF-8 in each argument, and goroutines that share a store or close it during other calls or record during a trend, under the race detector. The example above is run in a service that vendors the package, and in every zone around each change of its clocks in four different years. That `Close` frees the memory was only measured by hand, and the process may keep much of it for reuse.
 
 **These are checked at run time:** that a counter doesn't overflow, that the store has fewer than about four billion events, sessions or actions, and that there's memory for it. If such a check fails, the store is lost, and that call and later ones return `ErrClosed`. The store has no memory limit of its own, so the system may kill the whole process first.
 
