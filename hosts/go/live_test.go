@@ -2,7 +2,6 @@ package funnel
 
 import (
 	"fmt"
-	"slices"
 	"testing"
 	"time"
 )
@@ -34,18 +33,12 @@ func readTime(t *testing.T, opening []string, past int, change func(*Store, int)
 	}
 	must(store.Record(events...))
 
-	// The median leaves out the rounds that the machine interrupted.
-	times := make([]time.Duration, 101)
-	for i := range times {
-		start := time.Now()
+	return typicalTime(101, func(i int) {
 		change(store, past+i)
 		must(store.Counts("checkout"))
 		must(store.Attempt("checkout", "robot"))
 		must(store.Report("checkout", minute(past+1000)))
-		times[i] = time.Since(start)
-	}
-	slices.Sort(times)
-	return times[len(times)/2]
+	})
 }
 
 func TestALongPastDoesNotSlowReads(t *testing.T) {
