@@ -2,6 +2,7 @@ package funnel
 
 import (
 	"fmt"
+	"math/rand"
 	"slices"
 	"testing"
 	"time"
@@ -49,6 +50,54 @@ func TestAnOpenTabDoesNotSlowALongFunnel(t *testing.T) {
 			if long := heartbeatTime(t, funnel, 30*day, beats); long > 4*short {
 				t.Fatalf("each of %d heartbeats took %v, against %v with a limit of an hour", beats, long, short)
 			}
+		}
+	}
+}
+
+// idleTime draws some funnels and a shopper, who then only does things that aren't steps and don't
+// disqualify. It returns how long a few more of those and a read take, after `past` of them.
+func idleTime(t *testing.T, seed int64, past int) time.Duration {
+	random := rand.New(rand.NewSource(seed))
+	store := shop(t)
+	defer store.Close()
+	idle := []string{"heartbeat", "scroll", "search"}[:1+random.Intn(3)]
+	for n := range 1 + random.Intn(3) {
+		funnel := basketFunnel(idle[:random.Intn(len(idle)+1)]...)
+		funnel.Within = time.Duration(7+random.Intn(3000)) * day
+		expect(t, store.AddFunnel(fmt.Sprint(n), funnel), nil)
+	}
+
+	// A funnel that needed those actions no longer counts once it's removed.
+	gone := Funnel{Steps: []Step{{Action: idle[0]}}, Within: day, Unless: idle[1:]}
+	expect(t, store.AddFunnel("gone", gone), nil)
+	expect(t, store.RemoveFunnel("gone"), nil)
+	expect(t, store.Join("0", "1"), nil)
+
+	// The clock is in whole seconds, so some or all of the events may share a time.
+	gap := []time.Duration{0, time.Millisecond, 5 * time.Second}[random.Intn(3)]
+	sent := 0
+	send := func(count int, actions ...string) {
+		events := make([]Event, count)
+		for i := range events {
+			when := noon.Add(time.Duration(sent) * gap).Truncate(time.Second)
+			events[i] = Event{fmt.Sprint(sent), fmt.Sprint(sent % 2), actions[sent%len(actions)], when}
+			sent++
+		}
+		must(store.Record(events...))
+		must(store.Counts("0"))
+		must(store.Attempt("0", "0"))
+	}
+	send(random.Intn(7), "view", "add", "empty", "pay", "add", "pay")
+	send(past, idle...)
+	batch := 1 + random.Intn(3)
+	return typicalTime(101, func(int) { send(batch, idle...) })
+}
+
+func TestIdleEventsCostNoMoreAsTheyPileUp(t *testing.T) {
+	const past = 50_000
+	for seed := range int64(24) {
+		if short, long := idleTime(t, seed, 0), idleTime(t, seed, past); long > 5*short {
+			t.Errorf("seed %d: %v at first, but %v after %d events", seed, short, long, past)
 		}
 	}
 }
