@@ -18,6 +18,7 @@
 13. A trend's cost grows with the events plus the periods, and not with their product, even if the funnel's `Within` spans many periods, and however many events share a time.
 14. No report lists one of its funnel's background actions as an exit.
 15. A funnel answers as if the events with its background actions hadn't happened, and other funnels still see them. Having no background actions costs a funnel no time.
+16. Recording events and reading the counts after each takes time that grows only with their number, whatever the `Within`, if they arrive in order and are neither steps nor disqualifying in any funnel.
 
 ## Other rules
 - Names and IDs are non-empty UTF-8, and are compared byte for byte. An ID is unique across all sessions.

@@ -167,7 +167,7 @@ Calls:
   - with a funnel's background events, and had they never been recorded
 - That one funnel's background actions can still be another's exits.
 - That the rule for events with the same time gives just what their best order would, and that a shopper is in progress exactly if their next step would count.
-- That a shopper's long past doesn't slow a read of all time, except in the cases under Speed, and that a trend takes only a few times as long as one `PeriodReport` of its span.
+- That a shopper's long past doesn't slow a read of all time, except in the cases under Speed, that an open tab doesn't slow `Counts`, and that a trend takes only a few times as long as one `PeriodReport` of its span.
 - Which reason and index a refusal gives.
 - The Go package. Its tests cover times and limits to the microsecond, bad UTF-8 in each argument, and goroutines that share a store or close it during other calls or record during a trend, under the race detector. The example above is run in a service that vendors the package, and in every zone around each change of its clocks in four different years. That `Close` frees the memory was only measured by hand, and the process may keep much of it for reuse.
 
@@ -177,6 +177,8 @@ Calls:
 On one core, with a million shoppers, three million shuffled events and one funnel, the store took 200,000 to 300,000 events a second while being counted after each 1,000. A report took 0.1 to 0.3 s, and the store held about 700 MiB. To repeat that, run `go test -v -run Large . -size 1000000` in hosts/go.
 
 A read brings every funnel up to date, by searching each changed shopper's events from one `Within` before their earliest change. So a long past takes no time, but a robot with many events inside that time slows each read after it acts, by about 30 ns an event for each funnel. A read searches a shopper's whole past if a change took steps away from them, or joined them to a shopper with fewer events whom the store met first.
+
+An event that's neither a step nor disqualifying in any funnel causes no search, so long as it's no earlier than the shopper's others. So an open tab's 40,000 heartbeats, with `Counts` after each, took about 0.05 s whatever the `Within`, and 80,000 took twice that. `Report` still goes over the events within an unfinished attempt's time, at 1 to 2 ns each. With a report after each, those 40,000 took about 1 s under a limit of 30 days, and 80,000 took 5 s.
 
 A period's report visits every shopper, and sorts their events from its start to one `Within` after its end. A trend does that twice, once for all of its periods and once for the whole span, so its cost grows with the events plus the periods. That holds even if `Within` spans many periods. With 200,000 shoppers and 1.5 million events over a year, the year's report took about 60 ms, and a trend of 365 days 140 ms. A trend of three steps needs about 500 bytes a period while it runs, which the store then keeps for reuse.
 

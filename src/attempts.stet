@@ -25,6 +25,12 @@ pub fn Plan.depends_on(self, action: Action) -> Bool {
     or @stages.any(stage => stage.limits.unless.has(action))
 }
 
+pub fn Plan.dependencies(self) -> List<Action> {
+  claim every action: Action { result.has(action) == @depends_on(action) }
+
+  @overall.unless + @stages.flat_map(stage => stage.limits.unless + [stage.action])
+}
+
 pub fn Plan.mentions(self, action: Action) -> Bool {
   @depends_on(action) or @background.has(action)
 }

@@ -3,8 +3,11 @@
 // A change only notes its shopper, who's revised before the next read. So a busy shopper whose
 // events come one at a time costs one search for each read, and not one for each event.
 
-import ./attempts { Mark, Plan, is_furthest, is_in_order }
-import ./revisions { is_furthest_before, is_in_order_before, past_is_unchanged, put_in_order }
+import ./attempts { Action, Mark, Plan, is_furthest, is_in_order }
+import ./revisions {
+  idle_event_changes_no_attempt, is_furthest_before, is_in_order_before, past_is_unchanged,
+  put_in_order,
+}
 import ./tallies { Shopper, Tally }
 
 // No event is earlier, since arithmetic on times stops at the ends of their range.
@@ -16,6 +19,8 @@ pub type Ledger {
   // Who has changed since they were last revised, and from what time onward.
   pub readonly changed: Map<Shopper, Moment> = Map(),
   pub readonly tallies: Map<Text, Tally> = Map(),
+  // The actions that some funnel depends on. An event with any other is idle.
+  dependencies: Set<Action> = Set(),
 }
   claim every shopper, timeline in @timelines {
     if @changed.get(shopper) is some(since) {
@@ -26,6 +31,11 @@ pub type Ledger {
   }
   claim every shopper, _ in @changed { shopper < @timelines.size }
   claim every _, tally in @tallies { is_current(tally, @timelines, @changed) }
+  claim every _, tally in @tallies {
+    every action: Action {
+      not tally.plan.depends_on(action) or @dependencies.has(action)
+    }
+  }
 
 // The tally has the furthest attempt of every shopper, apart from their changes.
 pub spec fn is_current(
@@ -70,9 +80,17 @@ pub fn Ledger.add_event(edit self, shopper: Shopper, event: Mark) {
     (old @timelines).with_item_at(shopper, old @timelines[shopper] + [event]),
   )
 
-  since = min(@changed.get(shopper) else event.at, event.at)
+  is_late = @timelines[shopper].last() is some(last) and event.at < last.at
   spec before = @timelines[shopper]
   @timelines[shopper].push(event)
+
+  // An idle event that's in order, such as an open tab's heartbeat, leaves nothing to revise.
+  if not is_late and not @dependencies.has(event.action) {
+    proof idle_event_changes_no_attempt(before, event)
+    return
+  }
+
+  since = min(@changed.get(shopper) else event.at, event.at)
   proof past_is_unchanged(before, @timelines[shopper], since)
   @changed[shopper] = since
 }
@@ -122,6 +140,7 @@ pub fn Ledger.add_funnel(edit self, name: Str, take plan: Plan) {
     tally.revise(shopper, timeline, beginning)
   }
 
+  @dependencies.extend(tally.plan.dependencies())
   @tallies[name] = tally
 }
 
@@ -132,7 +151,14 @@ pub fn Ledger.remove_funnel(edit self, name: Str) -> Bool {
     other == name or identical(@tallies.get(other), (old @tallies).get(other))
   }
 
-  @tallies.swap_remove(name) is not none
+  removed = @tallies.swap_remove(name) else return false
+  for action in removed.plan.dependencies() {
+    if not @tallies.any((_, tally) => tally.plan.depends_on(action)) {
+      @dependencies.swap_remove(action)
+    }
+  }
+
+  true
 }
 
 pub fn Ledger.tally(self, name: Str) -> read Tally? {

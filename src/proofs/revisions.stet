@@ -31,6 +31,15 @@ pub proof fn past_is_unchanged(a: [Mark], b: [Mark], since: Moment) {
   }
 }
 
+pub proof fn idle_event_changes_no_attempt(events: [Mark], event: Mark) {
+  claim every plan: Plan {
+    every attempt: List<Mark> {
+      plan.depends_on(event.action)
+        or is_attempt(plan, events, attempt) == is_attempt(plan, events + [event], attempt)
+    }
+  }
+}
+
 spec fn is_recent(plan: Plan, attempt: [Mark], since: Moment) -> Bool {
   attempt.size == 0 or since - attempt[0].at <= plan.overall.within
 }
