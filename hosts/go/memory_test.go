@@ -36,6 +36,7 @@ func expectToFit(t *testing.T, load traffic) {
 		for at := 0; at < len(events); at += 1000 {
 			must(store.Record(events[at:min(at+1000, len(events))]...))
 		}
+		must(store.Counts("0"))
 	}
 	must(store.Trend("0", split(12), year.End))
 
@@ -46,4 +47,18 @@ func expectToFit(t *testing.T, load traffic) {
 
 func TestOnePageVisitsFitTheAdvisedMemory(t *testing.T) {
 	expectToFit(t, traffic{sessions: 47_000, eventsEach: 1, funnels: 1, steps: 3, nameSize: 36})
+}
+
+// Lists and tables grow by doubling, so they're fullest at a power of two and emptiest just after.
+func TestAnyTrafficFitsTheAdvisedMemory(t *testing.T) {
+	for _, sessions := range []int{2048, 2049} {
+		for _, eventsEach := range []int{1, 2, 3, 4, 5, 9, 17} {
+			for _, funnels := range []int{1, 10} {
+				expectToFit(t, traffic{sessions, eventsEach, funnels, max(eventsEach, 3), 36})
+			}
+			for _, nameSize := range []int{36, 130} {
+				expectToFit(t, traffic{sessions, eventsEach, 2, 3, nameSize})
+			}
+		}
+	}
 }
