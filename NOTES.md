@@ -28,7 +28,7 @@
 - The order of a funnel's background actions and any repeats make no difference, and no event need have them. An empty name or bad UTF-8 among them is refused with no index. `ErrBackgroundInUse` has the index of the step that names the action, or none if the funnel's own `Unless` does.
 - Joining a session to itself, or repeating a join, does nothing.
 - A report's `now` only decides who's still in progress, and whether a period is complete. Events that are dated after it count too, however far ahead, since checking clocks is the service's job.
-- No visit is forgotten until the store is closed, and the service has to replay its events and joins after a restart. With one funnel, that's about 200 to 250 bytes an event, and each further funnel adds at least 24 bytes a session.
+- No visit is forgotten until the store is closed, and the service has to replay its events and joins after a restart.
 - Boundaries are cut to microseconds before they're compared, and come back cut and in UTC.
 - Of several faults in a call about periods, bad UTF-8 or a bad time is reported first, then too few boundaries or the first that's out of order, and then an unknown funnel. Only a trend's boundary has an index.
 - A shopper whose furthest attempt has ended stays in that step's exits while a new attempt is less far along.

@@ -168,6 +168,7 @@ Calls:
 - That one funnel's background actions can still be another's exits.
 - That the rule for events with the same time gives just what their best order would, and that a shopper is in progress exactly if their next step would count.
 - That a shopper's long past doesn't slow a read of all time, except in the cases under Speed, that an open tab doesn't slow `Counts`, and that a trend takes only a few times as long as one `PeriodReport` of its span.
+- That the allowances under Memory cover what a store of thousands of sessions reserves. Larger ones were measured by hand.
 - Which reason and index a refusal gives.
 - The Go package. Its tests cover times and limits to the microsecond, bad UTF-8 in each argument, and goroutines that share a store or close it during other calls or record during a trend, under the race detector. The example above is run in a service that vendors the package, and in every zone around each change of its clocks in four different years. That `Close` frees the memory was only measured by hand, and the process may keep much of it for reuse.
 
@@ -183,6 +184,29 @@ An event that's neither a step nor disqualifying in any funnel causes no search,
 A period's report visits every shopper, and sorts their events from its start to one `Within` after its end. A trend does that twice, once for all of its periods and once for the whole span, so its cost grows with the events plus the periods. That holds even if `Within` spans many periods. With 200,000 shoppers and 1.5 million events over a year, the year's report took about 60 ms, and a trend of 365 days 140 ms. A trend of three steps needs about 500 bytes a period while it runs, which the store then keeps for reuse.
 
 A few background actions add no time that could be measured, but the list is searched from its start. With a million shoppers, a report took 50 ms with none or two, 70 ms with 100 and 250 ms with 1,000.
+
+## Memory
+The store forgets no visit until it's closed, and has no limit of its own. To size a machine, add these up, and leave room for the service itself:
+
+| For each | Allow, in bytes |
+|-|-:|
+| Store | 200,000 |
+| Event, including a background one | 230 |
+| Session, even once it's joined | 260 |
+| Session, again for each funnel of up to three steps | 120 |
+| Session, again for each step after a funnel's third | 150 |
+| Byte past the 36th, in an event's ID or a session's name | 2 |
+
+So three million one-page visits and one funnel of three steps need about 3,000,000 × (230 + 260 + 120) bytes, or 1,750 MiB. The figures suppose batches of about 1,000 events, and few different actions. They cover the worst cases that were measured, when the store's tables have just doubled and every session takes every step, so a store usually uses less.
+
+These are a process's measured peaks on Linux, with three million events, 36-character IDs and session names, and funnels of three steps. It read the counts after each 1,000 events, and then asked for a report and a year's trend.
+
+| Sessions | Funnels | Peak, in MiB | Bytes an event | Allowed above, in MiB |
+|-:|-:|-:|-:|-:|
+| 3,000,000 | 1 | 1,100 | 385 | 1,750 |
+| 1,000,000 | 1 | 640 | 220 | 1,020 |
+| 300,000 | 1 | 510 | 175 | 770 |
+| 1,000,000 | 10 | 1,400 | 490 | 2,050 |
 
 ## Where things are
 | Path | What it has |

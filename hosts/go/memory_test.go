@@ -9,9 +9,11 @@ import (
 // In this traffic, every session takes as many of each funnel's steps as it has events for.
 type traffic struct{ sessions, eventsEach, funnels, steps, nameSize int }
 
-// advice returns the bytes that NOTES.md tells a service to allow.
+// advice returns the bytes that README.md tells a service to allow.
 func (load traffic) advice() int {
-	return load.sessions * (250*load.eventsEach + 24*(load.funnels-1))
+	longName := 2 * max(load.nameSize-36, 0)
+	event, session, funnel := 230+longName, 260+longName, 120+150*max(load.steps-3, 0)
+	return 200_000 + load.sessions*(load.eventsEach*event+session+load.funnels*funnel)
 }
 
 // expectToFit checks that the advice covers all that a store reserves, and isn't twice too much.
