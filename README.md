@@ -104,7 +104,14 @@ func main() {
 | `Trend` | A period's report for each boundary and the next, including empty ones, and one for the whole span. All come from one state of the store. Boundaries needn't be evenly spaced. |
 | `PeriodAttempt` | The attempt that a period's report uses for one session's shopper. |
 
-Goroutines may share a store, and their calls take turns. `go doc -all` in hosts/go has the details and the errors.
+`go doc -all` in hosts/go has the details and the errors.
+
+## Charts hold up collection
+Goroutines may share a store, and their calls take turns. So `Record` waits for the call that's under way and those ahead of it, with no time limit. Allow one trend's time for each goroutine that's asking for them, and one or two more.
+
+With a million shoppers and three million events, a year's daily trend took 0.6 to 1.4 s. While one goroutine asked for it over and over, a `Record` waited up to 3 s, and as few as 9 single events were recorded in 10 s. With four asking, it waited up to 7 s.
+- **Record in batches.** A batch waits just once, however many events it has. Queue events as they come, and have one goroutine pass all that are waiting to `Record`, so that no shopper's request waits for the store.
+- **Keep a chart's answer, and reuse it.** Refresh it from one goroutine, say once a minute, and not for each viewer. A report or a trend is a copy, which later calls don't change.
 
 ## How shoppers are counted
 - **An attempt** takes the steps in order, each with an event of its own. Other actions may come between them.

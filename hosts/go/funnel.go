@@ -67,6 +67,8 @@ func (s *Store) RemoveFunnel(name string) error {
 
 // Record takes events in any order, and returns how many of them hadn't been delivered before.
 // If one is refused, none is recorded, and the error is an *ItemError that says which.
+//
+// It waits for any report or trend that's ahead of it. A batch waits just once.
 func (s *Store) Record(events ...Event) (added int, err error) {
 	var args arguments
 	defer args.Unpin()

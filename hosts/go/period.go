@@ -57,6 +57,9 @@ func (s *Store) PeriodReport(name string, period Period, now time.Time) (report 
 // Trend returns a report for each boundary and the next, and one for the whole span, all from one
 // state of the store. The boundaries needn't be evenly spaced, but each has to be after the one
 // before it. If one is refused, the error is an *ItemError that says which.
+//
+// Record and every other call wait while it runs, which takes about a second with a million
+// shoppers. So keep its answer for reuse.
 func (s *Store) Trend(name string, boundaries []time.Time, now time.Time) (trend Trend, err error) {
 	var args arguments
 	defer args.Unpin()

@@ -20,7 +20,8 @@ import (
 var _ embed.FS
 
 // A Store holds events and funnels in memory. Make one with New. Any number of goroutines may
-// use it, and their calls take turns.
+// use it, and their calls take turns. So Record waits behind reports and trends, which with a
+// million shoppers can mean several seconds. Record in batches, and keep a chart's answer for reuse.
 type Store struct {
 	mutex sync.Mutex
 	// The library keeps pointers to these, so they're in C's memory. They're nil once it's closed.
