@@ -1,6 +1,6 @@
 # Notes
 ## Open questions
-- Should a funnel be refused if a background action is also one of its steps, or in one of its `Unless` lists? The ticket for background actions doesn't say, and for now it is, with `ErrBackgroundInUse`. Passing over such an action would count shoppers after a disqualifying action (rule 5), or leave out those who took the step (rule 10). Heeding it could list it as an exit (rule 14), and wouldn't be passing over it (rule 15).
+- Should rule 16 also cover a `Report` after each event? The ticket on open tabs only speaks of reading the counts, so for now it doesn't. README.md's Speed says what that costs.
 
 ## What must always hold
 1. A shopper counts at most once per step, however often they try and however many sessions they have.
@@ -19,6 +19,7 @@
 14. No report lists one of its funnel's background actions as an exit.
 15. A funnel answers as if the events with its background actions hadn't happened, and other funnels still see them. Having no background actions costs a funnel no time.
 16. Recording events and reading the counts after each takes time that grows only with their number, whatever the `Within`, if they arrive in order and are neither steps nor disqualifying in any funnel.
+17. A funnel is refused if one of its background actions is also a step or disqualifying.
 
 ## Other rules
 - Names and IDs are non-empty UTF-8, and are compared byte for byte. An ID is unique across all sessions.

@@ -186,7 +186,7 @@ On one core, with a million shoppers, three million shuffled events and one funn
 
 A read brings every funnel up to date, by searching each changed shopper's events from one `Within` before their earliest change. So a long past takes no time, but a robot with many events inside that time slows each read after it acts, by about 30 ns an event for each funnel. A read searches a shopper's whole past if a change took steps away from them, or joined them to a shopper with fewer events whom the store met first.
 
-An event that's neither a step nor disqualifying in any funnel causes no search, so long as it's no earlier than the shopper's others. So an open tab's 40,000 heartbeats, with `Counts` after each, took about 0.05 s whatever the `Within`, and 80,000 took twice that. `Report` still goes over the events within an unfinished attempt's time, at 1 to 2 ns each. With a report after each, those 40,000 took about 1 s under a limit of 30 days, and 80,000 took 5 s.
+An event that's neither a step nor disqualifying in any funnel causes no search, so long as it's no earlier than the shopper's others. So an open tab's 40,000 heartbeats, with `Counts` after each, took about 0.05 s whatever the `Within`, and 80,000 took twice that. `Report` still goes over the events within an unfinished attempt's time, at 1 to 2 ns each. With a report after each, those 40,000 took about 1 s under a limit of 30 days, and 80,000 took 5 s. If nothing came after a timed-out shopper's last step, it also goes over the events with that step's time, at about 15 ns each.
 
 A period's report visits every shopper, and sorts their events from its start to one `Within` after its end. A trend does that twice, once for all of its periods and once for the whole span, so its cost grows with the events plus the periods. That holds even if `Within` spans many periods. With 200,000 shoppers and 1.5 million events over a year, the year's report took about 60 ms, and a trend of 365 days 140 ms. A trend of three steps needs about 500 bytes a period while it runs, which the store then keeps for reuse.
 

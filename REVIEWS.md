@@ -1,4 +1,6 @@
 # Reviews
+The owner has since settled every question in the two reviews of 2027-01-08. README.md and NOTES.md say what holds today.
+
 ## 2027-01-08, of 98735e0
 **No bug was found.**
 
