@@ -165,7 +165,7 @@ Calls:
 **The proofs stop** at the exports of funnel.stet, so they leave out the Go package. That package cuts times and limits to microseconds, and makes calls take turns. It also refuses bad UTF-8, a time that's unset or out of range, and any call on a closed store. The proofs don't show that a call always returns. They take the claims of Stet's own libraries as given, including some that those libraries assume without proof.
 
 **These are only tested:**
-- **Which exits a report lists, how many shoppers are in each, and how many are in progress.** Their total is proved, and so is the rule for how one attempt ends, including when an action at the same time replaces the last step. Adding each shopper to the right figure isn't, and nor is giving that rule all of their events in a period.
+- **Which exits a report lists, how many shoppers are in each, and how many are in progress.** Their total is proved, and so is the rule for how one attempt ends, including when an action at the same time replaces the last step. Adding each shopper to the right figure isn't, and nor is telling that rule which actions the funnel names, or giving it all of their events in a period.
 - **The values of the median and the 90th percentile,** which of several simultaneous actions an exit names, and the order of exits that tie. For these and the figures above, 1,000 random histories are compared with a model that lists every attempt. The percentiles are also tried on longer lists.
 - **That two reports agree on more than their counts:**
   - when the same events and joins arrived in another order
