@@ -1,47 +1,10 @@
 package funnel
 
-import (
-	"testing"
-	"time"
-)
-
-func basketFunnel(background ...string) Funnel {
-	steps := []Step{{Action: "view"}, {Action: "add"}, {Action: "pay", Unless: []string{"empty"}}}
-	return Funnel{Steps: steps, Within: time.Hour, Background: background}
-}
-
-func noisyShop(t *testing.T, events ...Event) *Store {
-	t.Helper()
-	store := must(New())
-	t.Cleanup(store.Close)
-	expect(t, store.AddFunnel("checkout", basketFunnel("page leave", "heartbeat")), nil)
-	expect(t, must(store.Record(events...)), len(events))
-	return store
-}
-
-// pastTen returns an event that's some minutes after 10:00 on Monday.
-func pastTen(session, action string, minutes time.Duration) Event {
-	return did(session, action, at(monday, 10, minutes))
-}
-
-func reportAtNoon(store *Store, name string) []StepReport {
-	return must(store.Report(name, at(monday, 12, 0)))
-}
-
-// exitsAt has the exits of each step that has any.
-type exitsAt map[string][]Exit
-
-func expectSteps(t *testing.T, steps []StepReport, shoppers []int, exits exitsAt) {
-	t.Helper()
-	expect(t, each(steps, func(step StepReport) int { return step.Shoppers }), shoppers)
-	for _, step := range steps {
-		expect(t, step.Exits, append([]Exit{}, exits[step.Action]...))
-	}
-}
+import "testing"
 
 var stopsAtShipping = []Event{
-	pastTen("a", "view", 0), pastTen("a", "add", 5), pastTen("a", "shipping", 10),
-	pastTen("a", "heartbeat", 11), pastTen("a", "page leave", 12),
+	event("a", "view", minute(0)), event("a", "add", minute(5)), event("a", "shipping", minute(10)),
+	event("a", "heartbeat", minute(11)), event("a", "page leave", minute(12)),
 }
 
 func TestTheRealExit(t *testing.T) {
@@ -53,8 +16,9 @@ func TestTheRealExit(t *testing.T) {
 
 func TestOnlyBackgroundAfterTheStep(t *testing.T) {
 	store := noisyShop(t,
-		pastTen("a", "view", 0), pastTen("a", "search", 2), pastTen("a", "add", 5), pastTen("a", "page leave", 6),
-		pastTen("b", "view", 0), pastTen("b", "add", 5),
+		event("a", "view", minute(0)), event("a", "search", minute(2)),
+		event("a", "add", minute(5)), event("a", "page leave", minute(6)),
+		event("b", "view", minute(0)), event("b", "add", minute(5)),
 	)
 	expectSteps(t, reportAtNoon(store, "checkout"), []int{2, 2, 0}, exitsAt{"add": {{"add", false, 2}}})
 
@@ -65,42 +29,43 @@ func TestOnlyBackgroundAfterTheStep(t *testing.T) {
 
 func TestBackgroundInATie(t *testing.T) {
 	store := noisyShop(t,
-		pastTen("a", "view", 0), pastTen("a", "heartbeat", 10), pastTen("a", "search", 10),
-		pastTen("a", "size guide", 10), pastTen("a", "page leave", 60), pastTen("a", "help", 61),
+		event("a", "view", minute(0)), event("a", "heartbeat", minute(10)), event("a", "search", minute(10)),
+		event("a", "size guide", minute(10)), event("a", "page leave", minute(60)), event("a", "help", minute(61)),
 	)
 	expectSteps(t, reportAtNoon(store, "checkout"), []int{1, 0, 0}, exitsAt{"view": {{"search", false, 1}}})
 }
 
 func TestBackgroundWhilePayingOrDisqualified(t *testing.T) {
 	store := noisyShop(t,
-		pastTen("a", "view", 0), pastTen("a", "heartbeat", 1), pastTen("a", "add", 5),
-		pastTen("a", "page leave", 6), pastTen("a", "pay", 20),
-		pastTen("b", "view", 0), pastTen("b", "add", 5), pastTen("b", "empty", 10), pastTen("b", "page leave", 11),
+		event("a", "view", minute(0)), event("a", "heartbeat", minute(1)), event("a", "add", minute(5)),
+		event("a", "page leave", minute(6)), event("a", "pay", minute(20)),
+		event("b", "view", minute(0)), event("b", "add", minute(5)),
+		event("b", "empty", minute(10)), event("b", "page leave", minute(11)),
 	)
 	expectSteps(t, reportAtNoon(store, "checkout"), []int{2, 2, 1}, exitsAt{"add": {{"empty", true, 1}}})
 }
 
 func TestBackgroundWithALateEventAndAJoin(t *testing.T) {
-	store := noisyShop(t, pastTen("phone", "view", 0), pastTen("phone", "page leave", 30))
+	store := noisyShop(t, event("phone", "view", minute(0)), event("phone", "page leave", minute(30)))
 	expectExit := func(action string) {
 		t.Helper()
 		expectSteps(t, reportAtNoon(store, "checkout"), []int{1, 0, 0}, exitsAt{"view": {{action, false, 1}}})
 	}
 	expectExit("view")
 
-	must(store.Record(pastTen("phone", "search", 10)))
+	must(store.Record(event("phone", "search", minute(10))))
 	expectExit("search")
 
-	must(store.Record(pastTen("laptop", "help", 20), pastTen("laptop", "heartbeat", 40)))
+	must(store.Record(event("laptop", "help", minute(20)), event("laptop", "heartbeat", minute(40))))
 	expect(t, store.Join("laptop", "phone"), nil)
 	expectExit("help")
 }
 
 func TestBackgroundInATrend(t *testing.T) {
 	store := noisyShop(t,
-		did("a", "view", at(monday, 23, 50)), did("a", "add", at(monday, 23, 55)),
-		did("a", "shipping", at(tuesday, 0, 5)), did("a", "page leave", at(tuesday, 0, 6)),
-		did("a", "view", at(tuesday, 9, 0)), did("a", "heartbeat", at(tuesday, 9, 1)),
+		event("a", "view", at(monday, 23, 50)), event("a", "add", at(monday, 23, 55)),
+		event("a", "shipping", at(tuesday, 0, 5)), event("a", "page leave", at(tuesday, 0, 6)),
+		event("a", "view", at(tuesday, 9, 0)), event("a", "heartbeat", at(tuesday, 9, 1)),
 	)
 	now := at(wednesday, 12, 0)
 	trend := must(store.Trend("checkout", midnights[:3], now))

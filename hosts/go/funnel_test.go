@@ -4,61 +4,20 @@ import (
 	"errors"
 	"fmt"
 	"math"
-	"reflect"
 	"sync"
 	"testing"
 	"time"
 )
 
-var noon = time.Date(2027, 1, 7, 12, 0, 0, 0, time.UTC)
-
-var checkout = Funnel{
-	Steps: []Step{
-		{Action: "view"},
-		{Action: "add"},
-		{Action: "pay", Within: 30 * time.Minute, Unless: []string{"remove"}},
-	},
-	Within: time.Hour,
-	Unless: []string{"cancel"},
-}
-
-func minute(n int) time.Time { return noon.Add(time.Duration(n) * time.Minute) }
-
-func event(session, action string, n int) Event {
-	return Event{ID: fmt.Sprint(session, " ", action, " ", n), Session: session, Action: action, At: minute(n)}
-}
-
-func must[T any](value T, err error) T {
-	if err != nil {
-		panic(err)
-	}
-	return value
-}
-
-func expect[T any](t *testing.T, got, want T) {
-	t.Helper()
-	if !reflect.DeepEqual(got, want) {
-		t.Errorf("got %+v, want %+v", got, want)
-	}
-}
-
-func errorOf[T any](_ T, err error) error { return err }
-
-func shop(t *testing.T) *Store {
-	store := must(New())
-	t.Cleanup(store.Close)
-	expect(t, store.AddFunnel("checkout", checkout), nil)
-	return store
-}
-
 func TestEveryLimitReachesTheLibrary(t *testing.T) {
 	store := shop(t)
 	must(store.Record(
-		event("pays", "view", 0), event("pays", "add", 30), event("pays", "pay", 60),
-		event("late", "view", 0), event("late", "add", 61),
-		event("slow", "view", 0), event("slow", "add", 1), event("slow", "pay", 32),
-		event("cancels", "view", 0), event("cancels", "cancel", 1), event("cancels", "add", 2),
-		event("removes", "view", 0), event("removes", "add", 1), event("removes", "remove", 2), event("removes", "pay", 3),
+		event("pays", "view", minute(0)), event("pays", "add", minute(30)), event("pays", "pay", minute(60)),
+		event("late", "view", minute(0)), event("late", "add", minute(61)),
+		event("slow", "view", minute(0)), event("slow", "add", minute(1)), event("slow", "pay", minute(32)),
+		event("cancels", "view", minute(0)), event("cancels", "cancel", minute(1)), event("cancels", "add", minute(2)),
+		event("removes", "view", minute(0)), event("removes", "add", minute(1)),
+		event("removes", "remove", minute(2)), event("removes", "pay", minute(3)),
 	))
 	expect(t, must(store.Counts("checkout")), []int{5, 3, 1})
 }
@@ -68,7 +27,9 @@ func TestEveryDisqualifyingActionReachesTheLibrary(t *testing.T) {
 	funnel.Unless, funnel.Steps[1].Unless = []string{"a", "b"}, []string{"c", "d"}
 	expect(t, store.AddFunnel("basket", funnel), nil)
 	for _, action := range []string{"a", "b", "c", "d", "harmless"} {
-		must(store.Record(event(action, "view", 0), event(action, action, 1), event(action, "add", 2)))
+		must(store.Record(
+			event(action, "view", minute(0)), event(action, action, minute(1)), event(action, "add", minute(2)),
+		))
 	}
 	steps := must(store.Report("basket", minute(2)))
 	expect(t, steps[0].Exits, []Exit{{"a", true, 1}, {"b", true, 1}, {"c", true, 1}, {"d", true, 1}})
@@ -83,11 +44,11 @@ func TestNoBadUTF8ReachesTheLibrary(t *testing.T) {
 	expect(t, store.RemoveFunnel(bad), ErrNotUTF8)
 	expect(t, store.Join(bad, "a"), ErrNotUTF8)
 	expect(t, errorOf(store.Counts(bad)), ErrNotUTF8)
-	expect(t, errorOf(store.Report(bad, noon)), ErrNotUTF8)
+	expect(t, errorOf(store.Report(bad, minute(0))), ErrNotUTF8)
 	expect(t, errorOf(store.Attempt(bad, "a")), ErrNotUTF8)
 	expect(t, errorOf(store.Attempt("checkout", bad)), ErrNotUTF8)
-	expect[error](t, errorOf(store.Record(Event{bad, "a", "view", noon})), &ItemError{0, ErrNotUTF8})
-	expect[error](t, errorOf(store.Record(Event{"1", "a", bad, noon})), &ItemError{0, ErrNotUTF8})
+	expect[error](t, errorOf(store.Record(Event{bad, "a", "view", minute(0)})), &ItemError{0, ErrNotUTF8})
+	expect[error](t, errorOf(store.Record(Event{"1", "a", bad, minute(0)})), &ItemError{0, ErrNotUTF8})
 
 	funnel := viewThenAdd(time.Hour, 0)
 	funnel.Steps[1].Unless = []string{"cancel", bad}
@@ -98,23 +59,23 @@ func TestNoBadUTF8ReachesTheLibrary(t *testing.T) {
 func TestRecordCountsNewEvents(t *testing.T) {
 	store := shop(t)
 	expect(t, must(store.Record()), 0)
-	expect(t, must(store.Record(event("é\x00", "view", 0))), 1)
-	expect(t, must(store.Record(event("é\x00", "view", 0), event("é", "view", 0))), 1)
+	expect(t, must(store.Record(event("é\x00", "view", minute(0)))), 1)
+	expect(t, must(store.Record(event("é\x00", "view", minute(0)), event("é", "view", minute(0)))), 1)
 	expect(t, must(store.Record(Event{"first", "a", "view", earliest}, Event{"last", "a", "add", latest})), 2)
 	expect(t, must(store.Counts("checkout")), []int{3, 0, 0})
 }
 
 func TestABadEventIsNamedAndChangesNothing(t *testing.T) {
 	store := shop(t)
-	good := event("a", "view", 0)
+	good := event("a", "view", minute(0))
 	for bad, reason := range map[Event]error{
-		{"", "b", "view", noon}:                          ErrEmptyName,
-		{"1", "\xff", "view", noon}:                      ErrNotUTF8,
+		{"", "b", "view", minute(0)}:                     ErrEmptyName,
+		{"1", "\xff", "view", minute(0)}:                 ErrNotUTF8,
 		{"1", "b", "view", time.Time{}}:                  ErrBadTime,
 		{"1", "b", "view", earliest.Add(-1)}:             ErrBadTime,
 		{"1", "b", "view", latest.Add(time.Microsecond)}: ErrBadTime,
 		{"1", "b", "view", time.Unix(math.MaxInt64, 0)}:  ErrBadTime,
-		{good.ID, "b", "view", noon}:                     ErrIDReused,
+		{good.ID, "b", "view", minute(0)}:                ErrIDReused,
 	} {
 		err := errorOf(store.Record(good, bad))
 		expect[error](t, err, &ItemError{1, reason})
@@ -144,7 +105,9 @@ func TestABadFunnelIsRefused(t *testing.T) {
 
 func TestJoinedSessionsAreOneShopper(t *testing.T) {
 	store := shop(t)
-	must(store.Record(event("phone", "view", 0), event("laptop", "add", 5), event("laptop", "pay", 9)))
+	must(store.Record(
+		event("phone", "view", minute(0)), event("laptop", "add", minute(5)), event("laptop", "pay", minute(9)),
+	))
 	expect(t, store.Join("phone", "laptop"), nil)
 	expect(t, store.Join("phone", ""), ErrEmptyName)
 	expect(t, store.Join("phone", "\xff"), ErrNotUTF8)
@@ -156,10 +119,10 @@ func TestJoinedSessionsAreOneShopper(t *testing.T) {
 func TestReport(t *testing.T) {
 	store := shop(t)
 	must(store.Record(
-		event("a", "view", 0), event("a", "add", 2), event("a", "pay", 5),
-		event("b", "view", 0), event("b", "add", 7), event("b", "remove", 8),
-		event("c", "view", 0), event("c", "search", 1),
-		event("d", "view", 50),
+		event("a", "view", minute(0)), event("a", "add", minute(2)), event("a", "pay", minute(5)),
+		event("b", "view", minute(0)), event("b", "add", minute(7)), event("b", "remove", minute(8)),
+		event("c", "view", minute(0)), event("c", "search", minute(1)),
+		event("d", "view", minute(50)),
 	))
 	const m = time.Minute
 	expect(t, must(store.Report("checkout", minute(90))), []StepReport{
@@ -168,16 +131,16 @@ func TestReport(t *testing.T) {
 		{"pay", 1, &Delays{3 * m, 3 * m}, &Delays{5 * m, 5 * m}, 0, []Exit{}},
 	})
 	expect(t, errorOf(store.Report("checkout", time.Time{})), ErrBadTime)
-	expect(t, errorOf(store.Report("other", noon)), ErrUnknownFunnel)
+	expect(t, errorOf(store.Report("other", minute(0))), ErrUnknownFunnel)
 }
 
 func TestGoroutinesShareAStore(t *testing.T) {
 	const shoppers = 500
 	store := shop(t)
 	jobs := []func(phone, laptop string){
-		func(phone, _ string) { must(store.Record(event(phone, "view", 0))) },
-		func(_, laptop string) { must(store.Record(event(laptop, "add", 1))) },
-		func(phone, _ string) { must(store.Record(event(phone, "pay", 2))) },
+		func(phone, _ string) { must(store.Record(event(phone, "view", minute(0)))) },
+		func(_, laptop string) { must(store.Record(event(laptop, "add", minute(1)))) },
+		func(phone, _ string) { must(store.Record(event(phone, "pay", minute(2)))) },
 		func(phone, laptop string) { expect(t, store.Join(phone, laptop), nil) },
 		func(_, _ string) {
 			c := must(store.Counts("checkout"))
@@ -211,7 +174,7 @@ func TestRunningOutOfMemoryClosesOnlyThatStore(t *testing.T) {
 	store.heap.limit = 1 << 20
 	var err error
 	for n := 0; err == nil && n < 100_000; n++ {
-		_, err = store.Record(event("a", "view", n))
+		_, err = store.Record(event("a", "view", minute(n)))
 	}
 	expect(t, errors.Is(err, ErrClosed), true)
 	expect(t, fmt.Sprint(err), "funnel: the store is closed, because a call stopped: Memory")
@@ -221,15 +184,15 @@ func TestRunningOutOfMemoryClosesOnlyThatStore(t *testing.T) {
 
 func TestReadsLeaveNothingBehind(t *testing.T) {
 	store := shop(t)
-	must(store.Record(event("a", "view", 0), event("a", "add", 1)))
+	must(store.Record(event("a", "view", minute(0)), event("a", "add", minute(1))))
 	read := func() {
 		for range 10_000 {
 			must(store.Counts("checkout"))
 			must(store.Attempt("checkout", "a"))
 			must(store.Report("checkout", minute(90)))
-			must(store.PeriodAttempt("checkout", "a", Period{noon, minute(1)}))
-			must(store.PeriodReport("checkout", Period{noon, minute(1)}, minute(90)))
-			must(store.Trend("checkout", []time.Time{monday, noon, minute(1)}, minute(90)))
+			must(store.PeriodAttempt("checkout", "a", Period{minute(0), minute(1)}))
+			must(store.PeriodReport("checkout", Period{minute(0), minute(1)}, minute(90)))
+			must(store.Trend("checkout", []time.Time{monday, minute(0), minute(1)}, minute(90)))
 		}
 	}
 	read()

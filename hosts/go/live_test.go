@@ -8,15 +8,15 @@ import (
 
 // Each of these happens to a robot at about minute n.
 var recentChanges = map[string]func(store *Store, n int){
-	"a new event":  func(s *Store, n int) { must(s.Record(event("robot", "view", n))) },
-	"a late event": func(s *Store, n int) { must(s.Record(event("robot", "add", n-30))) },
-	"a late foul":  func(s *Store, n int) { must(s.Record(event("robot", "cancel", n-30))) },
+	"a new event":  func(s *Store, n int) { must(s.Record(event("robot", "view", minute(n)))) },
+	"a late event": func(s *Store, n int) { must(s.Record(event("robot", "add", minute(n-30)))) },
+	"a late foul":  func(s *Store, n int) { must(s.Record(event("robot", "cancel", minute(n-30)))) },
 	"a new session": func(s *Store, n int) {
-		must(s.Record(event(fmt.Sprint(n), "view", n)))
+		must(s.Record(event(fmt.Sprint(n), "view", minute(n))))
 		must(0, s.Join(fmt.Sprint(n), "robot"))
 	},
 	"an empty session":  func(s *Store, n int) { must(0, s.Join("robot", fmt.Sprint(n))) },
-	"a second delivery": func(s *Store, _ int) { must(s.Record(event("robot", "view", 0))) },
+	"a second delivery": func(s *Store, _ int) { must(s.Record(event("robot", "view", minute(0)))) },
 }
 
 // readTime returns how long it typically takes to make a change and then every kind of read. The
@@ -26,10 +26,10 @@ func readTime(t *testing.T, opening []string, past int, change func(*Store, int)
 	defer store.Close()
 	events := make([]Event, past)
 	for n := range events {
-		events[n] = event("robot", "view", n)
+		events[n] = event("robot", "view", minute(n))
 	}
 	for n, action := range opening {
-		events[n] = event("robot", action, n)
+		events[n] = event("robot", action, minute(n))
 	}
 	must(store.Record(events...))
 

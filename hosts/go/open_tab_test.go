@@ -3,22 +3,9 @@ package funnel
 import (
 	"fmt"
 	"math/rand"
-	"slices"
 	"testing"
 	"time"
 )
-
-// typicalTime returns the median of some rounds, which leaves out those that the machine interrupted.
-func typicalTime(rounds int, round func(int)) time.Duration {
-	times := make([]time.Duration, rounds)
-	for i := range times {
-		start := time.Now()
-		round(i)
-		times[i] = time.Since(start)
-	}
-	slices.Sort(times)
-	return times[rounds/2]
-}
 
 // heartbeatTime returns how long it typically takes to record an open tab's heartbeat and count.
 func heartbeatTime(t *testing.T, funnel Funnel, within time.Duration, beats int) time.Duration {
@@ -27,14 +14,14 @@ func heartbeatTime(t *testing.T, funnel Funnel, within time.Duration, beats int)
 	funnel.Within = within
 	expect(t, store.AddFunnel("checkout", funnel), nil)
 	when := monday
-	must(store.Record(did("a", "view", when)))
+	must(store.Record(event("a", "view", when)))
 	typical := typicalTime(beats, func(n int) {
 		when = when.Add(5 * time.Second)
 		must(store.Record(Event{fmt.Sprint(n), "a", "heartbeat", when}))
 		expect(t, must(store.Counts("checkout")), []int{1, 0, 0})
 	})
 
-	must(store.Record(did("a", "add", when.Add(time.Second)), did("a", "pay", when.Add(time.Minute))))
+	must(store.Record(event("a", "add", when.Add(time.Second)), event("a", "pay", when.Add(time.Minute))))
 	want := []int{1, 1, 1}
 	if when.Sub(monday) > within {
 		want = []int{1, 0, 0}
@@ -79,7 +66,7 @@ func idleTime(t *testing.T, seed int64, past int) time.Duration {
 	send := func(count int, actions ...string) {
 		events := make([]Event, count)
 		for i := range events {
-			when := noon.Add(time.Duration(sent) * gap).Truncate(time.Second)
+			when := minute(0).Add(time.Duration(sent) * gap).Truncate(time.Second)
 			events[i] = Event{fmt.Sprint(sent), fmt.Sprint(sent % 2), actions[sent%len(actions)], when}
 			sent++
 		}

@@ -6,55 +6,8 @@ import (
 	"time"
 )
 
-// These are midnights.
-var (
-	monday    = time.Date(2027, 1, 4, 0, 0, 0, 0, time.UTC)
-	tuesday   = monday.AddDate(0, 0, 1)
-	wednesday = monday.AddDate(0, 0, 2)
-	thursday  = monday.AddDate(0, 0, 3)
-	midnights = []time.Time{monday, tuesday, wednesday, thursday}
-)
-
-func at(day time.Time, hour, minute time.Duration) time.Time {
-	return day.Add(hour*time.Hour + minute*time.Minute)
-}
-
-func did(session, action string, when time.Time) Event {
-	return Event{fmt.Sprint(session, action, when), session, action, when}
-}
-
-func basketShop(t *testing.T, events ...Event) *Store {
-	store := must(New())
-	t.Cleanup(store.Close)
-	expect(t, store.AddFunnel("checkout", basketFunnel()), nil)
-	must(store.Record(events...))
-	return store
-}
-
-// daily returns the reports for Monday, Tuesday, Wednesday and the whole span, from one trend.
-func daily(t *testing.T, store *Store, now time.Time) []PeriodReport {
-	t.Helper()
-	trend := must(store.Trend("checkout", midnights, now))
-	reports := append(trend.Periods, trend.Whole)
-	var alone []PeriodReport
-	for _, period := range []Period{{monday, tuesday}, {tuesday, wednesday}, {wednesday, thursday}, {monday, thursday}} {
-		alone = append(alone, must(store.PeriodReport("checkout", period, now)))
-		expect(t, alone[len(alone)-1].Period, period)
-	}
-	expect(t, reports, alone)
-	return reports
-}
-
-func each[From, To any](items []From, f func(From) To) (results []To) {
-	for _, item := range items {
-		results = append(results, f(item))
-	}
-	return results
-}
-
-func counts(report PeriodReport) []int {
-	return each(report.Steps, func(step StepReport) int { return step.Shoppers })
-}
+// By this time, all three days are complete.
+var thursdayNoon = at(thursday, 12, 0)
 
 func isComplete(report PeriodReport) bool { return report.Complete }
 
@@ -69,38 +22,40 @@ func onlyViewed(shoppers, inProgress int, exits ...Exit) []StepReport {
 
 func TestAReturningShopper(t *testing.T) {
 	store := basketShop(t,
-		did("a", "view", at(monday, 10, 0)), did("a", "add", at(monday, 10, 5)), did("a", "pay", at(monday, 10, 20)),
-		did("a", "view", at(tuesday, 9, 0)), did("a", "search", at(tuesday, 9, 10)),
+		event("a", "view", at(monday, 10, 0)), event("a", "add", at(monday, 10, 5)),
+		event("a", "pay", at(monday, 10, 20)),
+		event("a", "view", at(tuesday, 9, 0)), event("a", "search", at(tuesday, 9, 10)),
 	)
-	days := daily(t, store, noon)
+	days := daily(t, store, thursdayNoon)
 	expect(t, each(days, counts), [][]int{{1, 1, 1}, {1, 0, 0}, {0, 0, 0}, {1, 1, 1}})
 	expect(t, days[1].Steps, onlyViewed(1, 0, Exit{"search", false, 1}))
 	expect(t, days[2].Steps, onlyViewed(0, 0))
 	expect(t, each(days[3].Steps, func(step StepReport) int { return len(step.Exits) }), []int{0, 0, 0})
-	expect(t, days[3].Steps, must(store.Report("checkout", noon)))
+	expect(t, days[3].Steps, must(store.Report("checkout", thursdayNoon)))
 	expect(t, each(days, isComplete), []bool{true, true, true, true})
 }
 
 func TestAnAttemptAcrossMidnight(t *testing.T) {
 	store := basketShop(t,
-		did("a", "view", at(monday, 23, 50)), did("a", "add", at(tuesday, 0, 10)), did("a", "pay", at(tuesday, 0, 50)),
+		event("a", "view", at(monday, 23, 50)),
+		event("a", "add", at(tuesday, 0, 10)), event("a", "pay", at(tuesday, 0, 50)),
 	)
-	days := daily(t, store, noon)
+	days := daily(t, store, thursdayNoon)
 	expect(t, each(days[:2], counts), [][]int{{1, 1, 1}, {0, 0, 0}})
 	expect(t, days[0].Steps[2].SinceStart.Median, time.Hour)
 
-	must(store.Record(did("a", "empty", at(tuesday, 0, 20))))
-	days = daily(t, store, noon)
+	must(store.Record(event("a", "empty", at(tuesday, 0, 20))))
+	days = daily(t, store, thursdayNoon)
 	expect(t, counts(days[0]), []int{1, 1, 0})
 	expect(t, days[0].Steps[1].Exits, []Exit{{"empty", true, 1}})
 }
 
 func TestViewsOnTheBoundary(t *testing.T) {
 	store := basketShop(t,
-		did("a", "view", tuesday),
-		did("b", "view", tuesday.Add(-microsecond)), did("b", "view", tuesday.AddDate(20, 0, 0)),
+		event("a", "view", tuesday),
+		event("b", "view", tuesday.Add(-microsecond)), event("b", "view", tuesday.AddDate(20, 0, 0)),
 	)
-	days := daily(t, store, noon)
+	days := daily(t, store, thursdayNoon)
 	expect(t, days[0].Steps, onlyViewed(1, 0, Exit{"view", false, 1}))
 	expect(t, days[1].Steps, onlyViewed(1, 0, Exit{"view", false, 1}))
 	expect(t, counts(days[3]), []int{2, 0, 0})
@@ -109,10 +64,10 @@ func TestViewsOnTheBoundary(t *testing.T) {
 func TestViewsOnBothSidesOfMidnight(t *testing.T) {
 	added, paid := at(tuesday, 0, 10), at(tuesday, 0, 20)
 	store := basketShop(t,
-		did("a", "view", at(monday, 23, 40)), did("a", "view", at(monday, 23, 50)),
-		did("a", "view", at(tuesday, 0, 5)), did("a", "add", added), did("a", "pay", paid),
+		event("a", "view", at(monday, 23, 40)), event("a", "view", at(monday, 23, 50)),
+		event("a", "view", at(tuesday, 0, 5)), event("a", "add", added), event("a", "pay", paid),
 	)
-	days := daily(t, store, noon)
+	days := daily(t, store, thursdayNoon)
 	expect(t, each(days, counts), [][]int{{1, 1, 1}, {1, 1, 1}, {0, 0, 0}, {1, 1, 1}})
 	for day, minutes := range map[int]time.Duration{0: 30, 1: 15, 3: 15} {
 		expect(t, days[day].Steps[2].SinceStart.Median, minutes*time.Minute)
@@ -126,17 +81,18 @@ func TestViewsOnBothSidesOfMidnight(t *testing.T) {
 
 func TestAJoinRevisesPeriods(t *testing.T) {
 	store := basketShop(t,
-		did("phone", "view", at(monday, 10, 0)), did("laptop", "add", at(monday, 10, 10)),
-		did("laptop", "view", at(monday, 15, 0)), did("laptop", "view", at(tuesday, 9, 0)),
+		event("phone", "view", at(monday, 10, 0)), event("laptop", "add", at(monday, 10, 10)),
+		event("laptop", "view", at(monday, 15, 0)), event("laptop", "view", at(tuesday, 9, 0)),
 	)
-	expect(t, each(daily(t, store, noon), counts), [][]int{{2, 0, 0}, {1, 0, 0}, {0, 0, 0}, {2, 0, 0}})
+	expect(t, each(daily(t, store, thursdayNoon), counts), [][]int{{2, 0, 0}, {1, 0, 0}, {0, 0, 0}, {2, 0, 0}})
 	expect(t, store.Join("phone", "laptop"), nil)
-	expect(t, each(daily(t, store, noon), counts), [][]int{{1, 1, 0}, {1, 0, 0}, {0, 0, 0}, {1, 1, 0}})
+	expect(t, each(daily(t, store, thursdayNoon), counts), [][]int{{1, 1, 0}, {1, 0, 0}, {0, 0, 0}, {1, 1, 0}})
 }
 
 func TestAPeriodIsNotYetComplete(t *testing.T) {
 	store := basketShop(t,
-		did("a", "view", at(monday, 23, 30)), did("a", "view", at(tuesday, 0, 15)), did("a", "search", at(tuesday, 0, 20)),
+		event("a", "view", at(monday, 23, 30)),
+		event("a", "view", at(tuesday, 0, 15)), event("a", "search", at(tuesday, 0, 20)),
 	)
 	inProgress, timedOut := onlyViewed(1, 1), onlyViewed(1, 0, Exit{"search", false, 1})
 	expectDays := func(now time.Time, isMondayComplete bool, mondaySteps []StepReport) {
@@ -151,16 +107,16 @@ func TestAPeriodIsNotYetComplete(t *testing.T) {
 }
 
 func TestABadPeriodIsRefusedAndChangesNothing(t *testing.T) {
-	store := basketShop(t, did("a", "view", at(monday, 10, 0)), did("a", "add", at(monday, 10, 5)))
+	store := basketShop(t, event("a", "view", at(monday, 10, 0)), event("a", "add", at(monday, 10, 5)))
 	answers := func() []any {
 		return []any{
-			daily(t, store, noon), must(store.PeriodAttempt("checkout", "a", Period{monday, tuesday})),
-			must(store.Counts("checkout")), must(store.Report("checkout", noon)), must(store.Attempt("checkout", "a")),
+			daily(t, store, thursdayNoon), must(store.PeriodAttempt("checkout", "a", Period{monday, tuesday})),
+			must(store.Counts("checkout")), must(store.Report("checkout", thursdayNoon)), must(store.Attempt("checkout", "a")),
 		}
 	}
 	before := answers()
 
-	trend := func(boundaries ...time.Time) error { return errorOf(store.Trend("checkout", boundaries, noon)) }
+	trend := func(boundaries ...time.Time) error { return errorOf(store.Trend("checkout", boundaries, thursdayNoon)) }
 	expect(t, trend(), ErrTooFewBoundaries)
 	expect(t, trend(monday), ErrTooFewBoundaries)
 	expect[error](t, trend(monday, tuesday, tuesday), &ItemError{2, ErrOutOfOrder})
@@ -177,14 +133,14 @@ func TestABadPeriodIsRefusedAndChangesNothing(t *testing.T) {
 		{End: monday}:                      ErrBadTime,
 		{earliest.Add(-1), monday}:         ErrBadTime,
 	} {
-		expect(t, errorOf(store.PeriodReport("checkout", period, noon)), reason)
+		expect(t, errorOf(store.PeriodReport("checkout", period, thursdayNoon)), reason)
 		expect(t, errorOf(store.PeriodAttempt("checkout", "a", period)), reason)
 	}
 
 	day := Period{monday, tuesday}
 	for name, reason := range map[string]error{"other": ErrUnknownFunnel, "\xff": ErrNotUTF8} {
-		expect(t, errorOf(store.Trend(name, midnights, noon)), reason)
-		expect(t, errorOf(store.PeriodReport(name, day, noon)), reason)
+		expect(t, errorOf(store.Trend(name, midnights, thursdayNoon)), reason)
+		expect(t, errorOf(store.PeriodReport(name, day, thursdayNoon)), reason)
 		expect(t, errorOf(store.PeriodAttempt(name, "a", day)), reason)
 	}
 	expect(t, errorOf(store.PeriodAttempt("checkout", "\xff", day)), ErrNotUTF8)
@@ -194,9 +150,9 @@ func TestABadPeriodIsRefusedAndChangesNothing(t *testing.T) {
 }
 
 func TestBoundariesComeBackCutAndInUTC(t *testing.T) {
-	store := basketShop(t, did("a", "view", monday))
+	store := basketShop(t, event("a", "view", monday))
 	local := monday.Add(999).In(time.FixedZone("", 9*3600))
-	trend := must(store.Trend("checkout", []time.Time{earliest, local, latest}, noon))
+	trend := must(store.Trend("checkout", []time.Time{earliest, local, latest}, thursdayNoon))
 	expect(t, trend.Periods[0].Period, Period{earliest.UTC(), monday})
 	expect(t, each(trend.Periods, counts), [][]int{{0, 0, 0}, {1, 0, 0}})
 }
@@ -209,13 +165,13 @@ func TestATrendComesFromOneState(t *testing.T) {
 		go func() {
 			for n := range batches {
 				must(store.Record(each(midnights[:3], func(day time.Time) Event {
-					return did(fmt.Sprint(writer, n, day), "view", day)
+					return event(fmt.Sprint(writer, n, day), "view", day)
 				})...))
 			}
 		}()
 	}
 	for seen := 0; seen < writers*batches; {
-		trend := must(store.Trend("checkout", midnights, noon))
+		trend := must(store.Trend("checkout", midnights, thursdayNoon))
 		seen = counts(trend.Periods[0])[0]
 		day := []int{seen, 0, 0}
 		expect(t, each(append(trend.Periods, trend.Whole), counts), [][]int{day, day, day, {3 * seen, 0, 0}})

@@ -25,10 +25,10 @@ func TestLargeShopWithShuffledEvents(t *testing.T) {
 		// One in four pays on a second device, one removes their item, one leaves and one only looks.
 		visit := [][]string{{"view", "add"}, {"view", "add", "remove", "pay"}, {"view", "add"}, {"view", "search", "view"}}
 		for i, action := range visit[n%4] {
-			events = append(events, event(fmt.Sprint("phone", n), action, n+i))
+			events = append(events, event(fmt.Sprint("phone", n), action, minute(n+i)))
 		}
 		if n%4 == 0 {
-			events = append(events, event(fmt.Sprint("laptop", n), "pay", n+9))
+			events = append(events, event(fmt.Sprint("laptop", n), "pay", minute(n+9)))
 		}
 	}
 	rand.New(rand.NewSource(1)).Shuffle(len(events), func(i, j int) { events[i], events[j] = events[j], events[i] })
@@ -63,11 +63,11 @@ func TestLargeTimeline(t *testing.T) {
 		timed(t, fmt.Sprint("record one at a time, ", gap, " apart:"), func() {
 			for n := range *size {
 				action := []string{"view", "add", "view", "add", "remove"}[n%5]
-				must(store.Record(Event{fmt.Sprint(n), "robot", action, noon.Add(time.Duration(n) * gap)}))
+				must(store.Record(Event{fmt.Sprint(n), "robot", action, minute(0).Add(time.Duration(n) * gap)}))
 			}
 		})
 		timed(t, "report:", func() {
-			steps := must(store.Report("checkout", noon))
+			steps := must(store.Report("checkout", minute(0)))
 			expect(t, []int{steps[0].Shoppers, steps[1].Shoppers, steps[2].Shoppers}, []int{1, 1, 0})
 		})
 		store.Close()
@@ -78,7 +78,7 @@ func TestLargeChainOfJoins(t *testing.T) {
 	store := shop(t)
 	events := make([]Event, *size)
 	for n := range events {
-		events[n] = event(fmt.Sprint(n), "view", n)
+		events[n] = event(fmt.Sprint(n), "view", minute(n))
 	}
 	timed(t, "record in one batch:", func() { must(store.Record(events...)) })
 	timed(t, "join them all, newest first:", func() {
@@ -106,7 +106,8 @@ func TestLargeFunnel(t *testing.T) {
 		})
 		expect(t, slices.Index(must(store.Counts("long")), 0), length-1)
 		timed(t, "a period's attempt:", func() {
-			expect(t, must(store.PeriodAttempt("long", "a", Period{noon, minute(length)})), must(store.Attempt("long", "a")))
+			period := Period{minute(0), minute(length)}
+			expect(t, must(store.PeriodAttempt("long", "a", period)), must(store.Attempt("long", "a")))
 		})
 	}
 }

@@ -11,15 +11,15 @@ import (
 var everyCall = map[string]func(*Store) error{
 	"AddFunnel":    func(s *Store) error { return s.AddFunnel("checkout", checkout) },
 	"RemoveFunnel": func(s *Store) error { return s.RemoveFunnel("other") },
-	"Record":       func(s *Store) error { return errorOf(s.Record(event("a", "view", 0))) },
+	"Record":       func(s *Store) error { return errorOf(s.Record(event("a", "view", minute(0)))) },
 	"Join":         func(s *Store) error { return s.Join("a", "b") },
 	"Counts":       func(s *Store) error { return errorOf(s.Counts("checkout")) },
 	"Attempt":      func(s *Store) error { return errorOf(s.Attempt("checkout", "a")) },
-	"Report":       func(s *Store) error { return errorOf(s.Report("checkout", noon)) },
+	"Report":       func(s *Store) error { return errorOf(s.Report("checkout", minute(0))) },
 
-	"PeriodAttempt": func(s *Store) error { return errorOf(s.PeriodAttempt("checkout", "a", Period{monday, noon})) },
-	"PeriodReport":  func(s *Store) error { return errorOf(s.PeriodReport("checkout", Period{monday, noon}, noon)) },
-	"Trend":         func(s *Store) error { return errorOf(s.Trend("checkout", midnights, noon)) },
+	"PeriodAttempt": func(s *Store) error { return errorOf(s.PeriodAttempt("checkout", "a", year)) },
+	"PeriodReport":  func(s *Store) error { return errorOf(s.PeriodReport("checkout", year, minute(0))) },
+	"Trend":         func(s *Store) error { return errorOf(s.Trend("checkout", midnights, minute(0))) },
 }
 
 // expectToWait starts work in the middle of another call, which it mustn't overtake.

@@ -6,22 +6,15 @@ import (
 	"time"
 )
 
-const microsecond = time.Microsecond
-
 // This is no whole number of any larger unit, so rounding it anywhere changes an answer.
 const oddDelay = 1_234_567 * microsecond
-
-// viewThenAdd returns a funnel of two steps, with a limit on the whole and one on the second step.
-func viewThenAdd(overall, second time.Duration) Funnel {
-	return Funnel{Steps: []Step{{Action: "view"}, {Action: "add", Within: second}}, Within: overall}
-}
 
 func viewAndAdd(session string, viewed, added time.Time) []Event {
 	return []Event{{session + " view", session, "view", viewed}, {session + " add", session, "add", added}}
 }
 
 func TestTimesAreCutToTheMicrosecond(t *testing.T) {
-	odd, epoch := noon.Add(oddDelay), time.Unix(0, 0)
+	odd, epoch := minute(0).Add(oddDelay), time.Unix(0, 0)
 	for name, c := range map[string]struct{ given, kept time.Time }{
 		"whole":           {odd, odd},
 		"nanoseconds":     {odd.Add(999), odd},
@@ -58,7 +51,7 @@ func TestLimitsAreCutToTheMicrosecond(t *testing.T) {
 		"the longest":                    {viewThenAdd(longest, longest), longest.Truncate(microsecond)},
 	} {
 		t.Run(name, func(t *testing.T) {
-			store, start := shop(t), noon.Add(oddDelay)
+			store, start := shop(t), minute(0).Add(oddDelay)
 			deadline := start.Add(c.limit)
 			expect(t, store.AddFunnel("basket", c.funnel), nil)
 			must(store.Record(viewAndAdd("in time", start, deadline)...))

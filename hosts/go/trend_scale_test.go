@@ -8,19 +8,6 @@ import (
 	"time"
 )
 
-const day = 24 * time.Hour
-
-var year = Period{monday, monday.Add(365 * day)}
-
-// split returns the boundaries of equal parts of the year.
-func split(parts int) []time.Time {
-	boundaries := make([]time.Time, parts+1)
-	for i := range boundaries {
-		boundaries[i] = year.Start.Add(time.Duration(i) * (365 * day / time.Duration(parts)))
-	}
-	return boundaries
-}
-
 // The quickest of a few runs leaves out those that the machine interrupted.
 func quickest(work func()) time.Duration {
 	times := make([]time.Duration, 3)
@@ -58,9 +45,9 @@ func TestLargeYear(t *testing.T) {
 	for n := range *size {
 		// All of a visit's views are on one day, though its other events may be on the next.
 		date := random.Intn(365)
-		start := at(year.Start.Add(time.Duration(date)*day), 0, time.Duration(random.Intn(24*60-2)))
+		start := at(year.Start.Add(time.Duration(date)*day), 0, random.Intn(24*60-2))
 		for i, action := range visits[n%3] {
-			events = append(events, Event{fmt.Sprint(n, i), fmt.Sprint(n), action, at(start, 0, time.Duration(i))})
+			events = append(events, Event{fmt.Sprint(n, i), fmt.Sprint(n), action, at(start, 0, i)})
 		}
 		for step := range 3 - n%3 {
 			days[date][step]++
@@ -122,7 +109,7 @@ func TestLargeTrendWithBackgroundActions(t *testing.T) {
 	store, funnel := shop(t), basketFunnel("page leave", "heartbeat")
 	funnel.Within = 365 * day
 	expect(t, store.AddFunnel("slow", funnel), nil)
-	events := []Event{did("robot", "help", year.End)}
+	events := []Event{event("robot", "help", year.End)}
 	for n, when := range split(*size)[:*size] {
 		events = append(events,
 			Event{fmt.Sprint(n), "robot", "view", when},
