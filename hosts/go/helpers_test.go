@@ -51,6 +51,8 @@ func at(midnight time.Time, hours, minutes int) time.Time {
 	return midnight.Add(time.Duration(60*hours+minutes) * time.Minute)
 }
 
+var mondayNoon = at(monday, 12, 0)
+
 // minute counts from 10:00 on Monday, when most of the tests' visits begin.
 func minute(n int) time.Time { return at(monday, 10, n) }
 
@@ -70,19 +72,26 @@ func event(session, action string, when time.Time) Event {
 	return Event{fmt.Sprint(session, " ", action, " ", when.UnixMicro()), session, action, when}
 }
 
-var checkout = Funnel{
-	Steps: []Step{
-		{Action: "view"},
-		{Action: "add"},
-		{Action: "pay", Within: 30 * time.Minute, Unless: []string{"remove"}},
+// These are the funnels that a shop can start with. All are view, add and pay within an hour.
+var funnels = map[string]Funnel{
+	"checkout": viewAddPay(time.Hour, "heartbeat"),
+	"plain":    viewAddPay(time.Hour),
+	"noisy":    viewAddPay(time.Hour, "page leave", "heartbeat"),
+	"strict": {
+		Steps: []Step{
+			{Action: "view"},
+			{Action: "add"},
+			{Action: "pay", Within: 30 * time.Minute, Unless: []string{"remove"}},
+		},
+		Within: time.Hour,
+		Unless: []string{"cancel"},
 	},
-	Within: time.Hour,
-	Unless: []string{"cancel"},
 }
 
-func basketFunnel(background ...string) Funnel {
+// viewAddPay returns a funnel in which "empty" between add and pay disqualifies.
+func viewAddPay(within time.Duration, background ...string) Funnel {
 	steps := []Step{{Action: "view"}, {Action: "add"}, {Action: "pay", Unless: []string{"empty"}}}
-	return Funnel{Steps: steps, Within: time.Hour, Background: background}
+	return Funnel{Steps: steps, Within: within, Background: background}
 }
 
 // viewThenAdd returns a funnel of two steps, with a limit on the whole and one on the second step.
@@ -90,68 +99,49 @@ func viewThenAdd(overall, second time.Duration) Funnel {
 	return Funnel{Steps: []Step{{Action: "view"}, {Action: "add", Within: second}}, Within: overall}
 }
 
-func shop(t *testing.T) *Store {
+func emptyStore(t *testing.T) *Store {
 	store := must(New())
 	t.Cleanup(store.Close)
-	expect(t, store.AddFunnel("checkout", checkout), nil)
 	return store
 }
 
-func basketShop(t *testing.T, events ...Event) *Store {
-	store := must(New())
-	t.Cleanup(store.Close)
-	expect(t, store.AddFunnel("checkout", basketFunnel()), nil)
-	must(store.Record(events...))
-	return store
-}
-
-func noisyShop(t *testing.T, events ...Event) *Store {
+// shop returns a store with one of the named funnels, and some events that are all different.
+func shop(t *testing.T, name string, events ...Event) *Store {
 	t.Helper()
-	store := must(New())
-	t.Cleanup(store.Close)
-	expect(t, store.AddFunnel("checkout", basketFunnel("page leave", "heartbeat")), nil)
+	store := emptyStore(t)
+	expect(t, store.AddFunnel(name, funnels[name]), nil)
 	expect(t, must(store.Record(events...)), len(events))
 	return store
 }
 
-func heartbeatShop(t *testing.T, events ...Event) *Store {
+// checkedTrend returns a trend's periods and then its whole span. Each has to be the same as that
+// period's own report.
+func checkedTrend(t *testing.T, store *Store, name string, boundaries []time.Time, now time.Time) []PeriodReport {
 	t.Helper()
-	store := must(New())
-	t.Cleanup(store.Close)
-	expect(t, store.AddFunnel("checkout", basketFunnel("heartbeat")), nil)
-	expect(t, must(store.Record(events...)), len(events))
-	return store
-}
-
-// daily returns the reports for Monday, Tuesday, Wednesday and the whole span, from one trend.
-func daily(t *testing.T, store *Store, now time.Time) []PeriodReport {
-	t.Helper()
-	trend := must(store.Trend("checkout", midnights, now))
-	reports := append(trend.Periods, trend.Whole)
-	var alone []PeriodReport
-	for _, period := range []Period{{monday, tuesday}, {tuesday, wednesday}, {wednesday, thursday}, {monday, thursday}} {
-		alone = append(alone, must(store.PeriodReport("checkout", period, now)))
-		expect(t, alone[len(alone)-1].Period, period)
+	var periods []Period
+	for i, end := range boundaries[1:] {
+		periods = append(periods, Period{boundaries[i], end})
 	}
-	expect(t, reports, alone)
+	periods = append(periods, Period{boundaries[0], boundaries[len(boundaries)-1]})
+
+	trend := must(store.Trend(name, boundaries, now))
+	reports := append(trend.Periods, trend.Whole)
+	expect(t, each(reports, func(report PeriodReport) Period { return report.Period }), periods)
+	for _, report := range reports {
+		expect(t, report, must(store.PeriodReport(name, report.Period, now)))
+	}
 	return reports
 }
 
-// agreedSteps returns the all-time report at an hour on Monday. Monday's own report has to be the
-// same, and so do Monday's entry and the whole span in a trend.
-func agreedSteps(t *testing.T, store *Store, hour int) []StepReport {
+// checkedReport returns the all-time report, when every attempt began on Monday. In a daily trend,
+// Monday and the whole span have to be the same.
+func checkedReport(t *testing.T, store *Store, name string, now time.Time) []StepReport {
 	t.Helper()
-	now := at(monday, hour, 0)
-	steps := must(store.Report("checkout", now))
-	expect(t, must(store.PeriodReport("checkout", Period{monday, tuesday}, now)).Steps, steps)
-	trend := must(store.Trend("checkout", midnights[:3], now))
-	expect(t, trend.Periods[0].Steps, steps)
-	expect(t, trend.Whole.Steps, steps)
+	steps := must(store.Report(name, now))
+	days := checkedTrend(t, store, name, midnights[:3], now)
+	expect(t, days[0].Steps, steps)
+	expect(t, days[2].Steps, steps)
 	return steps
-}
-
-func reportAtNoon(store *Store, name string) []StepReport {
-	return must(store.Report(name, at(monday, 12, 0)))
 }
 
 func counts(report PeriodReport) []int {

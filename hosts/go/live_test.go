@@ -22,7 +22,7 @@ var recentChanges = map[string]func(store *Store, n int){
 // readTime returns how long it typically takes to make a change and then every kind of read. The
 // robot's past has an event a minute, and they're all views after its opening.
 func readTime(t *testing.T, opening []string, past int, change func(*Store, int)) time.Duration {
-	store := shop(t)
+	store := shop(t, "strict")
 	defer store.Close()
 	events := make([]Event, past)
 	for n := range events {
@@ -35,9 +35,9 @@ func readTime(t *testing.T, opening []string, past int, change func(*Store, int)
 
 	return typicalTime(101, func(i int) {
 		change(store, past+i)
-		must(store.Counts("checkout"))
-		must(store.Attempt("checkout", "robot"))
-		must(store.Report("checkout", minute(past+1000)))
+		must(store.Counts("strict"))
+		must(store.Attempt("strict", "robot"))
+		must(store.Report("strict", minute(past+1000)))
 	})
 }
 

@@ -8,33 +8,32 @@ import (
 )
 
 // heartbeatTime returns how long it typically takes to record an open tab's heartbeat and count.
-func heartbeatTime(t *testing.T, funnel Funnel, within time.Duration, beats int) time.Duration {
+func heartbeatTime(t *testing.T, funnel Funnel, beats int) time.Duration {
 	store := must(New())
 	defer store.Close()
-	funnel.Within = within
-	expect(t, store.AddFunnel("checkout", funnel), nil)
+	expect(t, store.AddFunnel("tab", funnel), nil)
 	when := monday
 	must(store.Record(event("a", "view", when)))
 	typical := typicalTime(beats, func(n int) {
 		when = when.Add(5 * time.Second)
 		must(store.Record(Event{fmt.Sprint(n), "a", "heartbeat", when}))
-		expect(t, must(store.Counts("checkout")), []int{1, 0, 0})
+		expect(t, must(store.Counts("tab")), []int{1, 0, 0})
 	})
 
 	must(store.Record(event("a", "add", when.Add(time.Second)), event("a", "pay", when.Add(time.Minute))))
 	want := []int{1, 1, 1}
-	if when.Sub(monday) > within {
+	if when.Sub(monday) > funnel.Within {
 		want = []int{1, 0, 0}
 	}
-	expect(t, must(store.Counts("checkout")), want)
+	expect(t, must(store.Counts("tab")), want)
 	return typical
 }
 
 func TestAnOpenTabDoesNotSlowALongFunnel(t *testing.T) {
-	for _, funnel := range []Funnel{basketFunnel("heartbeat"), basketFunnel()} {
-		short := heartbeatTime(t, funnel, time.Hour, 40_000)
+	for _, background := range [][]string{{"heartbeat"}, nil} {
+		short := heartbeatTime(t, viewAddPay(time.Hour, background...), 40_000)
 		for _, beats := range []int{40_000, 80_000} {
-			if long := heartbeatTime(t, funnel, 30*day, beats); long > 4*short {
+			if long := heartbeatTime(t, viewAddPay(30*day, background...), beats); long > 4*short {
 				t.Fatalf("each of %d heartbeats took %v, against %v with a limit of an hour", beats, long, short)
 			}
 		}
@@ -45,12 +44,12 @@ func TestAnOpenTabDoesNotSlowALongFunnel(t *testing.T) {
 // disqualify. It returns how long a few more of those and a read take, after `past` of them.
 func idleTime(t *testing.T, seed int64, past int) time.Duration {
 	random := rand.New(rand.NewSource(seed))
-	store := shop(t)
+	store := shop(t, "strict")
 	defer store.Close()
 	idle := []string{"heartbeat", "scroll", "search"}[:1+random.Intn(3)]
 	for n := range 1 + random.Intn(3) {
-		funnel := basketFunnel(idle[:random.Intn(len(idle)+1)]...)
-		funnel.Within = time.Duration(7+random.Intn(3000)) * day
+		background := idle[:random.Intn(len(idle)+1)]
+		funnel := viewAddPay(time.Duration(7+random.Intn(3000))*day, background...)
 		expect(t, store.AddFunnel(fmt.Sprint(n), funnel), nil)
 	}
 

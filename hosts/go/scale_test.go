@@ -19,7 +19,7 @@ func timed(t *testing.T, what string, work func()) {
 }
 
 func TestLargeShopWithShuffledEvents(t *testing.T) {
-	store, quarter := shop(t), *size/4
+	store, quarter := shop(t, "strict"), *size/4
 	var events []Event
 	for n := range 4 * quarter {
 		// One in four pays on a second device, one removes their item, one leaves and one only looks.
@@ -36,7 +36,7 @@ func TestLargeShopWithShuffledEvents(t *testing.T) {
 	timed(t, fmt.Sprint("record ", len(events), " events, and count after each 1,000:"), func() {
 		for at := 0; at < len(events); at += 1000 {
 			must(store.Record(events[at:min(at+1000, len(events))]...))
-			must(store.Counts("checkout"))
+			must(store.Counts("strict"))
 		}
 	})
 	timed(t, fmt.Sprint("join ", quarter, " pairs:"), func() {
@@ -45,8 +45,8 @@ func TestLargeShopWithShuffledEvents(t *testing.T) {
 		}
 	})
 	t.Log("memory:", store.heap.size>>20, "MiB")
-	timed(t, "add a funnel:", func() { expect(t, store.AddFunnel("again", checkout), nil) })
-	for _, name := range []string{"checkout", "again"} {
+	timed(t, "add a funnel:", func() { expect(t, store.AddFunnel("again", funnels["strict"]), nil) })
+	for _, name := range []string{"strict", "again"} {
 		timed(t, "count:", func() { expect(t, must(store.Counts(name)), []int{4 * quarter, 3 * quarter, quarter}) })
 		timed(t, "report:", func() {
 			steps := must(store.Report(name, minute(*size+100)))
@@ -59,7 +59,7 @@ func TestLargeShopWithShuffledEvents(t *testing.T) {
 // A robot never pays, so no finish cuts its search short.
 func TestLargeTimeline(t *testing.T) {
 	for _, gap := range []time.Duration{0, time.Millisecond, -time.Minute} {
-		store := shop(t)
+		store := shop(t, "strict")
 		timed(t, fmt.Sprint("record one at a time, ", gap, " apart:"), func() {
 			for n := range *size {
 				action := []string{"view", "add", "view", "add", "remove"}[n%5]
@@ -67,7 +67,7 @@ func TestLargeTimeline(t *testing.T) {
 			}
 		})
 		timed(t, "report:", func() {
-			steps := must(store.Report("checkout", minute(0)))
+			steps := must(store.Report("strict", minute(0)))
 			expect(t, []int{steps[0].Shoppers, steps[1].Shoppers, steps[2].Shoppers}, []int{1, 1, 0})
 		})
 		store.Close()
@@ -75,7 +75,7 @@ func TestLargeTimeline(t *testing.T) {
 }
 
 func TestLargeChainOfJoins(t *testing.T) {
-	store := shop(t)
+	store := shop(t, "strict")
 	events := make([]Event, *size)
 	for n := range events {
 		events[n] = event(fmt.Sprint(n), "view", minute(n))
@@ -85,14 +85,14 @@ func TestLargeChainOfJoins(t *testing.T) {
 		for n := len(events) - 1; n > 0; n-- {
 			expect(t, store.Join(events[n].Session, events[n-1].Session), nil)
 		}
-		expect(t, must(store.Counts("checkout")), []int{1, 0, 0})
+		expect(t, must(store.Counts("strict")), []int{1, 0, 0})
 	})
 }
 
 func TestLargeFunnel(t *testing.T) {
 	const length = 300
 	for _, perInstant := range []int{1, 20, length} {
-		store := shop(t)
+		store := shop(t, "strict")
 		steps, events := make([]Step, length), make([]Event, length-1)
 		for n := range steps {
 			steps[n].Action = "view"

@@ -25,9 +25,9 @@ func TestTimesAreCutToTheMicrosecond(t *testing.T) {
 		"nearly latest":   {latest.Add(-microsecond), latest.Add(-microsecond)},
 	} {
 		t.Run(name, func(t *testing.T) {
-			store := shop(t)
+			store := shop(t, "strict")
 			must(store.Record(Event{"1", "a", "view", c.given}))
-			expect(t, must(store.Attempt("checkout", "a")), []time.Time{c.kept.UTC()})
+			expect(t, must(store.Attempt("strict", "a")), []time.Time{c.kept.UTC()})
 
 			// The time that's kept also decides what's a second delivery.
 			expect(t, must(store.Record(Event{"1", "a", "view", c.kept})), 0)
@@ -51,7 +51,7 @@ func TestLimitsAreCutToTheMicrosecond(t *testing.T) {
 		"the longest":                    {viewThenAdd(longest, longest), longest.Truncate(microsecond)},
 	} {
 		t.Run(name, func(t *testing.T) {
-			store, start := shop(t), minute(0).Add(oddDelay)
+			store, start := shop(t, "strict"), minute(0).Add(oddDelay)
 			deadline := start.Add(c.limit)
 			expect(t, store.AddFunnel("basket", c.funnel), nil)
 			must(store.Record(viewAndAdd("in time", start, deadline)...))
@@ -70,7 +70,7 @@ func TestLimitsAreCutToTheMicrosecond(t *testing.T) {
 }
 
 func TestALimitUnderAMicrosecondIsRefused(t *testing.T) {
-	store := shop(t)
+	store := shop(t, "strict")
 	expect(t, store.AddFunnel("basket", viewThenAdd(999, 0)), ErrBadTimeLimit)
 	expect[error](t, store.AddFunnel("basket", viewThenAdd(time.Hour, 999)), &ItemError{1, ErrBadTimeLimit})
 }

@@ -34,7 +34,7 @@ func cheapTrend(t *testing.T, store *Store, name string, parts int) (trend Trend
 }
 
 func TestLargeYear(t *testing.T) {
-	store, random := basketShop(t), rand.New(rand.NewSource(1))
+	store, random := shop(t, "plain"), rand.New(rand.NewSource(1))
 	visits := [][]string{
 		{"view", "search", "view", "add", "pay"},
 		{"view", "add", "empty", "pay", "search"},
@@ -59,9 +59,9 @@ func TestLargeYear(t *testing.T) {
 	}
 	must(store.Record(events...))
 
-	allTime := func() []any { return []any{must(store.Counts("checkout")), must(store.Report("checkout", year.End))} }
+	allTime := func() []any { return []any{must(store.Counts("plain")), must(store.Report("plain", year.End))} }
 	before := allTime()
-	trend := cheapTrend(t, store, "checkout", 365)
+	trend := cheapTrend(t, store, "plain", 365)
 	expect(t, allTime(), before)
 
 	withRobot := func(c [3]int) []int { return []int{c[0] + 1, c[1], c[2]} }
@@ -86,7 +86,7 @@ func TestLargeTrendOfLongAttempts(t *testing.T) {
 		"ends with a burst": {[]string{"view"}, []string{"search", "help", "add", "empty"}, []int{1, 1, 0}},
 	} {
 		t.Run(name, func(t *testing.T) {
-			store := shop(t)
+			store := shop(t, "strict")
 			expect(t, store.AddFunnel("slow", funnel), nil)
 			var events []Event
 			for n, when := range split(*size)[:*size] {
@@ -106,8 +106,7 @@ func TestLargeTrendOfLongAttempts(t *testing.T) {
 // Every period's attempt ends after the same heartbeats, so going back over them for each exit would
 // cost the events times the periods.
 func TestLargeTrendWithBackgroundActions(t *testing.T) {
-	store, funnel := shop(t), basketFunnel("page leave", "heartbeat")
-	funnel.Within = 365 * day
+	store, funnel := shop(t, "strict"), viewAddPay(365*day, "page leave", "heartbeat")
 	expect(t, store.AddFunnel("slow", funnel), nil)
 	events := []Event{event("robot", "help", year.End)}
 	for n, when := range split(*size)[:*size] {
@@ -129,8 +128,7 @@ func TestLargeTrendWithACrowdedLastStep(t *testing.T) {
 		"add":  {"add", "empty", "heartbeat"},
 		"help": {"add", "empty", "heartbeat", "search", "help"},
 	} {
-		store, funnel := shop(t), basketFunnel("heartbeat")
-		funnel.Within = 365 * day
+		store, funnel := shop(t, "strict"), viewAddPay(365*day, "heartbeat")
 		expect(t, store.AddFunnel("slow", funnel), nil)
 		var events []Event
 		for n, when := range split(*size)[:*size] {
