@@ -69,14 +69,33 @@ func TestLargeYear(t *testing.T) {
 	expect(t, counts(trend.Whole), withRobot(whole))
 }
 
+// A robot repeats its routine all year, and then does as many last things, each a gap apart.
+type robot struct {
+	routine, last []string
+	gap           time.Duration
+}
+
+// periods records the robot's year after any other events, and returns the periods of a cheapTrend.
+func (r robot) periods(t *testing.T, funnel Funnel, parts int, events ...Event) []PeriodReport {
+	t.Helper()
+	store := emptyStore(t)
+	expect(t, store.AddFunnel("slow", funnel), nil)
+	for n, when := range split(*size)[:*size] {
+		events = append(events, Event{fmt.Sprint(n), "robot", r.routine[n%len(r.routine)], when})
+		if r.last != nil {
+			late := year.End.Add(time.Duration(n) * r.gap)
+			events = append(events, Event{fmt.Sprint("last", n), "robot", r.last[n%len(r.last)], late})
+		}
+	}
+	must(store.Record(events...))
+	return cheapTrend(t, store, "slow", parts).Periods
+}
+
 // Any attempt may last all year, so a search from each period's start would cover the same events.
 func TestLargeTrendOfLongAttempts(t *testing.T) {
-	funnel := Funnel{Steps: []Step{
-		{Action: "view"}, {Action: "add"}, {Action: "pay", Within: time.Second, Unless: []string{"empty"}},
-	}, Within: 365 * day}
-
-	// A robot repeats its routine all year, and then does some last things in one instant.
-	for name, robot := range map[string]struct {
+	funnel := viewAddPay(365 * day)
+	funnel.Steps[2].Within = time.Second
+	for name, c := range map[string]struct {
 		routine, last []string
 		counts        []int
 	}{
@@ -86,18 +105,9 @@ func TestLargeTrendOfLongAttempts(t *testing.T) {
 		"ends with a burst": {[]string{"view"}, []string{"search", "help", "add", "empty"}, []int{1, 1, 0}},
 	} {
 		t.Run(name, func(t *testing.T) {
-			store := shop(t, "strict")
-			expect(t, store.AddFunnel("slow", funnel), nil)
-			var events []Event
-			for n, when := range split(*size)[:*size] {
-				events = append(events, Event{fmt.Sprint(n), "robot", robot.routine[n%len(robot.routine)], when})
-				if robot.last != nil {
-					events = append(events, Event{fmt.Sprint("last", n), "robot", robot.last[n%len(robot.last)], year.End})
-				}
-			}
-			must(store.Record(events...))
-			for _, period := range cheapTrend(t, store, "slow", *size/400).Periods {
-				expect(t, counts(period), robot.counts)
+			shopper := robot{routine: c.routine, last: c.last}
+			for _, period := range shopper.periods(t, funnel, *size/400) {
+				expect(t, counts(period), c.counts)
 			}
 		})
 	}
@@ -106,18 +116,10 @@ func TestLargeTrendOfLongAttempts(t *testing.T) {
 // Every period's attempt ends after the same heartbeats, so going back over them for each exit would
 // cost the events times the periods.
 func TestLargeTrendWithBackgroundActions(t *testing.T) {
-	store, funnel := shop(t, "strict"), viewAddPay(365*day, "page leave", "heartbeat")
-	expect(t, store.AddFunnel("slow", funnel), nil)
-	events := []Event{event("robot", "help", year.End)}
-	for n, when := range split(*size)[:*size] {
-		events = append(events,
-			Event{fmt.Sprint(n), "robot", "view", when},
-			Event{fmt.Sprint("beat", n), "robot", "heartbeat", year.End.Add(time.Duration(n) * time.Microsecond)},
-		)
-	}
-	must(store.Record(events...))
-	for _, period := range cheapTrend(t, store, "slow", *size/400).Periods {
-		expectSteps(t, period.Steps, []int{1, 0, 0}, exitsAt{"view": {{"help", false, 1}}})
+	shopper := robot{routine: []string{"view"}, last: []string{"heartbeat"}, gap: microsecond}
+	funnel := viewAddPay(365*day, "page leave", "heartbeat")
+	for _, period := range shopper.periods(t, funnel, *size/400, event("robot", "help", year.End)) {
+		expectSteps(t, period.Steps, []int{1, 0, 0}, timedOut("view", "help"))
 	}
 }
 
@@ -128,17 +130,8 @@ func TestLargeTrendWithACrowdedLastStep(t *testing.T) {
 		"add":  {"add", "empty", "heartbeat"},
 		"help": {"add", "empty", "heartbeat", "search", "help"},
 	} {
-		store, funnel := shop(t, "strict"), viewAddPay(365*day, "heartbeat")
-		expect(t, store.AddFunnel("slow", funnel), nil)
-		var events []Event
-		for n, when := range split(*size)[:*size] {
-			events = append(events,
-				Event{fmt.Sprint(n), "robot", "view", when},
-				Event{fmt.Sprint("last", n), "robot", crowd[n%len(crowd)], year.End},
-			)
-		}
-		must(store.Record(events...))
-		for _, period := range cheapTrend(t, store, "slow", *size/100).Periods {
+		shopper := robot{routine: []string{"view"}, last: crowd}
+		for _, period := range shopper.periods(t, viewAddPay(365*day, "heartbeat"), *size/100) {
 			expectSteps(t, period.Steps, []int{1, 1, 0}, timedOut("add", exit))
 		}
 	}
