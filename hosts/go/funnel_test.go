@@ -103,6 +103,36 @@ func TestABadFunnelIsRefused(t *testing.T) {
 	expect(t, errorOf(store.Counts("strict")), ErrUnknownFunnel)
 }
 
+func TestEmptyNamesInReads(t *testing.T) {
+	store := shop(t, "checkout", event("a", "view", minute(0)))
+	expect(t, must(store.Attempt("checkout", "")), []time.Time{})
+	expect(t, must(store.PeriodAttempt("checkout", "", Period{monday, tuesday})), []time.Time{})
+	expect(t, errorOf(store.Counts("")), ErrUnknownFunnel)
+	expect(t, errorOf(store.Report("", mondayNoon)), ErrUnknownFunnel)
+	expect(t, store.RemoveFunnel(""), ErrUnknownFunnel)
+	expect(t, store.AddFunnel("", funnels["checkout"]), ErrEmptyName)
+}
+
+func TestFunnelsThatShareAnAction(t *testing.T) {
+	store := shop(t, "checkout")
+	searching := Funnel{Steps: []Step{{Action: "view"}, {Action: "search"}}, Within: time.Hour}
+	expect(t, store.AddFunnel("one", searching), nil)
+	expect(t, store.AddFunnel("two", searching), nil)
+	must(store.Record(event("a", "view", minute(0))))
+	expect(t, must(store.Counts("two")), []int{1, 0})
+
+	expect(t, store.RemoveFunnel("one"), nil)
+	must(store.Record(event("a", "search", minute(5))))
+	expect(t, must(store.Counts("two")), []int{1, 1})
+
+	expect(t, store.RemoveFunnel("two"), nil)
+	must(store.Record(event("b", "view", minute(0))))
+	expect(t, must(store.Counts("checkout")), []int{2, 0, 0})
+	must(store.Record(event("b", "search", minute(5))))
+	expect(t, store.AddFunnel("two", searching), nil)
+	expect(t, must(store.Counts("two")), []int{2, 2})
+}
+
 func TestJoinedSessionsAreOneShopper(t *testing.T) {
 	store := shop(t, "strict")
 	must(store.Record(

@@ -108,6 +108,22 @@ func TestAPeriodIsNotYetComplete(t *testing.T) {
 	expectDays(at(tuesday, 1, 0), true, timedOut)
 }
 
+func TestAFunnelOfOneStep(t *testing.T) {
+	store := shop(t, "checkout",
+		event("a", "view", at(monday, 10, 0)), event("a", "view", at(monday, 10, 30)),
+		event("a", "view", at(tuesday, 9, 0)),
+	)
+	expect(t, store.AddFunnel("views", Funnel{Steps: []Step{{Action: "view"}}, Within: time.Hour}), nil)
+	now, viewed := at(wednesday, 12, 0), []StepReport{{"view", 1, nil, nil, 0, []Exit{}}}
+	expect(t, must(store.Report("views", now)), viewed)
+	for _, report := range checkedTrend(t, store, "views", midnights[:3], now) {
+		expect(t, report.Steps, viewed)
+		expect(t, report.Complete, true)
+	}
+	expect(t, must(store.Attempt("views", "a")), []time.Time{at(monday, 10, 0)})
+	expect(t, must(store.PeriodAttempt("views", "a", Period{tuesday, wednesday})), []time.Time{at(tuesday, 9, 0)})
+}
+
 func TestABadPeriodIsRefusedAndChangesNothing(t *testing.T) {
 	store := shop(t, "plain", event("a", "view", at(monday, 10, 0)), event("a", "add", at(monday, 10, 5)))
 	answers := func() []any {
@@ -152,6 +168,17 @@ func TestABadPeriodIsRefusedAndChangesNothing(t *testing.T) {
 	expect(t, errorOf(store.Trend("plain", midnights, time.Time{})), ErrBadTime)
 	expect(t, errorOf(store.PeriodReport("plain", day, time.Time{})), ErrBadTime)
 	expect(t, answers(), before)
+}
+
+func TestSeveralMistakesInOneCall(t *testing.T) {
+	store := shop(t, "checkout")
+	trend := func(boundaries ...time.Time) error { return errorOf(store.Trend("other", boundaries, mondayNoon)) }
+	expect[error](t, trend(tuesday, monday, latest.Add(microsecond)), &ItemError{2, ErrBadTime})
+	expect[error](t, trend(tuesday, monday, monday), &ItemError{1, ErrOutOfOrder})
+	expect(t, trend(monday), ErrTooFewBoundaries)
+	expect(t, trend(monday, tuesday), ErrUnknownFunnel)
+	expect(t, errorOf(store.PeriodReport("other", Period{tuesday, monday}, mondayNoon)), ErrOutOfOrder)
+	expect(t, errorOf(store.PeriodAttempt("other", "a", Period{tuesday, monday})), ErrOutOfOrder)
 }
 
 func TestBoundariesComeBackCutAndInUTC(t *testing.T) {
