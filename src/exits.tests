@@ -1,5 +1,7 @@
 import ./attempts { furthest_attempt }
 import ./definitions { Funnel, Step }
+import ./index { Index }
+import ./lookups { Scan }
 import ./numbering { number }
 
 fn minute(n: Int) -> Moment { Moment.epoch() + n * 1m }
@@ -14,8 +16,8 @@ fn ending(events: [(Int, Str)], now: Int = 1000) -> Text {
   marks = events.map(((n, action)) => Mark { at: minute(n), action: number(edit names, action) })
   attempt = furthest_attempt(plan, marks)
   index = Index.new(marks, plan, names)
-  found = exit_of(plan, attempt, marks, names, minute(now))
-  expect indexed_exit_of(plan, attempt, index, names, minute(now)) == found
+  found = exit_of(plan, attempt, Scan.new(marks, names), names, minute(now))
+  expect exit_of(plan, attempt, index, names, minute(now)) == found
   exit = found else return "open"
   "{exit.cause.name} {names.key_at(exit.action)}"
 }

@@ -1,7 +1,8 @@
 // Looks up one shopper's events by binary search, so that nothing has to go over them again for
-// each period.
+// each period. lookups.stet says why all time does without it.
 
 import ./attempts { Action, Mark, Plan, is_foul, is_in_order, is_spare, tied_bans }
+import ./lookups { Lookup, tie_breaker }
 
 // A limit in microseconds can fall before the first Moment, or after the last.
 pub type Micros = Int
@@ -13,6 +14,8 @@ pub type Index {
   // Those that aren't in the background, newest first and then by name.
   by_time: List<Mark>,
   // From each instant that has several of those, the first that the funnel doesn't depend on.
+  // Only a step's instant is ever looked up, and an event that's alone there is the step itself.
+  // Most events are alone, so leaving those out saves searching the funnel for each one's action.
   ties: List<Mark>,
   pub readonly plan: ProofOnly<Plan>,
 }
@@ -54,7 +57,7 @@ pub fn Index.new(events: [Mark], plan: Plan, names: Set<Text>) -> Index {
     by_time.retain(event => not plan.background.has(event.action))
   }
 
-  by_time.sort_by(event => (-event.at.micros(), names.key_at(event.action)[..]))
+  by_time.sort_by(event => (-event.at.micros(), tie_breaker(event, names)))
   ties = ties_among(by_time, plan)
   Index {
     events,
@@ -87,6 +90,25 @@ fn ties_among(events: [Mark], plan: Plan) -> List<Mark> {
   ties
 }
 
+pub Index is Lookup {
+  spec fn timeline(self) -> List<Mark> { @events }
+  spec fn is_for(self, plan: Plan) -> Bool { @plan == plan and plan.keeps_background_apart() }
+
+  fn fouls_by(self, _deadline: Moment, plan: Plan, attempt: [Mark]) -> List<Mark> {
+    @first_fouls(plan, attempt)
+  }
+
+  fn last_after(self, step: Mark, deadline: Moment, _plan: Plan) -> Mark? {
+    event = try @last_up_to(deadline)
+    if event.at > step.at { event } else { none }
+  }
+
+  fn tied_with(self, step: Mark, _plan: Plan) -> Mark? {
+    event = try @ties.get(@ties.partition_point(tie => tie.at > step.at))
+    if event.at == step.at { event } else { none }
+  }
+}
+
 // Returns the last event with this action that came before `limit`.
 pub fn Index.last_before(self, action: Action, limit: Micros) -> Mark? {
   claim if result is some(found) {
@@ -117,8 +139,7 @@ pub fn Index.first_after(self, action: Action, time: Moment) -> Mark? {
   if event.action == action { event } else { none }
 }
 
-// Returns the last event up to `time` that isn't in the background. Of several at once, it's the
-// one whose name sorts first.
+// Returns the last event up to `time` that isn't in the background.
 pub fn Index.last_up_to(self, time: Moment) -> Mark? {
   claim if result is some(found) {
     @events.has(found) and found.at <= time and not @plan.background.has(found.action)
@@ -131,20 +152,6 @@ pub fn Index.last_up_to(self, time: Moment) -> Mark? {
   }
 
   @by_time.get(@by_time.partition_point(event => event.at > time))
-}
-
-// Returns an event with the step's time whose action the funnel doesn't mention. Of several, it's
-// the one whose name sorts first.
-pub fn Index.tied_with(self, step: Mark) -> Mark? {
-  proved require @events.has(step), @plan.depends_on(step.action), @plan.keeps_background_apart()
-  claim (result is not none)
-    == @events.any(event => event.at == step.at and not @plan.mentions(event.action))
-  claim if result is some(found) {
-    @events.has(found) and found.at == step.at and not @plan.mentions(found.action)
-  }
-
-  event = try @ties.get(@ties.partition_point(tie => tie.at > step.at))
-  if event.at == step.at { event } else { none }
 }
 
 // Returns whether some event with this time and action isn't one of the attempt's steps.

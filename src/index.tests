@@ -30,6 +30,6 @@ test "each lookup finds what going over every event would" {
 
   for mark in foreground.filter(event => event.action == step) {
     others = foreground.filter(event => event.at == mark.at and event != mark)
-    expect index.tied_with(mark) == others.max_by(event => event.action)
+    expect index.tied_with(mark, plan) == others.max_by(event => event.action)
   }
 }

@@ -6,6 +6,7 @@ import sorted
 import ./attempts { Action, Mark, Plan, is_attempt }
 import ./exits { Cause, Exit, exit_of, is_in_background }
 import ./ledger { Ledger, is_current }
+import ./lookups { Lookup, Scan }
 import ./numbering { is_number_of }
 import ./tallies { Tally }
 
@@ -127,13 +128,7 @@ pub fn step_reports(
     }
 
     prove is_attempt(tally.plan, ledger.timelines[shopper], attempt)
-    ending = if 0 < attempt.size < tally.plan.stages.size {
-      exit_of(tally.plan, attempt, ledger.timeline(shopper), names, now)
-    } else {
-      none
-    }
-
-    summary.add(attempt, ending, proof_only(tally.plan), proof_only(names))
+    summary.add_attempt(tally.plan, attempt, Scan.new(ledger.timeline(shopper), names), names, now)
   }
 
   summary.reports(tally.plan, names)
@@ -143,8 +138,35 @@ pub fn Summary.new(plan: Plan) -> Summary {
   Summary { totals: List.filled(plan.stages.size, Totals {}) }
 }
 
+// Adds one shopper's attempt, and how it ended if it's unfinished.
+pub fn Summary.add_attempt(
+  edit self,
+  plan: Plan,
+  attempt: [Mark],
+  lookup: any Lookup,
+  names: Set<Text>,
+  now: Moment,
+) {
+  proved require @is_of(plan, names), is_attempt(plan, lookup.timeline(), attempt)
+  proved require every event in lookup.timeline() { event.action < names.size }
+  proved require lookup.is_for(plan), plan.keeps_background_apart()
+  claim @is_of(plan, names)
+  claim every step in 0..plan.stages.size {
+    @shoppers_at(step) == (old self).shoppers_at(step) + Int(attempt.size > step)
+  }
+
+  claim if (old self).is_settled()
+      and (attempt.size == 0 or now - attempt[0].at > plan.overall.within) {
+    @is_settled()
+  }
+
+  is_unfinished = 0 < attempt.size < plan.stages.size
+  ending = if is_unfinished { exit_of(plan, attempt, lookup, names, now) } else { none }
+  @add(attempt, ending, proof_only(plan), proof_only(names))
+}
+
 // An unfinished attempt with no `ending` is in progress.
-pub fn Summary.add(
+fn Summary.add(
   edit self,
   attempt: [Mark],
   ending: Exit?,

@@ -3,7 +3,6 @@
 part proofs/trends
 
 import ./attempts { Mark, Plan, is_attempt, is_in_order }
-import ./exits { indexed_exit_of }
 import ./index { Index }
 import ./numbering { is_number_of }
 import ./periods {
@@ -149,36 +148,6 @@ fn add_shopper(
     period = period_at(boundaries, i)
     attempt = sweep.furthest_in(period)
     proof furthest_decides(plan, events, timeline, whole_span(boundaries), period, attempt)
-    add_attempt(edit summaries[i], plan, attempt, index, names, now)
+    summaries[i].add_attempt(plan, attempt, index, names, now)
   }
-}
-
-fn add_attempt(
-  edit summary: Summary,
-  plan: Plan,
-  attempt: [Mark],
-  index: Index,
-  names: Set<Text>,
-  now: Moment,
-) {
-  proved require summary.is_of(plan, names), is_attempt(plan, index.events, attempt)
-  proved require every event in index.events { event.action < names.size }
-  proved require index.plan == plan, plan.keeps_background_apart()
-  claim summary.is_of(plan, names)
-  claim every step in 0..plan.stages.size {
-    summary.shoppers_at(step) == (old summary).shoppers_at(step) + Int(attempt.size > step)
-  }
-
-  claim if (old summary).is_settled()
-      and (attempt.size == 0 or now - attempt[0].at > plan.overall.within) {
-    summary.is_settled()
-  }
-
-  ending = if 0 < attempt.size < plan.stages.size {
-    indexed_exit_of(plan, attempt, index, names, now)
-  } else {
-    none
-  }
-
-  summary.add(attempt, ending, proof_only(plan), proof_only(names))
 }
