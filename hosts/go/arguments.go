@@ -16,7 +16,7 @@ var (
 	latest   = time.UnixMicro(1 << 59)
 )
 
-// arguments lends Go's values to the library until Unpin, and keeps the first fault in them.
+// arguments lends Go's values to the library for one ask or tell, and keeps the first fault in them.
 //
 // The library stops a call that passes bad UTF-8 or a time out of range, which would lose the whole
 // store. So every string and time has to pass through here.

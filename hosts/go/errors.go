@@ -52,3 +52,10 @@ type ItemError struct {
 func (e *ItemError) Error() string { return fmt.Sprintf("%v (at index %d)", e.Err, e.Index) }
 
 func (e *ItemError) Unwrap() error { return e.Err }
+
+func goRefusal(refusal C.funnel_Refusal) error {
+	if refusal.position.is_some {
+		return &ItemError{Index: int(refusal.position.value), Err: reasons[refusal.reason]}
+	}
+	return reasons[refusal.reason]
+}

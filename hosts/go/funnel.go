@@ -5,10 +5,7 @@ package funnel
 // #include "library.h"
 import "C"
 
-import (
-	"time"
-	"unsafe"
-)
+import "time"
 
 // An Event is something that happened in an anonymous session. Every field is required.
 type Event struct {
@@ -44,24 +41,18 @@ type Step struct {
 // AddFunnel adds a funnel, which also covers the events that are already in the store.
 func (s *Store) AddFunnel(name string, funnel Funnel) error {
 	var args arguments
-	defer args.Unpin()
 	cName, cFunnel := args.str(name), args.funnel(funnel)
-	return s.call(args.err, func() error {
-		var result C.funnel_NothingOrRefusal
-		status := C.funnel_try_Store_add_funnel(s.heap, s.handle, cName, &cFunnel, &result)
-		return s.outcome(status, result.kind == C.funnel_NothingOrRefusal_failed, unsafe.Pointer(&result.anon0))
+	return tell(s, &args, func(result *C.funnel_NothingOrRefusal) C.funnel_TryStatus {
+		return C.funnel_try_Store_add_funnel(s.heap, s.handle, cName, &cFunnel, result)
 	})
 }
 
 // RemoveFunnel removes a funnel, and keeps the events.
 func (s *Store) RemoveFunnel(name string) error {
 	var args arguments
-	defer args.Unpin()
 	cName := args.str(name)
-	return s.call(args.err, func() error {
-		var result C.funnel_NothingOrRefusal
-		status := C.funnel_try_Store_remove_funnel(s.heap, s.handle, cName, &result)
-		return s.outcome(status, result.kind == C.funnel_NothingOrRefusal_failed, unsafe.Pointer(&result.anon0))
+	return tell(s, &args, func(result *C.funnel_NothingOrRefusal) C.funnel_TryStatus {
+		return C.funnel_try_Store_remove_funnel(s.heap, s.handle, cName, result)
 	})
 }
 
@@ -69,82 +60,39 @@ func (s *Store) RemoveFunnel(name string) error {
 // If one is refused, none is recorded, and the error is an *ItemError that says which.
 //
 // It waits for any report or trend that's ahead of it. A batch waits just once.
-func (s *Store) Record(events ...Event) (added int, err error) {
+func (s *Store) Record(events ...Event) (int, error) {
 	var args arguments
-	defer args.Unpin()
 	cEvents := args.events(events)
-	err = s.call(args.err, func() error {
-		var result C.funnel_IntOrRefusal
-		status := C.funnel_try_Store_record(s.heap, s.handle, cEvents, &result)
-		value := unsafe.Pointer(&result.anon0)
-		if err := s.outcome(status, result.kind == C.funnel_IntOrRefusal_failed, value); err != nil {
-			return err
-		}
-		added = int(*(*C.int64_t)(value))
-		return nil
+	return ask(s, &args, intAnswer, func(result *C.funnel_IntOrRefusal) C.funnel_TryStatus {
+		return C.funnel_try_Store_record(s.heap, s.handle, cEvents, result)
 	})
-	return added, err
 }
 
 // Join makes two sessions one shopper, for good, along with any that they're already joined to.
 // Neither needs to have events yet.
 func (s *Store) Join(first, second string) error {
 	var args arguments
-	defer args.Unpin()
 	cFirst, cSecond := args.str(first), args.str(second)
-	return s.call(args.err, func() error {
-		var result C.funnel_NothingOrRefusal
-		status := C.funnel_try_Store_join(s.heap, s.handle, cFirst, cSecond, &result)
-		return s.outcome(status, result.kind == C.funnel_NothingOrRefusal_failed, unsafe.Pointer(&result.anon0))
+	return tell(s, &args, func(result *C.funnel_NothingOrRefusal) C.funnel_TryStatus {
+		return C.funnel_try_Store_join(s.heap, s.handle, cFirst, cSecond, result)
 	})
 }
 
 // Counts returns how many shoppers reached each step of a funnel.
-func (s *Store) Counts(name string) (counts []int, err error) {
+func (s *Store) Counts(name string) ([]int, error) {
 	var args arguments
-	defer args.Unpin()
 	cName := args.str(name)
-	err = s.call(args.err, func() error {
-		var result C.funnel_IntListOrRefusal
-		status := C.funnel_try_Store_counts(s.heap, s.handle, cName, &result)
-		value := unsafe.Pointer(&result.anon0)
-		if err := s.outcome(status, result.kind == C.funnel_IntListOrRefusal_failed, value); err != nil {
-			return err
-		}
-		list := (*C.funnel_IntList)(value)
-		counts = convert(list.data, list.size, func(count C.int64_t) int { return int(count) })
-		return s.stopped(C.funnel_try_drop_IntList(s.heap, list))
+	return ask(s, &args, countsAnswer, func(result *C.funnel_IntListOrRefusal) C.funnel_TryStatus {
+		return C.funnel_try_Store_counts(s.heap, s.handle, cName, result)
 	})
-	return counts, err
 }
 
 // Attempt returns when a session's shopper took each step of their furthest attempt, in UTC.
 // It's empty if they never took the first step, or the session is unknown.
-func (s *Store) Attempt(name, session string) (times []time.Time, err error) {
+func (s *Store) Attempt(name, session string) ([]time.Time, error) {
 	var args arguments
-	defer args.Unpin()
 	cName, cSession := args.str(name), args.str(session)
-	err = s.call(args.err, func() error {
-		var result C.funnel_MomentListOrRefusal
-		status := C.funnel_try_Store_attempt(s.heap, s.handle, cName, cSession, &result)
-		value := unsafe.Pointer(&result.anon0)
-		if err := s.outcome(status, result.kind == C.funnel_MomentListOrRefusal_failed, value); err != nil {
-			return err
-		}
-		list := (*C.funnel_MomentList)(value)
-		times = convert(list.data, list.size, goTime)
-		return s.stopped(C.funnel_try_drop_MomentList(s.heap, list))
+	return ask(s, &args, timesAnswer, func(result *C.funnel_MomentListOrRefusal) C.funnel_TryStatus {
+		return C.funnel_try_Store_attempt(s.heap, s.handle, cName, cSession, result)
 	})
-	return times, err
-}
-
-func goTime(at C.funnel_Moment) time.Time { return time.UnixMicro(int64(at)).UTC() }
-
-// convert copies a list out of the library's memory.
-func convert[From, To any](data *From, size C.size_t, each func(From) To) []To {
-	items := make([]To, size)
-	for i, item := range unsafe.Slice(data, size) {
-		items[i] = each(item)
-	}
-	return items
 }

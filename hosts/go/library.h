@@ -8,5 +8,6 @@
 #undef funnel_StepList
 #undef funnel_EventSlice
 #undef funnel_MomentSlice
+#undef funnel_IntList
 #undef funnel_MomentList
 #undef funnel_StepReportList

@@ -3,10 +3,7 @@ package funnel
 // #include "library.h"
 import "C"
 
-import (
-	"time"
-	"unsafe"
-)
+import "time"
 
 // A Period runs from Start up to, but not including, End. An attempt belongs to the period that
 // holds its first step. Its later steps, disqualifying actions and exit count even after End.
@@ -36,22 +33,12 @@ type Trend struct {
 
 // PeriodReport returns what Report does, from only the attempts that belong to the period. The
 // time now only decides who's still in progress, and whether the period is complete.
-func (s *Store) PeriodReport(name string, period Period, now time.Time) (report PeriodReport, err error) {
+func (s *Store) PeriodReport(name string, period Period, now time.Time) (PeriodReport, error) {
 	var args arguments
-	defer args.Unpin()
 	cName, cPeriod, cNow := args.str(name), args.period(period), args.moment(now)
-	err = s.call(args.err, func() error {
-		var result C.funnel_PeriodReportOrRefusal
-		status := C.funnel_try_Store_period_report(s.heap, s.handle, cName, &cPeriod, cNow, &result)
-		value := unsafe.Pointer(&result.anon0)
-		if err := s.outcome(status, result.kind == C.funnel_PeriodReportOrRefusal_failed, value); err != nil {
-			return err
-		}
-		cReport := (*C.funnel_PeriodReport)(value)
-		report = goPeriodReport(*cReport)
-		return s.stopped(C.funnel_try_drop_PeriodReport(s.heap, cReport))
+	return ask(s, &args, periodAnswer, func(result *C.funnel_PeriodReportOrRefusal) C.funnel_TryStatus {
+		return C.funnel_try_Store_period_report(s.heap, s.handle, cName, &cPeriod, cNow, result)
 	})
-	return report, err
 }
 
 // Trend returns a report for each boundary and the next, and one for the whole span, all from one
@@ -60,49 +47,35 @@ func (s *Store) PeriodReport(name string, period Period, now time.Time) (report 
 //
 // Record and every other call wait while it runs, which takes about a second with a million
 // shoppers. So keep its answer for reuse.
-func (s *Store) Trend(name string, boundaries []time.Time, now time.Time) (trend Trend, err error) {
+func (s *Store) Trend(name string, boundaries []time.Time, now time.Time) (Trend, error) {
 	var args arguments
-	defer args.Unpin()
 	cName, cBoundaries, cNow := args.str(name), args.moments(boundaries), args.moment(now)
-	err = s.call(args.err, func() error {
-		var result C.funnel_TrendOrRefusal
-		status := C.funnel_try_Store_trend(s.heap, s.handle, cName, cBoundaries, cNow, &result)
-		value := unsafe.Pointer(&result.anon0)
-		if err := s.outcome(status, result.kind == C.funnel_TrendOrRefusal_failed, value); err != nil {
-			return err
-		}
-		cTrend := (*C.funnel_Trend)(value)
-		trend.Periods = convert(cTrend.periods.data, cTrend.periods.size, goPeriodReport)
-		trend.Whole = goPeriodReport(cTrend.whole)
-		return s.stopped(C.funnel_try_drop_Trend(s.heap, cTrend))
+	return ask(s, &args, trendAnswer, func(result *C.funnel_TrendOrRefusal) C.funnel_TryStatus {
+		return C.funnel_try_Store_trend(s.heap, s.handle, cName, cBoundaries, cNow, result)
 	})
-	return trend, err
 }
 
 // PeriodAttempt returns the times of the attempt that PeriodReport uses for a session's shopper,
 // in UTC. It's empty if they began none in the period, or the session is unknown.
-func (s *Store) PeriodAttempt(name, session string, period Period) (times []time.Time, err error) {
+func (s *Store) PeriodAttempt(name, session string, period Period) ([]time.Time, error) {
 	var args arguments
-	defer args.Unpin()
 	cName, cSession, cPeriod := args.str(name), args.str(session), args.period(period)
-	err = s.call(args.err, func() error {
-		var result C.funnel_MomentListOrRefusal
-		status := C.funnel_try_Store_period_attempt(s.heap, s.handle, cName, cSession, &cPeriod, &result)
-		value := unsafe.Pointer(&result.anon0)
-		if err := s.outcome(status, result.kind == C.funnel_MomentListOrRefusal_failed, value); err != nil {
-			return err
-		}
-		list := (*C.funnel_MomentList)(value)
-		times = convert(list.data, list.size, goTime)
-		return s.stopped(C.funnel_try_drop_MomentList(s.heap, list))
+	return ask(s, &args, timesAnswer, func(result *C.funnel_MomentListOrRefusal) C.funnel_TryStatus {
+		return C.funnel_try_Store_period_attempt(s.heap, s.handle, cName, cSession, &cPeriod, result)
 	})
-	return times, err
 }
 
 func goPeriodReport(report C.funnel_PeriodReport) PeriodReport {
 	return PeriodReport{
 		Period:   Period{Start: goTime(report.period.start), End: goTime(report.period.end)},
 		Complete: bool(report.is_complete),
-		Steps:    convert(report.steps.data, report.steps.size, goStepReport),
+		Steps:    goStepReports(report.steps),
+	}
+}
+
+func goTrend(trend C.funnel_Trend) Trend {
+	return Trend{
+		Periods: convert(trend.periods.data, trend.periods.size, goPeriodReport),
+		Whole:   goPeriodReport(trend.whole),
 	}
 }

@@ -3,11 +3,7 @@ package funnel
 // #include "library.h"
 import "C"
 
-import (
-	"strings"
-	"time"
-	"unsafe"
-)
+import "time"
 
 // A StepReport describes the shoppers who reached one step. Unless it's the last step, each of
 // them either reached the next, is in progress or is in one exit.
@@ -42,22 +38,16 @@ type Exit struct {
 
 // Report returns each step's count, typical delays and exits. The time now only decides who's
 // still in progress, so events after it count too.
-func (s *Store) Report(name string, now time.Time) (steps []StepReport, err error) {
+func (s *Store) Report(name string, now time.Time) ([]StepReport, error) {
 	var args arguments
-	defer args.Unpin()
 	cName, cNow := args.str(name), args.moment(now)
-	err = s.call(args.err, func() error {
-		var result C.funnel_StepReportListOrRefusal
-		status := C.funnel_try_Store_report(s.heap, s.handle, cName, cNow, &result)
-		value := unsafe.Pointer(&result.anon0)
-		if err := s.outcome(status, result.kind == C.funnel_StepReportListOrRefusal_failed, value); err != nil {
-			return err
-		}
-		list := (*C.funnel_StepReportList)(value)
-		steps = convert(list.data, list.size, goStepReport)
-		return s.stopped(C.funnel_try_drop_StepReportList(s.heap, list))
+	return ask(s, &args, stepsAnswer, func(result *C.funnel_StepReportListOrRefusal) C.funnel_TryStatus {
+		return C.funnel_try_Store_report(s.heap, s.handle, cName, cNow, result)
 	})
-	return steps, err
+}
+
+func goStepReports(steps C.funnel_StepReportList) []StepReport {
+	return convert(steps.data, steps.size, goStepReport)
 }
 
 func goStepReport(step C.funnel_StepReport) StepReport {
@@ -88,8 +78,4 @@ func goExit(exit C.funnel_ExitCount) Exit {
 		Disqualified: exit.cause == C.funnel_Cause_disqualified,
 		Shoppers:     int(exit.shoppers),
 	}
-}
-
-func goString(text C.funnel_Text) string {
-	return strings.Clone(unsafe.String((*byte)(unsafe.Pointer(text.data)), text.size))
 }

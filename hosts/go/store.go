@@ -88,15 +88,3 @@ func (s *Store) stopped(status C.funnel_TryStatus) error {
 	s.free()
 	return fmt.Errorf("%w, because a call stopped: %s", ErrClosed, reason)
 }
-
-// outcome returns the error of a call that may be refused, given its result's kind and union.
-func (s *Store) outcome(status C.funnel_TryStatus, isRefused bool, value unsafe.Pointer) error {
-	if err := s.stopped(status); err != nil || !isRefused {
-		return err
-	}
-	refusal := (*C.funnel_Refusal)(value)
-	if refusal.position.is_some {
-		return &ItemError{Index: int(refusal.position.value), Err: reasons[refusal.reason]}
-	}
-	return reasons[refusal.reason]
-}
