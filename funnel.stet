@@ -6,7 +6,6 @@ part src/proofs/periods, src/proofs/store
 must only panic explicitly
 
 import graph { UnionFind }
-import ./src/attempts { Mark, Plan }
 import ./src/definitions { Event, Funnel, is_plan_of }
 import ./src/filing { Recorded, is_filed, merge_moves_events, one_more_is_filed }
 import ./src/history { History }
@@ -15,10 +14,12 @@ import ./src/joins {
   stranger_is_alone,
 }
 import ./src/ledger { Ledger }
+import ./src/marks { Mark }
 import ./src/numbering { is_number_of, keeps_numbers, number }
 import ./src/periods {
   Period, are_boundaries, check_boundaries, is_furthest_in, period_at, reaches, whole_span,
 }
+import ./src/plans { Plan }
 import ./src/proofs/translation {
   furthest_agrees, furthest_in_agrees, is_timeline_of, mark_of, marks_of, reaching_agrees,
 }

@@ -1,7 +1,7 @@
 // Events and funnels as the caller writes them.
 
-import ./attempts { Action, Limits, Plan, Stage }
 import ./numbering { are_numbers_of, is_number_of, keeps_numbers, number, numbers }
+import ./plans { Limits, Plan, Stage }
 import ./refusals { Refusal }
 
 // Something that happened in an anonymous session. `id` is what tells a second delivery from a

@@ -1,7 +1,9 @@
 // Says how an unfinished attempt ended.
 
-import ./attempts { Action, Mark, Plan, attempt_is_in_order, deadline_of, is_attempt, is_foul }
+import ./attempts { deadline_of, is_attempt, is_foul }
 import ./lookups { Lookup, break_tie }
+import ./marks { Action, Mark }
+import ./plans { Plan }
 
 pub type Cause = timed_out | disqualified
 

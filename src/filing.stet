@@ -1,9 +1,9 @@
 // How the store keeps events, and what it means for each to be filed under its shopper.
 
 import graph { UnionFind }
-import ./attempts { Mark }
 import ./definitions { Event }
 import ./joins { is_merged }
+import ./marks { Mark }
 import ./numbering { is_number_of }
 
 // An event, with its session and action numbered.

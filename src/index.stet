@@ -1,8 +1,10 @@
 // Looks up one shopper's events by binary search, so that nothing has to go over them again for
 // each period. lookups.stet says why all time does without it.
 
-import ./attempts { Action, Mark, Plan, is_foul, is_in_order, is_spare, tied_bans }
+import ./attempts { is_foul, is_spare, tied_bans }
 import ./lookups { Lookup, tie_breaker }
+import ./marks { Action, Mark, is_in_order }
+import ./plans { Plan }
 
 // A limit in microseconds can fall before the first Moment, or after the last.
 pub type Micros = Int

@@ -1,5 +1,5 @@
 import random
-import ./attempts { Limits, Stage }
+import ./plans { Limits, Stage }
 
 test "each lookup finds what going over every event would" {
   var rng = random.new(each(0..200))

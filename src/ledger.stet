@@ -3,7 +3,9 @@
 // A change only notes its shopper, who's revised before the next read. So a busy shopper whose
 // events come one at a time costs one search for each read, and not one for each event.
 
-import ./attempts { Action, Mark, Plan, is_furthest, is_in_order }
+import ./attempts { is_furthest }
+import ./marks { Action, Mark, is_in_order }
+import ./plans { Plan }
 import ./revisions {
   idle_event_changes_no_attempt, is_furthest_before, is_in_order_before, past_is_unchanged,
   put_in_order,

@@ -1,6 +1,8 @@
 // Spans of time to report on. An attempt belongs to the period that holds its first step.
 
-import ./attempts { Mark, Plan, is_attempt, is_in_order, is_preferred }
+import ./attempts { is_attempt, is_preferred }
+import ./marks { Mark, is_in_order }
+import ./plans { Plan }
 import ./refusals { Refusal }
 import ./revisions { attempt_is_local }
 

@@ -3,11 +3,13 @@
 part proofs/reports
 
 import sorted
-import ./attempts { Action, Mark, Plan, is_attempt }
+import ./attempts { is_attempt }
 import ./exits { Cause, Exit, exit_of, is_in_background }
 import ./ledger { Ledger, is_current }
 import ./lookups { Lookup, Scan }
+import ./marks { Action, Mark }
 import ./numbering { is_number_of }
+import ./plans { Plan }
 import ./tallies { Tally }
 
 // Each is a delay that some shopper had: the shortest that half of them, or nine in ten, kept to.

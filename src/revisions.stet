@@ -3,9 +3,11 @@
 part proofs/revisions
 
 import ./attempts {
-  Mark, Plan, attempt_is_in_order, furthest_attempt, is_attempt, is_furthest, is_in_order,
-  is_preferred, later_start_can_switch,
+  attempt_is_in_order, furthest_attempt, is_attempt, is_furthest, is_preferred,
+  later_start_can_switch,
 }
+import ./marks { Mark, is_in_order }
+import ./plans { Plan }
 
 // The events before `since` come first, in order.
 pub spec fn is_in_order_before(events: [Mark], since: Moment) -> Bool {

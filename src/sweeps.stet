@@ -8,12 +8,14 @@
 part proofs/sweeps
 
 import ./attempts {
-  Mark, Plan, attempt_is_in_order, crosses, deadline_of, has_as_many, is_as_late, is_attempt,
-  is_foul, is_preferred, is_spare, is_tied_foul, keeps_to, prefix_is_attempt,
-  tied_foul_stops_rivals, uses_each_event_once,
+  attempt_is_in_order, crosses, deadline_of, has_as_many, is_as_late, is_attempt, is_foul,
+  is_preferred, is_spare, is_tied_foul, keeps_to, prefix_is_attempt, tied_foul_stops_rivals,
+  uses_each_event_once,
 }
 import ./index { Index, Micros }
+import ./marks { Mark }
 import ./periods { Period, is_attempt_in, is_furthest_in }
+import ./plans { Plan }
 import ./revisions { first_later_step }
 
 const no_ceiling = Int.max_value()

@@ -1,4 +1,4 @@
-import ./attempts { Limits, Stage }
+import ./plans { Limits, Stage }
 
 const view = 0
 const add = 1

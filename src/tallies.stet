@@ -1,6 +1,8 @@
 // One funnel's results: how far each shopper got, and how many reached each step.
 
-import ./attempts { Mark, Plan, is_furthest, is_in_order }
+import ./attempts { is_furthest }
+import ./marks { Mark, is_in_order }
+import ./plans { Plan }
 import ./revisions { is_furthest_before, revised_attempt }
 
 // A shopper's position among the timelines.

@@ -2,12 +2,13 @@
 
 part proofs/trends
 
-import ./attempts { Mark, Plan, is_attempt, is_in_order }
 import ./index { Index }
+import ./marks { Mark, is_in_order }
 import ./numbering { is_number_of }
 import ./periods {
   Period, are_boundaries, have_same_attempts, is_furthest_in, period_at, reaches, whole_span,
 }
+import ./plans { Plan }
 import ./reports { StepReport, Summary, accounts_for_everyone, has_delays_within }
 import ./sweeps { Sweep }
 

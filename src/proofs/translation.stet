@@ -1,12 +1,12 @@
 // Why searching numbered marks for a plan answers the same question as the caller's events and
 // funnel.
 
-import ../attempts {
-  Limits, Mark, Plan, crosses, is_attempt, is_furthest, is_spare, keeps_to, uses_each_event_once,
-}
+import ../attempts { crosses, is_attempt, is_furthest, is_spare, keeps_to, uses_each_event_once }
 import ../definitions { Event, Funnel, is_plan_of }
+import ../marks { Mark }
 import ../numbering { are_numbers_of }
 import ../periods { Period, is_attempt_in, is_furthest_in, reaches }
+import ../plans { Limits, Plan }
 import ../rules {
   are_furthest_times, are_furthest_times_in, has_harmless_place, has_reached, has_reached_in,
   is_chosen_over, is_drawn_from, is_valid, is_valid_in, may_follow,
