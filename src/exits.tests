@@ -1,8 +1,8 @@
-import ./attempts { furthest_attempt }
 import ./definitions { Funnel, Step }
 import ./index { Index }
 import ./lookups { Scan }
 import ./numbering { number }
+import ./search { furthest_attempt }
 
 fn minute(n: Int) -> Moment { Moment.epoch() + n * 1m }
 

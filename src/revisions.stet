@@ -3,11 +3,12 @@
 part proofs/revisions
 
 import ./attempts {
-  attempt_is_in_order, furthest_attempt, is_attempt, is_furthest, is_preferred,
-  later_start_can_switch,
+  attempt_is_in_order, crosses, is_attempt, is_furthest, is_preferred, is_spare, is_tied_foul,
+  may_resume, prefix_is_attempt, tied_foul_stops_rivals, uses_each_event_once,
 }
 import ./marks { Mark, is_in_order }
 import ./plans { Plan }
+import ./search { furthest_attempt }
 
 // The events before `since` come first, in order.
 pub spec fn is_in_order_before(events: [Mark], since: Moment) -> Bool {

@@ -105,3 +105,55 @@ pub spec fn first_later_step(attempt: [Mark], rival: [Mark], from: Int) -> Int {
   if from == rival.size or rival[from].at > attempt[from].at { return from }
   first_later_step(attempt, rival, from + 1)
 }
+
+// An attempt that has been at least as late as a rival can go on as the rival did.
+pub proof fn later_start_can_switch(
+  plan: Plan,
+  events: [Mark],
+  attempt: [Mark],
+  rival: [Mark],
+  step: Int,
+) {
+  require is_attempt(plan, events, attempt), is_attempt(plan, events, rival)
+  require 0 < step < rival.size, attempt.size == rival.size, attempt[step].at < rival[step].at
+  require every i in 0..step { rival[i].at <= attempt[i].at }
+  claim is_attempt(plan, events, attempt[..step] + rival[step..])
+
+  head = attempt[..step]
+  switched = head + rival[step..]
+  attempt_is_in_order(attempt)
+  attempt_is_in_order(rival)
+  prefix_is_attempt(plan, events, attempt, step)
+  prove every mark: Mark {
+    switched.count_of(mark)
+      == if mark.at < rival[step].at { head.count_of(mark) } else { rival.count_of(mark) }
+  } by {
+    prove rival == rival[..step] + rival[step..]
+    count_of_concat(rival[..step], rival[step..], mark)
+    count_of_concat(head, rival[step..], mark)
+  }
+
+  prove uses_each_event_once(events, switched)
+  prove every mark: Mark {
+    if is_spare(events, switched, mark) { not crosses(plan, switched, mark) }
+  } by {
+    if mark.at < rival[step].at {
+      tied_foul_stops_rivals(plan, events, rival, head, mark)
+      nothing_crosses_run(plan, events, head, [rival[step]], rival[step].at, mark)
+    }
+  }
+}
+
+proof fn nothing_crosses_run(
+  plan: Plan,
+  events: [Mark],
+  kept: [Mark],
+  run: [Mark],
+  now: Moment,
+  mark: Mark,
+) {
+  require is_attempt(plan, events, kept), run.size > 0, every step in run { step.at == now }
+  require kept.size == 0
+    or (may_resume(plan, events, kept, now) and not is_tied_foul(plan, events, kept, mark))
+  claim not (is_spare(events, kept + run, mark) and crosses(plan, kept + run, mark))
+}
