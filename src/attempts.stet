@@ -43,30 +43,6 @@ pub spec fn crosses(plan: Plan, attempt: [Mark], mark: Mark) -> Bool {
     }
 }
 
-// It has the same time as the attempt's last step, and disqualifies whichever came first.
-pub spec fn is_tied_foul(plan: Plan, events: [Mark], attempt: [Mark], mark: Mark) -> Bool {
-  is_tied_ban(plan, attempt, mark) and is_spare(events, attempt, mark)
-}
-
-pub spec fn is_tied_ban(plan: Plan, attempt: [Mark], mark: Mark) -> Bool {
-  0 < attempt.size < plan.stages.size
-    and attempt[0].at < mark.at
-    and mark.at == attempt[attempt.size - 1].at
-    and plan.stages[attempt.size].limits.unless.has(mark.action)
-    and every step in 0..attempt.size {
-      attempt[step].at != mark.at or plan.stages[step].limits.unless.has(mark.action)
-    }
-}
-
-// After this event, the attempt can't take its next step.
-pub spec fn is_foul(plan: Plan, events: [Mark], attempt: [Mark], event: Mark) -> Bool {
-  if not 0 < attempt.size < plan.stages.size { return false }
-  next = plan.stages[attempt.size].limits
-  (event.at > attempt[0].at and plan.overall.unless.has(event.action))
-    or (event.at > attempt[attempt.size - 1].at and next.unless.has(event.action))
-    or is_tied_foul(plan, events, attempt, event)
-}
-
 pub spec fn keeps_to(limits: Limits, events: [Mark], from: Moment, to: Moment) -> Bool {
   from <= to and to - from <= limits.within and every event in events {
     not (from < event.at < to and limits.unless.has(event.action))
@@ -89,46 +65,4 @@ pub spec fn is_furthest(plan: Plan, events: [Mark], attempt: [Mark]) -> Bool {
   is_attempt(plan, events, attempt) and every rival: List<Mark> {
     not is_attempt(plan, events, rival) or is_preferred(plan, attempt, rival)
   }
-}
-
-// Returns the events at the time of an attempt's last step that rule out its next one. They can't
-// have come before that step, since they'd have disqualified the shopper there too.
-pub fn tied_fouls(plan: Plan, attempt: [Mark], events: [Mark]) -> List<Mark> {
-  require attempt.size > 0
-  proved require is_in_order(attempt)
-  claim every mark: Mark {
-    result.has(mark) == is_tied_foul(plan, events, attempt, mark)
-  }
-
-  claim result.is_empty() != has_tied_foul(plan, events, attempt)
-
-  tied_bans(plan, attempt).filter(foul => {
-    events.count(event => event == foul) > attempt.count(mark => mark == foul)
-  })
-}
-
-// Returns what would be a tied foul, if the shopper did it other than as a step.
-pub fn tied_bans(plan: Plan, attempt: [Mark]) -> List<Mark> {
-  require attempt.size > 0
-  proved require is_in_order(attempt)
-  claim every mark: Mark { result.has(mark) == is_tied_ban(plan, attempt, mark) }
-
-  next = plan.stages.get(attempt.size) else return []
-  at = attempt[attempt.size - 1].at
-  first = attempt.partition_point(mark => mark.at < at)
-  if first == 0 { return [] }
-
-  actions = next.limits.unless.filter(action => {
-    plan.stages[first..attempt.size].all(stage => stage.limits.unless.has(action))
-  })
-
-  actions.map(action => Mark { at, action })
-}
-
-// Returns the last time that's within both the funnel's limit and the next step's.
-pub fn deadline_of(plan: Plan, attempt: [Mark]) -> Moment {
-  require 0 < attempt.size < plan.stages.size
-
-  next = plan.stages[attempt.size].limits
-  min(attempt[0].at + plan.overall.within, attempt[attempt.size - 1].at + next.within)
 }

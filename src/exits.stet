@@ -1,6 +1,7 @@
 // Says how an unfinished attempt ended.
 
-import ./attempts { deadline_of, is_attempt, is_foul }
+import ./attempts { is_attempt }
+import ./fouls { deadline_of, is_foul }
 import ./lookups { Lookup, break_tie }
 import ./marks { Action, Mark }
 import ./plans { Plan }

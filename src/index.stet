@@ -1,7 +1,8 @@
 // Looks up one shopper's events by binary search, so that nothing has to go over them again for
 // each period. lookups.stet says why all time does without it.
 
-import ./attempts { is_foul, is_spare, tied_bans }
+import ./attempts { is_spare }
+import ./fouls { is_foul, tied_bans }
 import ./lookups { Lookup, tie_breaker }
 import ./marks { Action, Mark, is_in_order }
 import ./plans { Plan }
@@ -179,7 +180,7 @@ pub fn Index.first_fouls(self, plan: Plan, attempt: [Mark]) -> List<Mark> {
   first = attempt[0]
   last = attempt[attempt.size - 1]
   next = plan.stages[attempt.size].limits
-  tied_bans(plan, attempt).filter(foul => @has_spare(attempt, foul))
+  tied_bans(plan, attempt).filter(ban => @has_spare(attempt, ban))
     + @first_of_each(plan.overall.unless, first.at)
     + @first_of_each(next.unless, last.at)
 }

@@ -5,7 +5,7 @@
 // report. But in a trend, the attempts of many periods may share the same events, and a Scan would
 // go over them again for each. So periods use the Index in index.stet.
 
-import ./attempts { is_foul, tied_fouls }
+import ./fouls { is_foul, tied_fouls }
 import ./marks { Mark, is_in_order }
 import ./plans { Plan }
 

@@ -3,9 +3,10 @@
 part proofs/revisions
 
 import ./attempts {
-  attempt_is_in_order, crosses, is_attempt, is_furthest, is_preferred, is_spare, is_tied_foul,
-  may_resume, prefix_is_attempt, tied_foul_stops_rivals, uses_each_event_once,
+  attempt_is_in_order, crosses, is_attempt, is_furthest, is_preferred, is_spare, may_resume,
+  prefix_is_attempt, uses_each_event_once,
 }
+import ./fouls { is_tied_foul, tied_foul_stops_rivals }
 import ./marks { Mark, is_in_order }
 import ./plans { Plan }
 import ./search { furthest_attempt }

@@ -4,10 +4,10 @@
 part proofs/search
 
 import ./attempts {
-  attempt_is_in_order, crosses, has_tied_foul, is_as_late, is_attempt, is_furthest, is_preferred,
-  is_spare, is_tied_foul, may_resume, prefix_is_attempt, tied_foul_stops_rivals, tied_fouls,
-  uses_each_event_once,
+  attempt_is_in_order, crosses, is_as_late, is_attempt, is_furthest, is_preferred, is_spare,
+  may_resume, prefix_is_attempt, uses_each_event_once,
 }
+import ./fouls { has_tied_foul, is_tied_foul, tied_foul_stops_rivals, tied_fouls }
 import ./marks { Action, Mark, is_in_order }
 import ./plans { Limits, Plan, Stage }
 
@@ -176,21 +176,25 @@ fn run_at(stages: [Stage], at: Moment) -> List<Mark> {
   stages.map(stage => Mark { at, action: stage.action })
 }
 
-// One set of limits, with the events of one shopper that disqualify under it.
-type Referee { within: Duration, fouls: List<Mark> }
-  claim is_in_order(@fouls)
+// One set of limits, with each of a shopper's events whose action is in its `unless`. Whether one
+// is a foul depends on the attempt.
+type Referee { within: Duration, forbidden: List<Mark> }
+  claim is_in_order(@forbidden)
 
 fn Referee.new(limits: Limits, events: [Mark]) -> Referee {
   proved require is_in_order(events)
   claim result.stands_for(limits, events)
 
-  Referee { within: limits.within, fouls: events.filter(event => limits.unless.has(event.action)) }
+  Referee {
+    within: limits.within,
+    forbidden: events.filter(event => limits.unless.has(event.action)),
+  }
 }
 
 fn Referee.allows(self, from: Moment, to: Moment) -> Bool {
-  claim result == (to - from <= @within and every foul in @fouls { not from < foul.at < to })
+  claim result == (to - from <= @within and every event in @forbidden { not from < event.at < to })
 
   if to - from > @within { return false }
-  next = @fouls.partition_point(foul => foul.at <= from)
-  next == @fouls.size or @fouls[next].at >= to
+  next = @forbidden.partition_point(event => event.at <= from)
+  next == @forbidden.size or @forbidden[next].at >= to
 }

@@ -8,10 +8,10 @@
 part proofs/sweeps
 
 import ./attempts {
-  attempt_is_in_order, crosses, deadline_of, has_as_many, is_as_late, is_attempt, is_foul,
-  is_preferred, is_spare, is_tied_foul, keeps_to, prefix_is_attempt, tied_foul_stops_rivals,
-  uses_each_event_once,
+  attempt_is_in_order, crosses, has_as_many, is_as_late, is_attempt, is_preferred, is_spare,
+  keeps_to, prefix_is_attempt, uses_each_event_once,
 }
+import ./fouls { deadline_of, is_foul, is_tied_foul, tied_foul_stops_rivals }
 import ./index { Index, Micros }
 import ./marks { Mark }
 import ./periods { Period, is_attempt_in, is_furthest_in }

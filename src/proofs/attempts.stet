@@ -12,10 +12,6 @@ pub spec fn may_resume(plan: Plan, events: [Mark], attempt: [Mark], now: Moment)
     and keeps_to(plan.stages[attempt.size].limits, events, attempt[attempt.size - 1].at, now)
 }
 
-pub spec fn has_tied_foul(plan: Plan, events: [Mark], attempt: [Mark]) -> Bool {
-  any mark: Mark { is_tied_foul(plan, events, attempt, mark) }
-}
-
 pub proof fn attempt_is_in_order(attempt: [Mark]) {
   require every step in 1..attempt.size { attempt[step - 1].at <= attempt[step].at }
   claim is_in_order(attempt)
@@ -34,26 +30,6 @@ pub proof fn prefix_is_attempt(plan: Plan, events: [Mark], attempt: [Mark], size
 pub proof fn steps_are_events(plan: Plan, events: [Mark], attempt: [Mark]) {
   require is_attempt(plan, events, attempt)
   claim every mark in attempt { events.has(mark) }
-}
-
-// A tied foul that ends the latest attempt also ends any that's no later, so none is lost by
-// keeping only the latest.
-pub proof fn tied_foul_stops_rivals(
-  plan: Plan,
-  events: [Mark],
-  rival: [Mark],
-  kept: [Mark],
-  mark: Mark,
-) {
-  require is_attempt(plan, events, rival),
-    is_attempt(plan, events, kept),
-    0 < kept.size < rival.size
-  require is_as_late(kept, rival[..kept.size]), kept[kept.size - 1].at < rival[kept.size].at
-  claim not is_tied_foul(plan, events, kept, mark)
-
-  attempt_is_in_order(rival)
-  attempt_is_in_order(kept)
-  if is_tied_foul(plan, events, kept, mark) { has_as_many(kept, rival, mark) }
 }
 
 pub proof fn has_as_many(kept: [Mark], rival: [Mark], mark: Mark) {

@@ -26,8 +26,8 @@ spec fn is_first_finish(plan: Plan, events: [Mark], kept: [Mark]) -> Bool {
 
 spec fn Referee.stands_for(self, limits: Limits, events: [Mark]) -> Bool {
   @within == limits.within
-    and (every foul in @fouls { events.has(foul) and limits.unless.has(foul.action) })
-    and every event in events { not limits.unless.has(event.action) or @fouls.has(event) }
+    and (every event in @forbidden { events.has(event) and limits.unless.has(event.action) })
+    and every event in events { not limits.unless.has(event.action) or @forbidden.has(event) }
 }
 
 spec fn is_instant(events: [Mark], instant: [Mark], now: Moment) -> Bool {
