@@ -8,7 +8,7 @@ must only panic explicitly
 import graph { UnionFind }
 import ./src/definitions { Event, Funnel, is_plan_of }
 import ./src/filing { Recorded, is_filed, merge_moves_events, one_more_is_filed }
-import ./src/history { History }
+import ./src/history { History, has_exact_counts, is_report_for }
 import ./src/joins {
   Join, are_joined, follows_joins, has_roots, joins_are_for_good, merge_follows_join,
   stranger_is_alone,
@@ -170,8 +170,8 @@ export fn Store.counts(edit self, name: Str) -> List<Int> fails Refusal {
     every step in 1..result.size { result[step] <= result[step - 1] }
   }
 
-  @catch_up()
-  tally = @ledger.tally(name) else fail Refusal { reason: :unknown_funnel }
+  found = @catch_up_and_find(name)
+  tally = @ledger.tally_at(found)
   proof counts_are_exact(self, name, @history.shoppers())
   tally.counts
 }
@@ -193,8 +193,8 @@ export fn Store.report(edit self, name: Str, now: Moment) -> List<StepReport> fa
   claim if succeeds { has_delays_within(result, @history.funnels[name].within) }
   claim if succeeds { lists_no_exit_in(result, @history.funnels[name].background) }
 
-  @catch_up()
-  tally = @ledger.tally(name) else fail Refusal { reason: :unknown_funnel }
+  found = @catch_up_and_find(name)
+  tally = @ledger.tally_at(found)
   proof counts_are_exact(self, name, @history.shoppers())
   proof every_action_has_a_name(self, name)
   step_reports(tally, @ledger, @actions, now)
@@ -208,35 +208,12 @@ export fn Store.attempt(edit self, name: Str, session: Str) -> List<Moment> fail
     are_furthest_times(@history.funnels[name], @history.events_of(session), result)
   }
 
-  @catch_up()
-  if not @ledger.has_funnel(name) { fail Refusal { reason: :unknown_funnel } }
+  found = @catch_up_and_find(name)
   proof stranger_has_no_attempt(self, @history.funnels[name], session)
   position = @sessions.position(session) else return []
   shopper = @shopper_of(position)
   proof kept_attempt_is_furthest(self, name, position)
-  @ledger.tallies[name].attempts[shopper].map(mark => mark.at)
-}
-
-// Each step counts the shoppers with any valid attempt that begins in the period and includes it.
-spec fn has_exact_counts(report: PeriodReport, history: History, funnel: Funnel) -> Bool {
-  report.steps.size == funnel.steps.size and every step, counted in report.steps {
-    counted.action == funnel.steps[step].action
-      and counted.shoppers == history.count_in(funnel, report.period, step)
-  }
-}
-
-spec fn is_report_for(
-  report: PeriodReport,
-  history: History,
-  name: Text,
-  period: Period,
-  now: Moment,
-) -> Bool {
-  funnel = history.funnels.get(name) else return false
-  report.period == period
-    and has_exact_counts(report, history, funnel)
-    and report.is_sound(funnel.within, now)
-    and lists_no_exit_in(report.steps, funnel.background)
+  @ledger.tally_at(found).attempts[shopper].map(mark => mark.at)
 }
 
 // Returns what `report` does, from only the attempts that begin in the period.
@@ -302,13 +279,12 @@ export fn Store.period_attempt(edit self, name: Str, session: Str, period: Perio
   }
 
   period.check()
-  @catch_up()
-  if not @ledger.has_funnel(name) { fail Refusal { reason: :unknown_funnel } }
+  found = @catch_up_and_find(name)
   proof stranger_has_no_attempt_in(self, @history.funnels[name], session, period)
   position = @sessions.position(session) else return []
   shopper = @shopper_of(position)
   proof every_action_has_a_name(self, name)
-  attempt = attempt_in(@ledger.tallies[name].plan, @ledger.timeline(shopper), @actions, period)
+  attempt = attempt_in(@ledger.tally_at(found).plan, @ledger.timeline(shopper), @actions, period)
   proof period_attempt_is_furthest(self, name, position, period, attempt)
   attempt.map(mark => mark.at)
 }
@@ -327,8 +303,8 @@ fn Store.reports_between(
     }
   }
 
-  @catch_up()
-  tally = @ledger.tally(name) else fail Refusal { reason: :unknown_funnel }
+  found = @catch_up_and_find(name)
+  tally = @ledger.tally_at(found)
   proof every_action_has_a_name(self, name)
   proof reports_are_exact(self, name)
   period_reports(tally.plan, @ledger.timelines, @actions, boundaries, now)
@@ -385,10 +361,14 @@ fn Store.is_same(self, recorded: Recorded, event: Event) -> Bool {
     and @sessions.key_at(recorded.session) == event.session
 }
 
-fn Store.catch_up(edit self) {
+// Every read begins with this. It returns the position of the funnel's tally in the ledger.
+fn Store.catch_up_and_find(edit self, name: Str) -> Size fails Refusal {
+  claim succeeds == @history.funnels.has(name)
   claim @ledger.changed.is_empty() and identical(self, Store { ..old self, ledger: @ledger })
+  claim if succeeds { @ledger.tallies.position(name) == result }
 
   @ledger.catch_up()
+  @ledger.tallies.position(name) else fail Refusal { reason: :unknown_funnel }
 }
 
 fn Store.add_event(edit self, event: Event) {

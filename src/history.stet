@@ -3,7 +3,9 @@
 import ./definitions { Event, Funnel }
 import ./joins { Join, are_joined }
 import ./periods { Period }
+import ./reports { lists_no_exit_in }
 import ./rules { has_reached, has_reached_in }
+import ./trends { PeriodReport }
 
 pub spec data History { funnels: SpecMap<Text, Funnel>, joins: List<Join>, events: List<Event> }
 
@@ -85,4 +87,27 @@ pub spec fn History.count_in(self, funnel: Funnel, period: Period, step: Int) ->
 pub spec fn History.has_same_visits(self, other: History) -> Bool {
   (every event: Event { @events.has(event) == other.events.has(event) })
     and every join: Join { @joins.has(join) == other.joins.has(join) }
+}
+
+// Each step counts the shoppers with any valid attempt that begins in the period and includes it.
+pub spec fn has_exact_counts(report: PeriodReport, history: History, funnel: Funnel) -> Bool {
+  report.steps.size == funnel.steps.size and every step, counted in report.steps {
+    counted.action == funnel.steps[step].action
+      and counted.shoppers == history.count_in(funnel, report.period, step)
+  }
+}
+
+// All that's claimed of a period's report, whether it's asked for alone or in a trend.
+pub spec fn is_report_for(
+  report: PeriodReport,
+  history: History,
+  name: Text,
+  period: Period,
+  now: Moment,
+) -> Bool {
+  funnel = history.funnels.get(name) else return false
+  report.period == period
+    and has_exact_counts(report, history, funnel)
+    and report.is_sound(funnel.within, now)
+    and lists_no_exit_in(report.steps, funnel.background)
 }

@@ -163,10 +163,11 @@ pub fn Ledger.remove_funnel(edit self, name: Str) -> Bool {
   true
 }
 
-pub fn Ledger.tally(self, name: Str) -> read Tally? {
+pub fn Ledger.tally_at(self, position: Size) -> read Tally {
+  proved require position < @tallies.size
   require @changed.is_empty(), "call catch_up first"
 
-  @tallies.get(name)
+  @tallies.value_at(position)
 }
 
 pub fn Ledger.timeline(self, shopper: Shopper) -> [Mark] {
