@@ -3,7 +3,7 @@
 import ./attempts { is_attempt }
 import ./fouls { deadline_of, is_foul }
 import ./lookups { Lookup, break_tie }
-import ./marks { Action, Mark }
+import ./marks { Action, Mark, are_named }
 import ./plans { Plan }
 
 pub type Cause = timed_out | disqualified
@@ -86,7 +86,7 @@ pub fn exit_of(
 ) -> Exit? {
   require 0 < attempt.size < plan.stages.size
   proved require lookup.is_for(plan), is_attempt(plan, lookup.timeline(), attempt)
-  proved require every event in lookup.timeline() { event.action < names.size }
+  proved require are_named(lookup.timeline(), names)
   claim is_ending(plan, lookup.timeline(), attempt, now, result)
   claim if plan.keeps_background_apart() { not is_in_background(plan, result) }
 
@@ -104,7 +104,7 @@ pub fn exit_of(
 }
 
 fn earliest(events: [Mark], names: Set<Text>) -> Mark? {
-  proved require every event in events { event.action < names.size }
+  proved require are_named(events, names)
   claim (result is none) == events.is_empty()
   claim if result is some(first) {
     events.has(first) and every event in events { first.at <= event.at }

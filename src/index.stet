@@ -4,11 +4,8 @@
 import ./attempts { is_spare }
 import ./fouls { is_foul, tied_bans }
 import ./lookups { Lookup, tie_breaker }
-import ./marks { Action, Mark, is_in_order }
+import ./marks { Action, Mark, Micros, are_named, is_in_order }
 import ./plans { Plan }
-
-// A limit in microseconds can fall before the first Moment, or after the last.
-pub type Micros = Int
 
 pub type Index {
   pub readonly events: [Mark],
@@ -52,7 +49,7 @@ spec fn sorts_before(event: Mark, action: Action, time: Micros) -> Bool {
 }
 
 pub fn Index.new(events: [Mark], plan: Plan, names: Set<Text>) -> Index {
-  proved require every event in events { event.action < names.size }
+  proved require are_named(events, names)
   claim identical(result.events, events) and result.plan == plan
 
   var by_time = copy events

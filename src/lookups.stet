@@ -6,7 +6,7 @@
 // go over them again for each. So periods use the Index in index.stet.
 
 import ./fouls { is_foul, tied_fouls }
-import ./marks { Mark, is_in_order }
+import ./marks { Mark, are_named, is_in_order }
 import ./plans { Plan }
 
 pub trait Lookup {
@@ -60,7 +60,7 @@ pub fn tie_breaker(event: Mark, names: Set<Text>) -> Str {
 
 // Chooses among the candidates, which all have the same time.
 pub fn break_tie(events: [Mark], names: Set<Text>, is_candidate: pure fn(Mark) -> Bool) -> Mark? {
-  proved require every event in events { event.action < names.size }
+  proved require are_named(events, names)
   claim if result is some(found) {
     events.has(found) and is_candidate(found)
   } else {
@@ -78,10 +78,10 @@ pub fn break_tie(events: [Mark], names: Set<Text>, is_candidate: pure fn(Mark) -
 }
 
 pub type Scan { events: [Mark], names: read Set<Text> }
-  claim is_in_order(@events) and every event in @events { event.action < @names.size }
+  claim is_in_order(@events) and are_named(@events, @names)
 
 pub fn Scan.new(events: [Mark], names: Set<Text>) -> Scan {
-  proved require is_in_order(events), every event in events { event.action < names.size }
+  proved require is_in_order(events), are_named(events, names)
 
   Scan { events, names }
 }

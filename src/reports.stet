@@ -7,7 +7,7 @@ import ./attempts { is_attempt }
 import ./exits { Cause, Exit, exit_of, is_in_background }
 import ./ledger { Ledger, is_current }
 import ./lookups { Lookup, Scan }
-import ./marks { Action, Mark }
+import ./marks { Action, Mark, Micros, are_named }
 import ./numbering { is_number_of }
 import ./plans { Plan }
 import ./tallies { Tally }
@@ -32,12 +32,10 @@ pub data StepReport {
   exits: List<ExitCount>,
 }
 
-// The prover can follow Ints through `select_nth`, but not Durations.
-type Micros = Int
-
 // What the shoppers at one step add up to.
 type Totals {
   shoppers: Int = 0,
+  // The prover can follow Ints through `select_nth`, but not Durations.
   since_previous: List<Micros> = [],
   since_start: List<Micros> = [],
   in_progress: Int = 0,
@@ -101,9 +99,7 @@ spec fn is_within(delays: Delays?, is_expected: Bool, limit: Duration) -> Bool {
 
 pub spec fn has_every_name(tally: Tally, ledger: Ledger, names: Set<Text>) -> Bool {
   (every stage in tally.plan.stages { stage.action < names.size })
-    and every timeline in ledger.timelines {
-      every event in timeline { event.action < names.size }
-    }
+    and every timeline in ledger.timelines { are_named(timeline, names) }
 }
 
 pub fn step_reports(
@@ -150,7 +146,7 @@ pub fn Summary.add_attempt(
   now: Moment,
 ) {
   proved require @is_of(plan, names), is_attempt(plan, lookup.timeline(), attempt)
-  proved require every event in lookup.timeline() { event.action < names.size }
+  proved require are_named(lookup.timeline(), names)
   proved require lookup.is_for(plan), plan.keeps_background_apart()
   claim @is_of(plan, names)
   claim every step in 0..plan.stages.size {

@@ -12,8 +12,8 @@ import ./attempts {
   keeps_to, prefix_is_attempt, uses_each_event_once,
 }
 import ./fouls { deadline_of, is_foul, is_tied_foul, tied_foul_stops_rivals }
-import ./index { Index, Micros }
-import ./marks { Mark }
+import ./index { Index }
+import ./marks { Mark, Micros }
 import ./periods { Period, is_attempt_in, is_furthest_in }
 import ./plans { Plan }
 import ./revisions { first_later_step }

@@ -3,7 +3,7 @@
 part proofs/trends
 
 import ./index { Index }
-import ./marks { Mark, is_in_order }
+import ./marks { Mark, are_named, is_in_order }
 import ./numbering { is_number_of }
 import ./periods {
   Period, are_boundaries, have_same_attempts, is_furthest_in, period_at, reaches, whole_span,
@@ -19,7 +19,7 @@ pub data PeriodReport { period: Period, is_complete: Bool, steps: List<StepRepor
 pub data Trend { periods: List<PeriodReport>, whole: PeriodReport }
 
 pub spec fn is_searchable(timeline: [Mark], names: Set<Text>) -> Bool {
-  is_in_order(timeline) and every event in timeline { event.action < names.size }
+  is_in_order(timeline) and are_named(timeline, names)
 }
 
 pub spec fn PeriodReport.shoppers_at(self, step: Int) -> Int {
