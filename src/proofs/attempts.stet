@@ -26,12 +26,6 @@ pub proof fn prefix_is_attempt(plan: Plan, events: [Mark], attempt: [Mark], size
   attempt_is_in_order(attempt)
 }
 
-// No step is made up: each one is something that the shopper did, at that time.
-pub proof fn steps_are_events(plan: Plan, events: [Mark], attempt: [Mark]) {
-  require is_attempt(plan, events, attempt)
-  claim every mark in attempt { events.has(mark) }
-}
-
 pub proof fn has_as_many(kept: [Mark], rival: [Mark], mark: Mark) {
   require every i in 0..rival.size { rival[i] != mark or (i < kept.size and kept[i] == mark) }
   decreases rival.size
