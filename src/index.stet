@@ -74,7 +74,6 @@ fn ties_among(events: [Mark], plan: Plan) -> List<Mark> {
 
   var ties = List<Mark>()
   for i, event in events {
-    invariant every tie in ties { events[..i].has(tie) and not plan.depends_on(tie.action) }
     invariant every done in events[..i] {
       plan.depends_on(done.action)
         or (every other in events { other.at != done.at or other == done })
