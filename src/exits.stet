@@ -2,7 +2,7 @@
 
 import ./attempts { is_attempt }
 import ./fouls { deadline_of, is_foul }
-import ./lookups { Lookup, break_tie }
+import ./lookups { Lookup, tie_breaker }
 import ./marks { Action, Mark, are_named }
 import ./plans { Plan }
 
@@ -110,6 +110,5 @@ fn earliest(events: [Mark], names: Set<Text>) -> Mark? {
     events.has(first) and every event in events { first.at <= event.at }
   }
 
-  soonest = try events.min_by(event => event.at)
-  break_tie(events, names, event => event.at == soonest.at)
+  events.min_by(event => (event.at, tie_breaker(event, names)))
 }

@@ -53,13 +53,13 @@ pub trait Lookup {
 // Their numbers and their order in a timeline would both depend on which arrived first.
 pub fn tie_breaker(event: Mark, names: Set<Text>) -> Str {
   from names
-  proved require event.action < names.size
+  require event.action < names.size
 
   names.key_at(event.action)
 }
 
 // Chooses among the candidates, which all have the same time.
-pub fn break_tie(events: [Mark], names: Set<Text>, is_candidate: pure fn(Mark) -> Bool) -> Mark? {
+fn break_tie(events: [Mark], names: Set<Text>, is_candidate: pure fn(Mark) -> Bool) -> Mark? {
   proved require are_named(events, names)
   claim if result is some(found) {
     events.has(found) and is_candidate(found)
