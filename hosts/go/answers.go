@@ -23,20 +23,22 @@ func ask[Result, Value, Answer any](
 	s *Store, args *arguments, expected *answerType[Result, Value, Answer], call func(*Result) C.funnel_TryStatus,
 ) (answer Answer, err error) {
 	defer args.Unpin()
-	err = s.call(args.err, func() error {
-		var result Result
-		if err := s.stopped(call(&result)); err != nil {
-			return err
-		}
-		isRefused, union := expected.open(&result)
-		if isRefused {
-			return goRefusal(*(*C.funnel_Refusal)(union))
-		}
-		value := (*Value)(union)
-		answer = expected.copy(*value)
-		return s.stopped(expected.free(s.heap, value))
-	})
-	return answer, err
+	if err := s.beginTurn(args.err); err != nil {
+		return answer, err
+	}
+	defer s.endTurn()
+
+	var result Result
+	if err := s.stopped(call(&result)); err != nil {
+		return answer, err
+	}
+	isRefused, union := expected.open(&result)
+	if isRefused {
+		return answer, goRefusal(*(*C.funnel_Refusal)(union))
+	}
+	value := (*Value)(union)
+	answer = expected.copy(*value)
+	return answer, s.stopped(expected.free(s.heap, value))
 }
 
 // tell is ask, for a call that has no answer.

@@ -32,8 +32,11 @@ type Store struct {
 // New returns an empty store. The garbage collector doesn't free it, so Close it when you're done.
 func New() (*Store, error) {
 	s := &Store{heap: newInC[C.funnel_Heap](), handle: newInC[C.funnel_Store]()}
-	err := s.call(nil, func() error { return s.stopped(C.funnel_try_Store_new(s.heap, s.handle)) })
-	if err != nil {
+	if err := s.beginTurn(nil); err != nil {
+		return nil, err
+	}
+	defer s.endTurn()
+	if err := s.stopped(C.funnel_try_Store_new(s.heap, s.handle)); err != nil {
 		return nil, err
 	}
 	return s, nil
@@ -62,21 +65,27 @@ func (s *Store) free() {
 	s.heap, s.handle = nil, nil
 }
 
-// call gives work its turn with the library, unless the store is closed or an argument was bad.
-func (s *Store) call(badArgument error, work func() error) error {
+// beginTurn waits for the store, and keeps it until endTurn. If the store is closed or an argument
+// was bad, it returns that error instead, and there's no turn to end.
+func (s *Store) beginTurn(badArgument error) error {
 	s.mutex.Lock()
-	defer s.mutex.Unlock()
+	err := badArgument
 	if s.heap == nil {
-		return ErrClosed
+		err = ErrClosed
 	}
-	if badArgument != nil {
-		return badArgument
+	if err != nil {
+		s.mutex.Unlock()
+		return err
 	}
 
 	// The library keeps the reason that a call stopped with the thread that made the call.
 	runtime.LockOSThread()
-	defer runtime.UnlockOSThread()
-	return work()
+	return nil
+}
+
+func (s *Store) endTurn() {
+	runtime.UnlockOSThread()
+	s.mutex.Unlock()
 }
 
 // stopped closes the store if a call didn't return, since the library has then freed its contents.

@@ -26,18 +26,17 @@ var everyCall = map[string]func(*Store) error{
 func expectToWait(t *testing.T, store *Store, work func()) {
 	t.Helper()
 	done := make(chan struct{})
-	expect(t, store.call(nil, func() error {
-		go func() {
-			defer close(done)
-			work()
-		}()
-		select {
-		case <-done:
-			t.Error("it finished while another call had the store")
-		case <-time.After(100 * time.Millisecond):
-		}
-		return nil
-	}), nil)
+	expect(t, store.beginTurn(nil), nil)
+	go func() {
+		defer close(done)
+		work()
+	}()
+	select {
+	case <-done:
+		t.Error("it finished while another call had the store")
+	case <-time.After(100 * time.Millisecond):
+	}
+	store.endTurn()
 	<-done
 }
 
