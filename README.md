@@ -1,8 +1,8 @@
 # Live Conversion Funnel
-A library for Go services that counts how far anonymous shoppers get through ordered steps, such as view, add to basket and pay within an hour. Give it events in any order, and tell it when two sessions turn out to be one shopper. It finds each shopper's furthest valid attempt, and returns current counts, typical delays and common exits, for all time or by period. It's written in Stet, and keeps everything in memory.
+This is a library for Go services. It counts how far anonymous shoppers get through ordered steps, such as view, add to basket and pay within an hour. Give it events in any order, and tell it when two sessions turn out to be one shopper. It finds each shopper's furthest valid attempt, and returns current counts, typical delays and common exits, for all time or by period. It's written in Stet, and keeps everything in memory.
 
 ## Build it and run the demo
-You need Stet, Go 1.22 or later, and a C compiler.
+You need Stet, Go 1.22 or later, and a C compiler. These commands build the library, run a demo and run the Go tests.
 ```sh
 stet release funnel.stet --lib c -o hosts/go/lib
 cd hosts/go
@@ -10,11 +10,12 @@ go run ./cmd/demo
 go test ./...
 ```
 
-## Use it
+## Your first report
 In your service's module, run this with the path of your copy of hosts/go:
 ```sh
 go mod edit -require funnel@v0.0.0 -replace funnel=../live-conversion-funnel/hosts/go
 ```
+Then this program adds a funnel, records the events of two shoppers and prints a report.
 ```go
 package main
 
@@ -26,72 +27,56 @@ import (
 	"funnel"
 )
 
-func check(err error) {
-	if err != nil {
-		log.Fatal(err)
-	}
-}
-
-// startOfDay returns the first instant of the local date that's some days after t's. The clocks may
-// skip or repeat midnight, and then time.Date and AddDate can be an hour out.
-func startOfDay(t time.Time, days int) time.Time {
-	date := time.Date(t.Year(), t.Month(), t.Day()+days, 0, 0, 0, 0, time.UTC)
-
-	// Begin before that date has in any zone, and go on until the local clock reaches it.
-	for start := date.Add(-24 * time.Hour).In(t.Location()); ; start = start.Add(time.Minute) {
-		if _, offset := start.Zone(); start.Unix()+int64(offset) >= date.Unix() {
-			return start
-		}
-	}
-}
-
 func main() {
 	store, err := funnel.New()
 	check(err)
 	defer store.Close()
 
 	check(store.AddFunnel("checkout", funnel.Funnel{
-		Steps: []funnel.Step{
-			{Action: "view"},
-			{Action: "add"},
-			{Action: "pay", Within: 30 * time.Minute, Unless: []string{"empty basket"}},
-		},
-		Within:     time.Hour,
-		Background: []string{"page leave", "heartbeat"}, // Optional. These are never exits.
+		Steps:  []funnel.Step{{Action: "view"}, {Action: "add"}, {Action: "pay"}},
+		Within: time.Hour,
 	}))
 
-	now := time.Date(2027, 1, 7, 12, 0, 0, 0, time.Local) // A service would use time.Now().
+	start := time.Now().Add(-2 * time.Hour)
 	_, err = store.Record(
-		funnel.Event{ID: "e3", Session: "laptop", Action: "pay", At: now},
-		funnel.Event{ID: "e1", Session: "phone", Action: "view", At: now.Add(-9 * time.Minute)},
-		funnel.Event{ID: "e2", Session: "phone", Action: "add", At: now.Add(-5 * time.Minute)},
-		funnel.Event{ID: "e4", Session: "tablet", Action: "view", At: now.Add(-90 * time.Minute)},
-		funnel.Event{ID: "e5", Session: "tablet", Action: "size guide", At: now.Add(-88 * time.Minute)},
-		funnel.Event{ID: "e6", Session: "tablet", Action: "page leave", At: now.Add(-87 * time.Minute)},
+		funnel.Event{ID: "e1", Session: "red", Action: "view", At: start},
+		funnel.Event{ID: "e2", Session: "red", Action: "add", At: start.Add(4 * time.Minute)},
+		funnel.Event{ID: "e3", Session: "red", Action: "pay", At: start.Add(9 * time.Minute)},
+		funnel.Event{ID: "e4", Session: "blue", Action: "view", At: start},
+		funnel.Event{ID: "e5", Session: "blue", Action: "size guide", At: start.Add(2 * time.Minute)},
 	)
 	check(err)
-	check(store.Join("phone", "laptop"))
 
-	steps, err := store.Report("checkout", now)
+	steps, err := store.Report("checkout", time.Now())
 	check(err)
-	fmt.Println(steps[2].Shoppers, "paid, typically after", steps[2].SinceStart.Median) // 1 paid, typically after 9m0s
-	for _, exit := range steps[0].Exits {
-		fmt.Println(exit.Shoppers, "gave up after", exit.Action) // 1 gave up after size guide
+	for _, step := range steps {
+		fmt.Println(step.Shoppers, "reached", step.Action)
+		if step.SinceStart != nil {
+			fmt.Println("  typically after", step.SinceStart.Median)
+		}
+		for _, exit := range step.Exits {
+			fmt.Println(" ", exit.Shoppers, "gave up after", exit.Action)
+		}
 	}
+}
 
-	// A daily trend of yesterday and today, by local dates.
-	today, tomorrow := startOfDay(now, 0), startOfDay(now, 1)
-	yesterday := startOfDay(today.Add(-time.Second), 0)
-	trend, err := store.Trend("checkout", []time.Time{yesterday, today, tomorrow}, now)
-	check(err)
-	for _, day := range trend.Periods {
-		fmt.Printf("%v: %d paid, complete: %v\n", day.Start.Local().Weekday(), day.Steps[2].Shoppers, day.Complete)
+func check(err error) {
+	if err != nil {
+		log.Fatal(err)
 	}
-	// Wednesday: 0 paid, complete: true
-	// Thursday: 1 paid, complete: false
 }
 ```
+It prints:
+```text
+2 reached view
+  1 gave up after size guide
+1 reached add
+  typically after 4m0s
+1 reached pay
+  typically after 9m0s
+```
 
+## What you can call
 | Call | What it does |
 |-|-|
 | `AddFunnel`, `RemoveFunnel` | Define funnels by name. A new one also covers earlier events. |
@@ -105,13 +90,6 @@ func main() {
 | `PeriodAttempt` | The attempt that a period's report uses for one session's shopper. |
 
 `go doc -all` in hosts/go has the details and the errors.
-
-## Charts hold up collection
-Goroutines may share a store, and their calls take turns. So `Record` waits for the call that's under way and those ahead of it, with no time limit. Allow one trend's time for each goroutine that's asking for them, and one or two more.
-
-With a million shoppers and three million events, a year's daily trend took 0.6 to 1.4 s. While one goroutine asked for it over and over, a `Record` waited up to 3 s, and as few as 9 single events were recorded in 10 s. With four asking, it waited up to 7 s.
-- **Record in batches.** A batch waits just once, however many events it has. Queue events as they come, and have one goroutine pass all that are waiting to `Record`, so that no shopper's request waits for the store.
-- **Keep a chart's answer, and reuse it.** Refresh it from one goroutine, say once a minute, and not for each viewer. A report or a trend is a copy, which later calls don't change.
 
 ## How shoppers are counted
 - **An attempt** takes the steps in order, each with an event of its own. Other actions may come between them.
@@ -129,70 +107,100 @@ With a million shoppers and three million events, a year's daily trend took 0.6 
 - **Periods needn't add up to the whole span.** A shopper may count in several. So may one payment: a shopper who views at 23:50 and 00:05, and then adds and pays by 00:20, has paid on both days. For a total, use the trend's `Whole`, and not a sum.
 - **A period is complete** once `now` is at or after its end plus the funnel's `Within`. Until then its figures may still be rising. Late events and joins still revise a complete period.
 
-## What's proved, and what's tested
-**These are proved** for any sequence of calls, in terms of the events, joins and funnels that the store was given. src/rules.stet and src/history.stet have the exact definitions.
+## A daily trend
+This program reports on yesterday and today, by local dates. It also shows a funnel's optional fields, and a shopper who pays on a second device.
+```go
+package main
 
-Counts and attempts:
-- At each step, `Counts` gives exactly the number of shoppers with a valid attempt that includes it. A valid attempt is in order, keeps to every time limit and crosses no disqualifying action. So an abandoned attempt never hides a later one.
-- Sessions are one shopper exactly when they were joined, directly or through others. A shopper counts at most once per step, however many sessions they have.
-- No step's count exceeds the one before it.
-- One event never satisfies two steps of an attempt, however often it was delivered.
-- The counts don't depend on the order in which events, joins and funnels arrived, for all time or in a period.
-- `Attempt` gives the times of a valid attempt by the session's shopper, with exactly the steps that they're counted for. It's their first finish, or else the latest of their furthest attempts. `PeriodAttempt` does the same among the attempts that begin in the period.
-- A shopper has the same valid attempts as if their background events hadn't happened.
+import (
+	"fmt"
+	"log"
+	"time"
 
-Every report, whether it's for all time, for a period or in a trend:
-- It has the funnel's steps, and no step's count exceeds the one before it. `Report` has the same counts as `Counts`.
-- At each step before the last, the shoppers who went on, are in progress and are in each exit add up to the step's count. The last step has nobody in progress and no exits.
-- No exit is a background action, has no shoppers or is listed twice. The commonest comes first.
-- Each step after the first has delays exactly when somebody reached it. None is negative or over the funnel's `Within`.
+	"funnel"
+)
 
-Periods and trends:
-- A period's report counts, at each step, exactly the shoppers with a valid attempt that begins in the period and includes the step. A period that holds every event has the same counts as `Counts`.
-- A trend has the periods that were asked for, and each has the same counts as its own report. So does the whole span, whose count at each step is at least any one period's, and at most their sum.
-- A period is called complete exactly when `now` is at or after its end plus the funnel's `Within`, and then nobody is in progress in it.
+func main() {
+	store, err := funnel.New()
+	check(err)
+	defer store.Close()
 
-Calls:
-- Once a call has passed the Go package's checks, which are described below, it's refused exactly when it has one of these:
-  - An empty name or ID. But `Attempt` and `PeriodAttempt` take an empty session as an unknown one.
-  - An event whose ID belongs to a different event.
-  - A new funnel whose name is taken, or that breaks a rule for funnels in NOTES.md.
-  - An unknown funnel.
-  - Fewer than two boundaries, or a boundary or an end that isn't after the one before it.
-- A refused call changes no event, join or funnel, and `Record` returns how many events were new.
-- No index in the library's own Stet code is out of range.
+	check(store.AddFunnel("checkout", funnel.Funnel{
+		Steps: []funnel.Step{
+			{Action: "view"},
+			{Action: "add"},
+			{Action: "pay", Within: 30 * time.Minute, Unless: []string{"empty basket"}},
+		},
+		Within:     time.Hour,
+		Background: []string{"page leave", "heartbeat"},
+	}))
 
-**The proofs stop** at the exports of funnel.stet, so they leave out the Go package. That package cuts times and limits to microseconds, and makes calls take turns. It also refuses bad UTF-8, a time that's unset or out of range, and any call on a closed store. The proofs don't show that a call always returns. They take the claims of Stet's own libraries as given, including some that those libraries assume without proof.
+	now := time.Date(2027, 1, 7, 12, 0, 0, 0, time.Local) // A service would use time.Now().
+	_, err = store.Record(
+		funnel.Event{ID: "e3", Session: "laptop", Action: "pay", At: now},
+		funnel.Event{ID: "e1", Session: "phone", Action: "view", At: now.Add(-9 * time.Minute)},
+		funnel.Event{ID: "e2", Session: "phone", Action: "add", At: now.Add(-5 * time.Minute)},
+	)
+	check(err)
+	check(store.Join("phone", "laptop"))
 
-**These are only tested:**
-- **Which exits a report lists, how many shoppers are in each, and how many are in progress.** Their total is proved, and so is the rule for how one attempt ends, including when an action at the same time replaces the last step. Adding each shopper to the right figure isn't, and nor is telling that rule which actions the funnel names, or giving it all of their events in a period.
-- **The values of the median and the 90th percentile,** which of several simultaneous actions an exit names, and the order of exits that tie. For these and the figures above, 1,000 random histories are compared with a model that lists every attempt. The percentiles are also tried on longer lists.
-- **That two reports agree on more than their counts:**
-  - when the same events and joins arrived in another order
-  - for a trend's entry and that period's own report
-  - for `Report` and a period that holds every event
-  - with a funnel's background events, and had they never been recorded
-- That one funnel's background actions can still be another's exits.
-- That the rule for events with the same time gives just what their best order would, and that a shopper is in progress exactly if their next step would count.
-- That a shopper's long past doesn't slow a read of all time, except in the cases under Speed, that an open tab doesn't slow `Counts`, and that a trend takes only a few times as long as one `PeriodReport` of its span.
-- That the allowances under Memory cover what a store of thousands of sessions reserves. Larger ones were measured by hand.
-- Which reason and index a refusal gives.
-- The Go package. Its tests cover times and limits to the microsecond, bad UTF-8 in each argument, and goroutines that share a store or close it during other calls or record during a trend, under the race detector. The example above is run in a service that vendors the package, and in every zone around each change of its clocks in four different years. That `Close` frees the memory was only measured by hand, and the process may keep much of it for reuse.
+	today, tomorrow := startOfDay(now, 0), startOfDay(now, 1)
+	yesterday := startOfDay(today.Add(-time.Second), 0)
+	trend, err := store.Trend("checkout", []time.Time{yesterday, today, tomorrow}, now)
+	check(err)
+	for _, day := range trend.Periods {
+		fmt.Printf("%v: %d paid, complete: %v\n", day.Start.Local().Weekday(), day.Steps[2].Shoppers, day.Complete)
+	}
+}
 
-**These are checked at run time:** that a counter doesn't overflow, that the store has fewer than about four billion events, sessions or actions, and that there's memory for it. If such a check fails, the store is lost, and that call and later ones return `ErrClosed`. The store has no memory limit of its own, so the system may kill the whole process first.
+// startOfDay returns the first instant of the local date that's some days after t's. The clocks may
+// skip or repeat midnight, and then time.Date and AddDate can be an hour out.
+func startOfDay(t time.Time, days int) time.Time {
+	date := time.Date(t.Year(), t.Month(), t.Day()+days, 0, 0, 0, 0, time.UTC)
 
-## Speed
-On one core, with a million shoppers, three million shuffled events and one funnel, the store took 200,000 to 300,000 events a second while being counted after each 1,000. A report took 0.1 to 0.3 s, and the store held about 700 MiB. To repeat that, run `go test -v -run Large . -size 1000000` in hosts/go.
+	// Begin before that date has in any zone, and go on until the local clock reaches it.
+	for start := date.Add(-24 * time.Hour).In(t.Location()); ; start = start.Add(time.Minute) {
+		if _, offset := start.Zone(); start.Unix()+int64(offset) >= date.Unix() {
+			return start
+		}
+	}
+}
 
-A read brings every funnel up to date, by searching each changed shopper's events from one `Within` before their earliest change. So a long past takes no time, but a robot with many events inside that time slows each read after it acts, by about 30 ns an event for each funnel. A read searches a shopper's whole past if a change took steps away from them, or joined them to a shopper with fewer events whom the store met first.
+func check(err error) {
+	if err != nil {
+		log.Fatal(err)
+	}
+}
+```
+It prints:
+```text
+Wednesday: 0 paid, complete: true
+Thursday: 1 paid, complete: false
+```
 
-An event that's neither a step nor disqualifying in any funnel causes no search, so long as it's no earlier than the shopper's others. So an open tab's 40,000 heartbeats, with `Counts` after each, took about 0.05 s whatever the `Within`, and 80,000 took twice that. `Report` still goes over the events within an unfinished attempt's time, at 1 to 2 ns each. With a report after each, those 40,000 took about 1 s under a limit of 30 days, and 80,000 took 5 s. If nothing came after a timed-out shopper's last step, it also goes over the events with that step's time, at about 15 ns each.
+## Running a busy service
+### Charts hold up collection
+Goroutines may share a store, and their calls take turns. So `Record` waits for the call that's under way and those ahead of it, with no time limit. Allow one trend's time for each goroutine that's asking for them, and one or two more.
 
-A period's report visits every shopper, and sorts their events from its start to one `Within` after its end. A trend does that twice, once for all of its periods and once for the whole span, so its cost grows with the events plus the periods. That holds even if `Within` spans many periods. With 200,000 shoppers and 1.5 million events over a year, the year's report took about 60 ms, and a trend of 365 days 140 ms. A trend of three steps needs about 500 bytes a period while it runs, which the store then keeps for reuse.
+With a million shoppers and three million events, a year's daily trend took 0.6 to 1.4 s. While one goroutine asked for it over and over, a `Record` waited up to 3 s, and as few as 9 single events were recorded in 10 s. With four asking, it waited up to 7 s.
+- **Record in batches.** A batch waits just once, however many events it has. Queue events as they come, and have one goroutine pass all that are waiting to `Record`, so that no shopper's request waits for the store.
+- **Keep a chart's answer, and reuse it.** Refresh it from one goroutine, say once a minute, and not for each viewer. A report or a trend is a copy, which later calls don't change.
 
-A few background actions add no time that could be measured, but the list is searched from its start. With a million shoppers, a report took 50 ms with none or two, 70 ms with 100 and 250 ms with 1,000.
+### Speed
+These times were measured on one core, with one funnel. To measure your own machine, run `go test -v -run Large . -size 1000000` in hosts/go.
+- **Recording** took 200,000 to 300,000 events a second, with a million shoppers, three million shuffled events and `Counts` after each 1,000.
+- **A report** on those shoppers took 0.1 to 0.3 s.
+- **A trend** of 365 days took 140 ms, with 200,000 shoppers and 1.5 million events. The year's own report took 60 ms. A trend's cost grows with the events plus the periods, even if `Within` spans many periods.
+- **An open tab's** 40,000 heartbeats, with `Counts` after each, took about 0.05 s whatever the `Within`. That goes for any events that arrive in order, and are neither steps nor disqualifying in any funnel.
 
-## Memory
+A shopper's long past usually costs nothing, but these cases are known to be slower:
+- **A robot has many events inside one `Within`.** Each read after it acts takes about 30 ns for each of those events, in each funnel.
+- **A shopper's whole past is searched again.** That happens if a change takes steps away from them, or joins them to a shopper with fewer events whom the store met first. So don't read after each of many joins.
+- **You ask for a report after each event.** `Report` goes over the events within each unfinished attempt's time. Under a limit of 30 days, 40,000 heartbeats with a report after each took about 1 s, and 80,000 took 5 s.
+- **Many events share the time of a timed-out shopper's last step.** If nothing came later, `Report` takes about 15 ns for each.
+- **A funnel has hundreds of background actions.** With a million shoppers, a report took 50 ms with none or two, 70 ms with 100 and 250 ms with 1,000.
+
+### Memory
 The store forgets no visit until it's closed, and has no limit of its own. To size a machine, add these up, and leave room for the service itself:
 
 | For each | Allow, in bytes |
@@ -204,7 +212,7 @@ The store forgets no visit until it's closed, and has no limit of its own. To si
 | Session, again for each step after a funnel's third | 150 |
 | Byte past the 36th, in an event's ID or a session's name | 2 |
 
-So three million one-page visits and one funnel of three steps need about 3,000,000 × (230 + 260 + 120) bytes, or 1,750 MiB. The figures suppose batches of about 1,000 events, and few different actions. They cover the worst cases that were measured, when the store's tables have just doubled and every session takes every step, so a store usually uses less.
+So three million one-page visits and one funnel of three steps need about 3,000,000 × (230 + 260 + 120) bytes, or 1,750 MiB. The figures suppose batches of about 1,000 events, and few different actions. They cover the worst cases that were measured, when the store's tables have just doubled and every session takes every step, so a store usually uses less. A trend of three steps also needs about 500 bytes a period while it runs, which the store then keeps for reuse.
 
 These are a process's measured peaks on Linux, with three million events, 36-character IDs and session names, and funnels of three steps. It read the counts after each 1,000 events, and then asked for a report and a year's trend.
 
@@ -215,12 +223,56 @@ These are a process's measured peaks on Linux, with three million events, 36-cha
 | 300,000 | 1 | 510 | 175 | 770 |
 | 1,000,000 | 10 | 1,400 | 490 | 2,050 |
 
+## What's proved, and what's tested
+Stet's compiler proves claims about the code, so that they hold for any events and any sequence of calls. A test only covers the cases that it tries.
+
+### These are proved
+- **The counts are exact.** Each step counts just the shoppers with a valid attempt that includes it, in `Counts` and in every report. A valid attempt takes the steps in order and in time, and isn't disqualified. A period counts the attempts that begin in it.
+- **Nothing is counted twice.** A shopper counts at most once per step, and sessions are one shopper exactly when they were joined, directly or through others. One event never satisfies two steps of an attempt, however often it was delivered.
+- **No step's count exceeds the one before it,** and an abandoned attempt never hides a later one.
+- **The order of arrival changes no count,** and nor do a funnel's background events.
+- **`Attempt` and `PeriodAttempt` give the right attempt.** It's the shopper's first finish, or else the latest of their furthest attempts.
+- **A report accounts for everyone.** At each step before the last, those who went on, are in progress or are in an exit add up to its count. At the last step, nobody is in progress or in an exit.
+- **No exit is a background action,** is empty or is listed twice. The commonest comes first.
+- **Delays are between zero and the funnel's `Within`.** A step after the first has them exactly when somebody reached it.
+- **A trend has the periods that you asked for.** The whole span's count is at least any one period's, and at most their sum.
+- **A period is called complete exactly when its time is up,** and then nobody is in progress in it.
+- **A refused call changes no event, join or funnel,** and `Record` returns how many events were new.
+- **A call is refused exactly when it has one of these mistakes,** apart from the Go package's own checks, which are described below:
+  - A new funnel, an event or a join has an empty name or ID.
+  - An event has the ID of a different event.
+  - A new funnel's name is taken, or it breaks a rule for funnels in NOTES.md.
+  - The funnel is unknown.
+  - A trend has fewer than two boundaries, or a period doesn't end after it starts.
+- **No index is out of range** in the library's own Stet code.
+
+The proofs don't show that a call always returns, and they trust Stet's own libraries. The claims are in funnel.stet, and src/rules.stet and src/history.stet define their main terms.
+
+### These are only tested
+Thousands of random histories are compared with a slow model that lists every attempt, and with each other. Those and other tests check these things:
+- **Each shopper who didn't finish is in the right exit, or is rightly in progress.** The proof about a report only covers their total.
+- **The median and the 90th percentile have the right values,** and exits with equal counts are in the right order.
+- **Reports agree on their delays and exits,** and not just their counts. That goes for events that arrived in another order, a trend's entry and its period's own report, `Report` and a period that holds every event, and a funnel with and without its background events.
+- **One funnel's background action can be another's exit.**
+- **Events with the same time get a shopper just as far as their best order would.**
+- **A refusal gives the right reason and index.**
+- **The Go package does its part.** It cuts times to microseconds and makes calls take turns. It refuses bad UTF-8, a time that's unset or out of range, and any call on a closed store. Its tests run under the race detector.
+- **Both examples print what's shown.** The trend is also run in every time zone, around each change of the clocks in four years.
+- **A long past doesn't slow a read of all time, and an open tab doesn't slow `Counts`,** outside the slow cases above. A trend takes only a few times as long as one report of its span.
+- **The allowances for memory are enough** for thousands of sessions. Larger stores and the times above were measured by hand. So was the memory that `Close` frees, much of which the process may keep for reuse.
+
+### These are checked at run time
+The library checks that no counter overflows, that the store has fewer than about four billion events, sessions or actions, and that there's memory for it. If such a check fails, the store is lost, and that call and later ones return `ErrClosed`. The store has no memory limit of its own, so the system may kill the whole process first.
+
 ## Where things are
 | Path | What it has |
 |-|-|
 | funnel.stet | The store, and what Go can call |
-| src/ | The search for attempts, the running counts, exits, reports and trends, and the terms that the claims use |
+| src/ | Attempts, counts, exits, reports and trends. Each file's heading says what it's for, and its own tests are in the .tests file beside it |
 | src/proofs/ | The longer proofs |
-| tests/ | The model, the random histories and the laws |
+| tests/ | Stet tests of the whole store: the slow model, random histories, and laws that its answers have to obey |
+| test/ | The script that runs the Go tests and this page's examples, and the trend example's test of time zones |
 | hosts/go/ | The Go package, its tests and the demo |
-| NOTES.md | Open questions, the rules that must hold, and smaller rules |
+| NOTES.md | The rules that must always hold, and smaller rules that this page leaves out |
+
+To check a change, run `stet prove --thorough` and then `stet test --thorough --scripts`.

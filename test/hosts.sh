@@ -10,22 +10,30 @@ go test -race -count=1 ./...
 # The race detector would make this size slow.
 go test -count=1 -v -run Large . -size 200000
 
-# Run the README's example in a service of its own. Vendoring leaves out any file of the package
+# Run README.md's examples in a service of their own. Vendoring leaves out any file of the package
 # that Go doesn't know it needs.
 package=$PWD
+readme=$package/../../README.md
 service=$(mktemp -d)
 trap 'rm -rf "$service"' EXIT
-awk '/^```/ { is_go = ($0 == "```go"); next } is_go' ../../README.md > "$service/main.go"
 cd "$service"
 go mod init service
 go mod edit -require funnel@v0.0.0 -replace "funnel=$package"
-go mod vendor
-test "$(go run .)" = "1 paid, typically after 9m0s
-1 gave up after size guide
-Wednesday: 0 paid, complete: true
-Thursday: 1 paid, complete: false"
 
-# Run it again at other times, in the zones that come with Go.
+# Prints one of README.md's blocks, given its language and its number among those.
+block() {
+  awk -v fence='```'"$1" -v wanted="$2" \
+    '/^```/ { is_wanted = ($0 == fence && ++seen == wanted); next } is_wanted' "$readme"
+}
+
+for example in $(seq "$(grep -c '^```go$' "$readme")"); do
+  block go "$example" > main.go
+  go mod vendor
+  go run . > printed.txt
+  block text "$example" | diff - printed.txt
+done
+
+# The last example is the daily trend. Run it again at other times, in the zones that come with Go.
 sed -e 's/now := .*/now := clock/' -e 's/store\.Trend(/spyOnTrend(store, /' main.go > example.go
 rm main.go
 cp "$package/../../test/example/days_test.go" .

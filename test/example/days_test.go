@@ -1,5 +1,5 @@
-// hosts.sh puts this beside README.md's example, with the example's now and its call of Trend
-// replaced by clock and spyOnTrend.
+// hosts.sh puts this beside README.md's daily trend, with that example's now and its call of
+// Trend replaced by clock and spyOnTrend.
 package main
 
 import (
@@ -8,7 +8,6 @@ import (
 	"io"
 	"os"
 	"slices"
-	"strings"
 	"testing"
 	"time"
 
@@ -46,7 +45,7 @@ func runAt(now time.Time) (string, []time.Time) {
 }
 
 func chart(yesterday, today time.Weekday) string {
-	return fmt.Sprintf("\n%v: 0 paid, complete: true\n%v: 1 paid, complete: false\n", yesterday, today)
+	return fmt.Sprintf("%v: 0 paid, complete: true\n%v: 1 paid, complete: false\n", yesterday, today)
 }
 
 func TestDaysWhenTheClocksChange(t *testing.T) {
@@ -68,7 +67,7 @@ func TestDaysWhenTheClocksChange(t *testing.T) {
 		for _, boundary := range boundaries {
 			inUTC = append(inUTC, boundary.UTC().Format("Mon 15:04"))
 		}
-		if !strings.HasSuffix(printed, chart(day.yesterday, day.today)) || !slices.Equal(inUTC, day.inUTC) {
+		if printed != chart(day.yesterday, day.today) || !slices.Equal(inUTC, day.inUTC) {
 			t.Errorf("%s, %s: got the boundaries %v, and\n%s", day.zone, day.date, inUTC, printed)
 		}
 	}
@@ -109,8 +108,7 @@ func TestEachDayIsOneLocalDateInEveryZone(t *testing.T) {
 				changes, today := dateChanges(noon)
 				want := changes[today-1 : today+2]
 				printed, got := runAt(noon)
-				if !slices.EqualFunc(got, want, time.Time.Equal) ||
-					!strings.HasSuffix(printed, chart(want[0].Weekday(), noon.Weekday())) {
+				if !slices.EqualFunc(got, want, time.Time.Equal) || printed != chart(want[0].Weekday(), noon.Weekday()) {
 					t.Errorf("%v, %v: got %v, want %v, and it printed\n%s", zone, noon, got, want, printed)
 				}
 			}
