@@ -23,6 +23,7 @@
 - Go's zero time is refused as unset, and so is a time over about 18,000 years from 1970.
 - A funnel needs at least one step and a positive `Within`. Its first step can have no limits of its own, and no step in its middle can be in the funnel's `Unless`.
 - The order of a funnel's background actions and any repeats make no difference, and no event need have them. An empty name or bad UTF-8 among them is refused with no index. `ErrBackgroundInUse` has the index of the step that names the action, or none if the funnel's own `Unless` does.
+- A read takes an empty session or funnel name as an unknown one, and so does `RemoveFunnel`.
 - Joining a session to itself, or repeating a join, does nothing.
 - A report's `now` only decides who's still in progress, and whether a period is complete. Events that are dated after it count too, however far ahead, since checking clocks is the service's job.
 - The service has to replay its events and joins after a restart.
