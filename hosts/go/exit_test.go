@@ -5,8 +5,6 @@ import (
 	"time"
 )
 
-func stillTrying(step StepReport) int { return step.InProgress }
-
 func TestANewAttemptThatIsLessFarAlong(t *testing.T) {
 	store := shop(t, "checkout",
 		event("a", "view", minute(0)), event("a", "add", minute(5)), event("a", "view", minute(110)),

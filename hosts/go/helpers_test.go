@@ -148,6 +148,8 @@ func counts(report PeriodReport) []int {
 	return each(report.Steps, func(step StepReport) int { return step.Shoppers })
 }
 
+func stillTrying(step StepReport) int { return step.InProgress }
+
 // exitsAt has the exits of each step that has any.
 type exitsAt map[string][]Exit
 
