@@ -272,7 +272,8 @@ The library checks that no counter overflows, that the store has fewer than abou
 | src/proofs/ | The longer proofs |
 | tests/ | Stet tests of the whole store: the slow model, random histories, and laws that its answers have to obey |
 | test/ | The script that runs the Go tests and this page's examples, and the trend example's test of time zones |
+| slow/ | The script that compares the library's speed with an earlier commit's |
 | hosts/go/ | The Go package, its tests and the demo |
 | NOTES.md | The rules that must always hold, and smaller rules that this page leaves out |
 
-To check a change, run `stet prove --thorough` and then `stet test --thorough --scripts`.
+To check a change, run `stet prove --thorough` and then `stet test --thorough --scripts`. To see whether it made a call slower, run `sh slow/compare.sh REV`, which takes several minutes. It loads that commit's release and yours with the same events, asks them in turn, and prints the median ratio of their times.

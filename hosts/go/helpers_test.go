@@ -3,12 +3,15 @@
 package funnel
 
 import (
+	"flag"
 	"fmt"
 	"reflect"
 	"slices"
 	"testing"
 	"time"
 )
+
+var size = flag.Int("size", 20_000, "how many shoppers, events or sessions the large tests use")
 
 func must[T any](value T, err error) T {
 	if err != nil {

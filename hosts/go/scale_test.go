@@ -1,15 +1,12 @@
 package funnel
 
 import (
-	"flag"
 	"fmt"
 	"math/rand"
 	"slices"
 	"testing"
 	"time"
 )
-
-var size = flag.Int("size", 20_000, "how many shoppers, events or sessions the large tests use")
 
 func timed(t *testing.T, what string, work func()) {
 	t.Helper()
