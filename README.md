@@ -189,7 +189,7 @@ With a million shoppers and three million events, a year's daily trend took 0.6 
 ### Speed
 These times were measured on one core, with one funnel. To measure your own machine, run `go test -v -run Large . -size 1000000` in hosts/go.
 - **Recording** took 200,000 to 300,000 events a second, with a million shoppers, three million shuffled events and `Counts` after each 1,000.
-- **A report** on those shoppers took 0.1 to 0.3 s. Any read first brings every funnel up to date, for the shoppers who changed.
+- **A report** on those shoppers took about 0.1 s. Any read first brings every funnel up to date, for the shoppers who changed.
 - **A trend** of 365 days took 140 ms, with 200,000 shoppers and 1.5 million events. The year's own report took 60 ms. Both visit every shopper, however short the span. A trend's cost grows with the events plus the periods, even if `Within` spans many periods.
 - **An open tab's** 40,000 heartbeats, with `Counts` after each, took about 0.05 s whatever the `Within`. That goes for any events that arrive in order, and are neither steps nor disqualifying in any funnel.
 

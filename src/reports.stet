@@ -102,6 +102,10 @@ pub spec fn has_every_name(tally: Tally, ledger: Ledger, names: Set<Text>) -> Bo
     and every timeline in ledger.timelines { are_named(timeline, names) }
 }
 
+// Attempts are scattered in memory, and a large shop's report would spend half its time waiting for
+// them. So it asks for each this many shoppers early. From 4 to 16 does about as well.
+const read_ahead = 8
+
 pub fn step_reports(
   tally: Tally,
   ledger: Ledger,
@@ -124,6 +128,8 @@ pub fn step_reports(
     invariant every step in 0..tally.counts.size {
       summary.shoppers_at(step) == tally.attempts[..shopper].count(done => done.size > step)
     }
+
+    if tally.attempts.get(shopper + read_ahead) is some(upcoming) { upcoming.prefetch(0) }
 
     prove is_attempt(tally.plan, ledger.timelines[shopper], attempt)
     summary.add_attempt(tally.plan, attempt, Scan.new(ledger.timeline(shopper), names), names, now)
